@@ -1,0 +1,51 @@
+// An ant's thresholds: how much need it takes to set her to each job.
+import ./jobs { Job }
+
+pub const keenest = 15
+pub const dullest = 900
+
+// No ant is so keen that she works where there's nothing to do.
+pub type Threshold = Int where keenest <= it <= dullest
+
+// Practice lowers a threshold, and disuse lets it creep back up to the `ceiling` that she was born
+// with. Ceilings differ from ant to ant, so there's always someone who gives in first.
+pub type Habit { pub readonly threshold: Threshold, pub readonly ceiling: Threshold }
+  claim @threshold <= @ceiling
+
+pub fn Habit.new(threshold: Threshold, ceiling: Threshold) -> Habit {
+  Habit { threshold: min(threshold, ceiling), ceiling }
+}
+
+pub type Habits { by_job: [Habit; 4] }
+
+pub fn Habits.new(habit_for: fn(Job) -> Habit) -> Habits {
+  Habits {
+    by_job: [habit_for(:nursing), habit_for(:building), habit_for(:milling), habit_for(:foraging)],
+  }
+}
+
+pub fn Habits.threshold(self, job: Job) -> Threshold { @by_job[Int(job)].threshold }
+
+pub fn Habits.ceiling(self, job: Job) -> Threshold { @by_job[Int(job)].ceiling }
+
+// Each unit of work takes a third off her threshold for that job.
+pub fn Habits.practice(edit self, job: Job) {
+  claim @threshold(job) < (old self).threshold(job) or @threshold(job) == keenest
+  claim every other: Job {
+    other == job or @threshold(other) == (old self).threshold(other)
+  }
+
+  edit habit = @by_job[Int(job)]
+  habit.threshold = max(habit.threshold * 2 / 3, keenest)
+}
+
+// A day passes, and every habit fades a little.
+pub fn Habits.fade(edit self) {
+  claim every job: Job {
+    (old self).threshold(job) <= @threshold(job) <= (old self).ceiling(job)
+  }
+
+  for edit habit in @by_job {
+    habit.threshold = min(habit.threshold + habit.threshold / 6, habit.ceiling)
+  }
+}
