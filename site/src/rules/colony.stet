@@ -1,0 +1,158 @@
+// The colony's work: what's waiting in each room, and who is doing what. Other modules can only
+// change a Colony through these methods, so the rules here hold whatever the ants get up to.
+import shading { Vec2 }
+import ./habits { Habits }
+import ./jobs { Job, Paces }
+
+pub const room_count = 49
+const site_count = room_count * 4
+
+pub type RoomId = Int where 0 <= it < room_count
+
+// Each room has a backlog for each job.
+pub data Site { room: RoomId, job: Job }
+
+fn Site.index(self) -> Int { @room * 4 + Int(@job) }
+
+// One unit of work: a larva to feed, a clod to clear, a seed to mill or a seed to fetch. A feed
+// says which `cradle` asked for it.
+pub data Chore { spot: Vec2, cradle: Size? = none }
+
+pub data Task { site: Site, chore: Chore }
+
+// A worker has room for just one task, so she can't do two jobs at once.
+pub type Worker { pub readonly habits: Habits, pub readonly task: Task? = none }
+
+fn Worker.works_at(self, index: Int) -> Bool { @task is some(task) and task.site.index() == index }
+
+// `size` counts the units that aren't finished, whether they're waiting or in a worker's hands.
+pub type Backlog { pub readonly waiting: List<Chore> = [], pub readonly size: Size = 0 }
+
+pub type Colony { backlogs: List<Backlog>, pub readonly workers: List<Worker> = [] }
+  where backlogs.size == site_count
+  // Each unfinished unit is either waiting or held by one worker, so none is lost or done twice.
+  claim every index in 0..site_count {
+    @backlogs[index].size
+      == @backlogs[index].waiting.size + @workers.count(worker => worker.works_at(index))
+  }
+
+pub fn Colony.new() -> Colony { Colony { backlogs: List.filled(site_count, Backlog {}) } }
+
+pub fn Colony.backlog(self, site: Site) -> read Backlog { @backlogs[site.index()] }
+
+// The need that an ant feels at this distance from a site. Work that someone has taken makes none.
+pub fn Colony.need(self, site: Site, distance: Paces) -> Int {
+  jobs.need(site.job, u32(@backlog(site).waiting.size), distance)
+}
+
+// How the size of each backlog differs from what it was: by `change` at one site, and not
+// elsewhere.
+spec fn differs_by(after: Colony, before: Colony, changed: Site, change: Int) -> Bool {
+  every site: Site {
+    after.backlog(site).size
+      == before.backlog(site).size + (if site == changed { change } else { 0 })
+  }
+}
+
+spec fn has_same_backlogs(after: Colony, before: Colony) -> Bool {
+  every site: Site { after.backlog(site).size == before.backlog(site).size }
+}
+
+spec fn has_same_workers_but(after: Colony, before: Colony, id: Int) -> Bool {
+  after.workers.size == before.workers.size and every other in 0..after.workers.size {
+    other == id or identical(after.workers[other], before.workers[other])
+  }
+}
+
+// ## Work
+
+pub fn Colony.add_chore(edit self, site: Site, chore: Chore) {
+  claim differs_by(self, old self, site, 1)
+  claim identical(@workers, old @workers)
+
+  edit backlog = @backlogs[site.index()]
+  backlog.waiting.push(chore)
+  backlog.size += 1
+}
+
+// A worker meets a site's need from `distance` away, and takes its oldest chore if she's moved to.
+// This is the only way to get a task.
+pub fn Colony.offer(edit self, id: Size, site: Site, distance: Paces) -> Bool {
+  require id < @workers.size
+  spec worker = old @workers[id]
+
+  claim result
+    == (worker.task is none and (old self).need(site, distance) > worker.habits.threshold(site.job))
+  claim if result { @workers[id].task?.site == site } else { identical(self, old self) }
+
+  // She never sets out for work that isn't there.
+  claim if result { (old self).backlog(site).waiting.size > 0 }
+  claim has_same_backlogs(self, old self) and has_same_workers_but(self, old self, id)
+
+  if @workers[id].task is not none { return false }
+  if @need(site, distance) <= @workers[id].habits.threshold(site.job) { return false }
+  chore = @backlogs[site.index()].waiting.remove(0)
+  @workers[id].task = Task { site, chore }
+  true
+}
+
+// A worker completes her task, and is the readier for it.
+pub fn Colony.finish(edit self, id: Size) {
+  require id < @workers.size
+  spec worker = old @workers[id]
+
+  claim @workers[id].task is none and has_same_workers_but(self, old self, id)
+  claim if worker.task is some(task) {
+    spec now = @workers[id].habits.threshold(task.site.job)
+    differs_by(self, old self, task.site, -1)
+      and (now < worker.habits.threshold(task.site.job) or now == habits.keenest)
+  } else {
+    identical(self, old self)
+  }
+
+  task = @workers[id].task else return
+  @backlogs[task.site.index()].size -= 1
+  @workers[id].habits.practice(task.site.job)
+  @workers[id].task = none
+}
+
+// A worker is interrupted, and her chore goes back to wait for someone else.
+pub fn Colony.abandon(edit self, id: Size) {
+  require id < @workers.size
+
+  claim @workers[id].task is none and has_same_workers_but(self, old self, id)
+  claim has_same_backlogs(self, old self)
+
+  task = @workers[id].task else return
+  @backlogs[task.site.index()].waiting.push(task.chore)
+  @workers[id].task = none
+}
+
+// ## Workers
+
+pub fn Colony.add_worker(edit self, habits: Habits) {
+  claim identical(@workers, old @workers + [Worker { habits }])
+  claim has_same_backlogs(self, old self)
+
+  @workers.push(Worker { habits })
+}
+
+// The last worker takes over the id.
+pub fn Colony.remove_worker(edit self, id: Size) {
+  require id < @workers.size
+
+  claim @workers.size == old @workers.size - 1
+  claim has_same_backlogs(self, old self)
+
+  @abandon(id)
+  _ = @workers.swap_remove(id)
+}
+
+pub fn Colony.fade_habits(edit self, id: Size) {
+  require id < @workers.size
+
+  claim identical(@workers[id].task, old @workers[id].task)
+  claim has_same_backlogs(self, old self) and has_same_workers_but(self, old self, id)
+
+  @workers[id].habits.fade()
+}

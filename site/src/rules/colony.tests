@@ -1,0 +1,54 @@
+import shading { vec2 }
+import ./habits { Habit }
+
+const cradles = Site { room: 1, job: :nursing }
+const rubble = Site { room: 1, job: :building }
+
+// One worker, whose thresholds are all 30, and this many chores at each of the two sites.
+fn colony_with(chores: Int) -> Colony {
+  var colony = Colony()
+  colony.add_worker(Habits.new(_ => Habit(30, 300)))
+  for k in 0..chores {
+    colony.add_chore(cradles, Chore { spot: vec2(F32(k), 0) })
+    colony.add_chore(rubble, Chore { spot: vec2(0, F32(k)) })
+  }
+
+  colony
+}
+
+test "a need that only equals her threshold isn't enough" {
+  var three = colony_with(3), four = colony_with(4)
+  expect not three.offer(0, cradles, 0)
+  expect four.offer(0, cradles, 0)
+}
+
+test "the same backlog moves her from nearby, but not from far away" {
+  var colony = colony_with(4)
+  expect not colony.offer(0, cradles, 26)
+  expect colony.offer(0, cradles, 5)
+}
+
+test "she takes the oldest chore, and no second job" {
+  var colony = colony_with(9)
+  expect colony.offer(0, cradles, 0)
+  expect not colony.offer(0, rubble, 0)
+  expect colony.workers[0].task?.chore.spot == vec2(0, 0)
+}
+
+test "a backlog shrinks when the work is finished, and not when it's taken" {
+  var colony = colony_with(9)
+  expect colony.offer(0, cradles, 0)
+  expect colony.backlog(cradles).size == 9
+
+  colony.finish(0)
+  colony.finish(0)
+  expect (colony.backlog(cradles).size, colony.backlog(rubble).size) == (8, 9)
+  expect colony.workers[0].habits.threshold(:nursing) == 20
+}
+
+test "a worker who dies leaves her chore waiting" {
+  var colony = colony_with(9)
+  expect colony.offer(0, cradles, 0)
+  colony.remove_worker(0)
+  expect colony.backlog(cradles).waiting.size == 9
+}
