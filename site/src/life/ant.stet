@@ -1,0 +1,74 @@
+// One worker's body and life story. Her thresholds and her task are in the colony's ledger.
+import math { tau }
+import random { Rng }
+import shading { Vec2, mix }
+import ../rules/habits { Habit, Habits }
+import ../rules/jobs { Job }
+import ./nest { between }
+import ./walking { Body }
+
+pub const day_seconds: F32 = 6
+pub const longest_life = 66
+
+// From this day on, an ant who has foraged counts as a veteran.
+pub const old_age: F32 = 40
+
+// She keeps a job's color for this many seconds after finishing, in case she takes more of it.
+const lingering: F32 = 7
+
+// With a task, she walks to it, handles it, and may then have something to carry.
+pub type Doing = idling | approaching | handling | carrying
+
+pub data Ant {
+  serial: Int,
+  body: Body,
+  // These two are in days.
+  age: F32,
+  lifespan: F32,
+  // How far from the middle of the nest she goes when she has nothing to do.
+  haunt: F32,
+  doing: Doing = :idling,
+  goal: Vec2,
+  // The seconds that she has left to stand at her goal, and until she next looks for work.
+  pause: F32 = 0,
+  next_sniff: F32 = 0,
+  occupation: Job? = none,
+  seconds_off_work: F32 = 0,
+  has_foraged: Bool = false,
+}
+
+pub fn Ant.new(edit rng: Rng, serial: Int, at: Vec2, age: F32) -> Ant {
+  Ant {
+    serial,
+    body: Body { at, heading: between(edit rng, 0, tau) },
+    age,
+    lifespan: between(edit rng, max(age, 52), longest_life),
+    haunt: haunt_at(age),
+    goal: at,
+  }
+}
+
+// She's keen on one job, and has her own degree of reluctance for each of the others.
+pub fn habits_for(edit rng: Rng, keen_on: Job) -> Habits {
+  Habits.new(job => {
+    ceiling = (70 * between(edit rng, 0, 1.8).exp()).to_int_clamped(habits.keenest, habits.dullest)
+    Habit(if job == keen_on { habits.keenest } else { ceiling }, ceiling)
+  })
+}
+
+// Age gives her no job. It only moves the place where she waits, and so the needs that she meets.
+pub fn haunt_at(age: F32) -> F32 { 9 + age * 0.8 }
+
+// Returns whether she has begun a new day.
+pub fn Ant.grow_older(edit self, seconds: F32) -> Bool {
+  day = @age.floor()
+  @age += seconds / day_seconds
+  @haunt = mix(@haunt, haunt_at(@age), seconds / 20)
+  @seconds_off_work = if @doing == :idling { @seconds_off_work + seconds } else { 0 }
+  if @seconds_off_work > lingering { @occupation = none }
+  @age.floor() > day
+}
+
+pub fn Ant.is_veteran(self) -> Bool { @has_foraged and @age >= old_age }
+
+pub fn Ant.is_young_again(self) -> Bool { @is_veteran() and @occupation == :nursing }

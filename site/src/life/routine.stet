@@ -1,0 +1,145 @@
+// What an ant does from moment to moment. Nobody directs her: she idles, sniffs for needs, and sees
+// a chore through if one moves her.
+import random { Rng }
+import shading { Vec2, direction, mix, sin }
+import ../rules/colony { Colony, Site, Task }
+import ../rules/jobs { Job, Paces }
+import ./ant { Ant }
+import ./nest { Ring, between, polar }
+
+const speed: F32 = 5.5
+
+// A site that has work waiting, and the place that its need spreads from.
+pub data Call { site: Site, from: Vec2 }
+
+pub fn Call.distance(self, at: Vec2) -> Paces { (at - @from).length().to_int_clamped(0, 10_000) }
+
+// A task that has been finished, and where its load was put down.
+pub data Deed { task: Task, at: Vec2 }
+
+// Moves the ant who has this id in the ledger on by one step.
+pub fn act(
+  edit ant: Ant,
+  id: Size,
+  edit colony: Colony,
+  calls: [Call],
+  edit rng: Rng,
+  seconds: F32,
+) -> Deed? {
+  task = colony.workers[id].task else {
+    idle(edit ant, edit rng, seconds)
+    sniff(edit ant, id, edit colony, calls, edit rng, seconds)
+    return none
+  }
+
+  if not work(edit ant, task, edit rng, seconds) { return none }
+  colony.finish(id)
+  deed = Deed { task, at: ant.goal }
+  knock_off(edit ant, task, edit rng)
+  deed
+}
+
+// Returns whether she's at her goal.
+fn walk(edit ant: Ant, hurry: F32, seconds: F32) -> Bool {
+  if (ant.goal - ant.body.at).length() < 1.1 { return true }
+  veer = sin(ant.age * 21 + F32(ant.serial % 100)) * 0.3
+  ant.body.walk(ant.goal, speed * hurry * seconds, veer)
+  false
+}
+
+// ## Between jobs
+
+fn idle(edit ant: Ant, edit rng: Rng, seconds: F32) {
+  if not walk(edit ant, 0.7, seconds) { return }
+  ant.pause -= seconds
+  if ant.pause <= 0 { stroll(edit ant, edit rng) }
+}
+
+// She picks somewhere nearby in her haunt to stand for a while.
+pub fn stroll(edit ant: Ant, edit rng: Rng) {
+  angle = polar(ant.body.at).angle + between(edit rng, -7, 7) / ant.haunt
+  ant.goal = nest.on_floor(direction(angle) * (ant.haunt + between(edit rng, -2.5, 2.5)))
+  (ant.doing, ant.pause) = (:idling, between(edit rng, 1, 9))
+}
+
+// She turns to the need that's strongest for her, and the ledger decides whether it's strong
+// enough.
+fn sniff(edit ant: Ant, id: Size, edit colony: Colony, calls: [Call], edit rng: Rng, seconds: F32) {
+  ant.next_sniff -= seconds
+  if ant.next_sniff > 0 { return }
+  ant.next_sniff = between(edit rng, 0.5, 1.5)
+
+  call = calls.max_by(call => pull_of(ant, call, id, colony)) else return
+  if colony.offer(id, call.site, call.distance(ant.body.at))
+      and colony.workers[id].task is some(task) {
+    (ant.doing, ant.goal, ant.occupation) = (:approaching, task.chore.spot, task.site.job)
+  }
+}
+
+// A need, in thousandths of her threshold for it.
+fn pull_of(ant: Ant, call: Call, id: Size, colony: Colony) -> Int {
+  need = colony.need(call.site, call.distance(ant.body.at))
+  need * 1000 / colony.workers[id].habits.threshold(call.site.job)
+}
+
+// ## At work
+
+table handling_seconds(job: Job) -> F32 {
+  :nursing  => 2.6
+  :building => 1.2
+  :milling  => 4.5
+  :foraging => 0.7
+}
+
+// Returns whether the task is done.
+fn work(edit ant: Ant, task: Task, edit rng: Rng, seconds: F32) -> Bool {
+  match ant.doing {
+    :idling | :approaching => if walk(edit ant, 1, seconds) {
+      (ant.doing, ant.pause) =
+        (:handling, handling_seconds(task.site.job) * between(edit rng, 0.7, 1.3))
+    }
+    :handling => {
+      ant.pause -= seconds
+      if ant.pause > 0 { return false }
+      ant.goal = destination(task, edit rng) else return true
+      ant.doing = :carrying
+    }
+    :carrying => return walk(edit ant, 0.85, seconds)
+  }
+
+  false
+}
+
+// Where she takes what she has picked up. A seed goes to the granary, bread is stacked by the inner
+// wall, and a clod is pressed back into a wall.
+fn destination(task: Task, edit rng: Rng) -> Vec2? {
+  angle = polar(task.chore.spot).angle
+  ring = nest.ring_of(task.site.room)
+  match task.site.job {
+    :nursing => none
+    :building => {
+      side: F32 = if ring == :royal or rng.chance(0.5) { 1 } else { -1 }
+      wall = ring.middle + ring.half_width * side
+      nest.on_floor(direction(angle + between(edit rng, -3, 3) / wall) * wall)
+    }
+    :milling => {
+      shelf = ring.room_spokes().snap(angle) + between(edit rng, -0.08, 0.08)
+      nest.on_floor(direction(shelf) * (ring.middle - ring.half_width))
+    }
+    :foraging => {
+      store = direction(angle + between(edit rng, -0.25, 0.25)) * Ring.granary.middle
+      nest.random_spot(edit rng, nest.room_at(store))
+    }
+  }
+}
+
+// Work draws her haunt toward it, which is how a veteran comes to stay in the nursery. But she
+// heads for her haunt before she looks for more, so the farther it has drifted, the less she
+// practices.
+fn knock_off(edit ant: Ant, task: Task, edit rng: Rng) {
+  ant.haunt = mix(ant.haunt, nest.room_center(task.site.room).length(), 0.12)
+  if task.site.job == :foraging { ant.has_foraged = true }
+  stroll(edit ant, edit rng)
+  way_home = (ant.haunt - ant.body.at.length()).abs() / speed
+  ant.next_sniff = between(edit rng, 0.3, 1.5) + way_home * between(edit rng, 0.5, 2)
+}

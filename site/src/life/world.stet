@@ -1,0 +1,109 @@
+// The whole world, and how it moves on. Nothing here draws.
+import random { Rng }
+import shading { Vec2, direction }
+import ../rules/colony { Chore, Colony, Site }
+import ../rules/jobs { Job }
+import ./ant { Ant }
+import ./nest { Ring, between }
+import ./routine { Call, Deed }
+
+// No step is longer than this many seconds, so that no ant can stride through a wall.
+pub const longest_step: F32 = 0.1
+
+const founders = 900
+const clods_a_second = 22.0
+const seeds_a_second = 17.0
+
+// The weather adds nothing to a site that has this much waiting.
+const most_neglect = 80
+
+// Each ant has the same index in `ants` as in the colony's workers.
+pub type World {
+  pub readonly colony: Colony = Colony(),
+  pub readonly ants: List<Ant> = [],
+  pub readonly time: F64 = 0,
+  next_serial: Int = 1,
+  rng: Rng,
+}
+
+// A colony that has been going for some time, with ants of every age.
+pub fn World.new(seed: Int) -> World {
+  var world = World { rng: random.new(seed) }
+  for k in 0..founders { world.add_founder(F32(k) / founders * 58) }
+  world
+}
+
+table usual_job(ring: Ring) -> Job {
+  :royal or :nursery => :nursing
+  :galleries         => :building
+  :granary           => :milling
+  :meadow            => :foraging
+}
+
+fn World.add_founder(edit self, age: F32) {
+  ring = nest.ring_at(ant.haunt_at(age))
+  at = nest.random_spot(edit @rng, ring.random_room(edit @rng))
+  @add_ant(at, age, usual_job(ring))
+}
+
+fn World.add_ant(edit self, at: Vec2, age: F32, keen_on: Job) {
+  @ants.push(Ant.new(edit @rng, @next_serial, at, age))
+  @colony.add_worker(ant.habits_for(edit @rng, keen_on))
+  @next_serial += 1
+}
+
+// Lets any length of time pass.
+pub fn World.run(edit self, seconds: F32) {
+  steps = (seconds / longest_step).ceil()
+  for _ in 0..steps.to_int_clamped() { @step(seconds / steps) }
+}
+
+fn World.step(edit self, seconds: F32) {
+  @time += seconds
+  @weather(seconds)
+  calls = @calls()
+  for id in 0..@ants.size {
+    if @ants[id].grow_older(seconds) { @colony.fade_habits(id) }
+    if routine.act(edit @ants[id], id, edit @colony, calls, edit @rng, seconds) is some(deed) {
+      @take_effect(deed)
+    }
+  }
+}
+
+// Every site that has work waiting.
+pub fn World.calls(self) -> List<Call> {
+  var calls = List<Call>()
+  for room in 0..colony.room_count {
+    for job in Job.all {
+      site = Site { room, job }
+      if @colony.backlog(site).waiting.is_empty() { continue }
+      calls.push(Call { site, from: nest.room_center(room) })
+    }
+  }
+
+  calls
+}
+
+// A seed that's brought in is work for a miller.
+fn World.take_effect(edit self, deed: Deed) {
+  if deed.task.site.job == :foraging { @add_chore(:milling, deed.at) }
+}
+
+fn World.add_chore(edit self, job: Job, spot: Vec2) {
+  @colony.add_chore(Site { room: nest.room_at(spot), job }, Chore { spot })
+}
+
+// The galleries crumble, and seeds fall in the meadow.
+fn World.weather(edit self, seconds: F32) {
+  for _ in 0..times(edit @rng, clods_a_second * seconds) { @litter(:galleries, :building) }
+  for _ in 0..times(edit @rng, seeds_a_second * seconds) { @litter(:meadow, :foraging) }
+}
+
+fn World.litter(edit self, ring: Ring, job: Job) {
+  room = ring.random_room(edit @rng)
+  if @colony.backlog(Site { room, job }).waiting.size >= most_neglect { return }
+  @add_chore(job, nest.random_spot(edit @rng, room))
+}
+
+// A whole number whose average is `expected`.
+fn times(edit rng: Rng, expected: F64) -> Int { (expected + rng.float()).floor().to_int_clamped() }
