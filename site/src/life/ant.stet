@@ -11,7 +11,7 @@ pub const day_seconds: F32 = 6
 pub const longest_life = 66
 
 // From this day on, an ant who has foraged counts as a veteran.
-pub const old_age: F32 = 40
+pub const old_age: F32 = 36
 
 // She keeps a job's color for this many seconds after finishing, in case she takes more of it.
 const lingering: F32 = 7
@@ -48,16 +48,23 @@ pub fn Ant.new(edit rng: Rng, serial: Int, at: Vec2, age: F32) -> Ant {
   }
 }
 
+// The least and the most that a ceiling can be. Few ants go back to nursing gladly.
+table reluctance(job: Job) -> (F32, F32) {
+  :nursing => (70, 440)
+  else     => (40, 80)
+}
+
 // She's keen on one job, and has her own degree of reluctance for each of the others.
 pub fn habits_for(edit rng: Rng, keen_on: Job) -> Habits {
   Habits.new(job => {
-    ceiling = (70 * between(edit rng, 0, 1.8).exp()).to_int_clamped(habits.keenest, habits.dullest)
+    (least, most) = reluctance(job)
+    ceiling = between(edit rng, least, most).to_int_clamped(habits.keenest, habits.dullest)
     Habit(if job == keen_on { habits.keenest } else { ceiling }, ceiling)
   })
 }
 
 // Age gives her no job. It only moves the place where she waits, and so the needs that she meets.
-pub fn haunt_at(age: F32) -> F32 { 9 + age * 0.8 }
+pub fn haunt_at(age: F32) -> F32 { min(9 + age * 0.95, 53) }
 
 // Returns whether she has begun a new day.
 pub fn Ant.grow_older(edit self, seconds: F32) -> Bool {

@@ -76,18 +76,18 @@ fn sniff(edit ant: Ant, id: Size, edit colony: Colony, calls: [Call], edit rng: 
   }
 }
 
-// A need, in thousandths of her threshold for it.
+// How far a need is over her threshold for it.
 fn pull_of(ant: Ant, call: Call, id: Size, colony: Colony) -> Int {
   need = colony.need(call.site, call.distance(ant.body.at))
-  need * 1000 / colony.workers[id].habits.threshold(call.site.job)
+  need - colony.workers[id].habits.threshold(call.site.job)
 }
 
 // ## At work
 
 table handling_seconds(job: Job) -> F32 {
-  :nursing  => 2.6
-  :building => 1.2
-  :milling  => 4.5
+  :nursing  => 2.2
+  :building => 2
+  :milling  => 7
   :foraging => 0.7
 }
 
@@ -137,7 +137,7 @@ fn destination(task: Task, edit rng: Rng) -> Vec2? {
 // heads for her haunt before she looks for more, so the farther it has drifted, the less she
 // practices.
 fn knock_off(edit ant: Ant, task: Task, edit rng: Rng) {
-  ant.haunt = mix(ant.haunt, nest.room_center(task.site.room).length(), 0.12)
+  ant.haunt = mix(ant.haunt, nest.room_center(task.site.room).length(), 0.2)
   if task.site.job == :foraging { ant.has_foraged = true }
   stroll(edit ant, edit rng)
   way_home = (ant.haunt - ant.body.at.length()).abs() / speed

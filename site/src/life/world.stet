@@ -4,23 +4,30 @@ import shading { Vec2, direction }
 import ../rules/colony { Chore, Colony, Site }
 import ../rules/jobs { Job }
 import ./ant { Ant }
+import ./brood { Cradle }
 import ./nest { Ring, between }
 import ./routine { Call, Deed }
 
 // No step is longer than this many seconds, so that no ant can stride through a wall.
 pub const longest_step: F32 = 0.1
 
-const founders = 900
-const clods_a_second = 22.0
-const seeds_a_second = 17.0
+const founders = 880
+const settling_seconds: F32 = 10
+const clods_a_second = 21.0
+const seeds_a_second = 12.0
+
+// A loaf lasts for about this many seconds before someone eats it.
+const loaf_seconds: F32 = 20
 
 // The weather adds nothing to a site that has this much waiting.
-const most_neglect = 80
+const most_neglect = 25
 
 // Each ant has the same index in `ants` as in the colony's workers.
 pub type World {
   pub readonly colony: Colony = Colony(),
   pub readonly ants: List<Ant> = [],
+  pub readonly cradles: List<Cradle>,
+  pub readonly loaves: F32 = 240,
   pub readonly time: F64 = 0,
   next_serial: Int = 1,
   rng: Rng,
@@ -28,8 +35,11 @@ pub type World {
 
 // A colony that has been going for some time, with ants of every age.
 pub fn World.new(seed: Int) -> World {
-  var world = World { rng: random.new(seed) }
+  var rng = random.new(seed)
+  var world = World { cradles: brood.cradles(edit rng), rng }
   for k in 0..founders { world.add_founder(F32(k) / founders * 58) }
+  for _ in 0..240 { world.litter(:granary, :milling) }
+  world.run(settling_seconds)
   world
 }
 
@@ -60,7 +70,14 @@ pub fn World.run(edit self, seconds: F32) {
 
 fn World.step(edit self, seconds: F32) {
   @time += seconds
+  @loaves -= @loaves * seconds / loaf_seconds
   @weather(seconds)
+  @raise_brood(seconds)
+  @move_ants(seconds)
+  @bury_the_old()
+}
+
+fn World.move_ants(edit self, seconds: F32) {
   calls = @calls()
   for id in 0..@ants.size {
     if @ants[id].grow_older(seconds) { @colony.fade_habits(id) }
@@ -84,9 +101,35 @@ pub fn World.calls(self) -> List<Call> {
   calls
 }
 
-// A seed that's brought in is work for a miller.
 fn World.take_effect(edit self, deed: Deed) {
-  if deed.task.site.job == :foraging { @add_chore(:milling, deed.at) }
+  match deed.task.site.job {
+    :nursing => if deed.task.chore.cradle is some(cradle) { @cradles[cradle].hunger -= 1 }
+    :building => {}
+    :milling => @loaves += 1
+    :foraging => @add_chore(:milling, deed.at)
+  }
+}
+
+fn World.raise_brood(edit self, seconds: F32) {
+  for cradle in 0..@cradles.size {
+    spot = @cradles[cradle].at
+    if @cradles[cradle].cries(edit @rng, seconds) {
+      @colony.add_chore(Site { room: nest.room_at(spot), job: :nursing }, Chore { spot, cradle })
+    }
+
+    if @cradles[cradle].grow(seconds) { @add_ant(spot, 0, :nursing) }
+    if @cradles[cradle].growth is none and @rng.chance(brood.laying_rate(@loaves) * seconds) {
+      @cradles[cradle].growth = 0
+    }
+  }
+}
+
+fn World.bury_the_old(edit self) {
+  for id in reverse 0..@ants.size {
+    if @ants[id].age < @ants[id].lifespan { continue }
+    _ = @ants.swap_remove(id)
+    @colony.remove_worker(id)
+  }
 }
 
 fn World.add_chore(edit self, job: Job, spot: Vec2) {

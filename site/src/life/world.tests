@@ -21,3 +21,34 @@ test "no ant is ever inside a wall, and an ant is busy just when the ledger says
     }
   }
 }
+
+fn average_age(world: World, job: Job) -> F32 {
+  workers = world.ants.filter(ant => ant.occupation == job)
+  workers.sum(ant => ant.age) / F32(workers.size)
+}
+
+fn backlog_of(world: World, job: Job) -> Int {
+  var total = 0
+  for room in 0..colony.room_count { total += world.colony.backlog(Site { room, job }).size }
+  total
+}
+
+test "generations later, the young still nurse and the old still forage, and some are idle" {
+  set_time_limit(2m)
+  var world = World.new(each(1, 2))
+  world.run(800)
+  expect world.ants.all(ant => ant.serial > founders)
+  expect 750 < world.ants.size < 1000
+  expect 100 < world.ants.count(ant => ant.occupation is none) < 350
+  for k in 1..Job.all.size {
+    expect average_age(world, Job.all[k]) > average_age(world, Job.all[k - 1]) + 6
+  }
+}
+
+test "the nursing backlog is exactly the feeds that the brood are waiting for" {
+  var world = World.new(3)
+  for _ in 0..30 {
+    world.run(1)
+    expect backlog_of(world, :nursing) == world.cradles.sum(cradle => Int(cradle.hunger))
+  }
+}

@@ -43,7 +43,7 @@ test "a backlog shrinks when the work is finished, and not when it's taken" {
   colony.finish(0)
   colony.finish(0)
   expect (colony.backlog(cradles).size, colony.backlog(rubble).size) == (8, 9)
-  expect colony.workers[0].habits.threshold(:nursing) == 20
+  expect colony.workers[0].habits.threshold(:nursing) == habits.keenest
 }
 
 test "a worker who dies leaves her chore waiting" {

@@ -1,7 +1,7 @@
 // An ant's thresholds: how much need it takes to set her to each job.
 import ./jobs { Job }
 
-pub const keenest = 15
+pub const keenest = 27
 pub const dullest = 900
 
 // No ant is so keen that she works where there's nothing to do.

@@ -3,10 +3,10 @@
 // `reach` is the distance at which a need is felt at half its strength. Hungry brood are felt a
 // long way off, which is what lets them call a forager home.
 pub table Job | reach: Int {
-  nursing     | 26
-  building    | 11
-  milling     | 11
-  foraging    | 18
+  nursing     | 32
+  building    | 8
+  milling     | 7
+  foraging    | 13
 }
 
 // How much need one waiting unit of work makes, for an ant that stands on it.
@@ -33,8 +33,8 @@ pub proof fn need_is_local(job: Job, less: u32, more: u32, near: Paces, far: Pac
 test need {
   :nursing, 0, 0    => 0
   :nursing, 8, 0    => 80
-  :nursing, 8, 26   => 40
-  :building, 8, 11  => 40
-  :building, 8, 33  => 8
+  :nursing, 8, 32   => 40
+  :building, 8, 8   => 40
+  :building, 8, 24  => 8
   :foraging, 8, 900 => 0
 }
