@@ -3,8 +3,8 @@ import browser
 import gpu
 import graphics
 import shading { vec2 }
-import ./art/lens { Lens }
 import ./art/scene
+import ./session
 
 var screen: HTMLCanvasElement? = none
 var has_gpu: Bool? = none
@@ -25,11 +25,19 @@ task find_gpu {
 task play {
   run while @has_gpu == true and @screen is some(canvas)
 
+  var last_frame = await Window.next_frame(), is_first = true
   loop {
     now = await Window.next_frame()
+
+    // A hidden tab gets no frames, so the gap is limited.
+    seconds = session.advance(F32(min(now - last_frame, 250.0) / 1000.0))
+    last_frame = now
     graphics.resize_to_display(canvas)
-    lens = Lens { window: vec2(F32(canvas.client_width), F32(canvas.client_height)) }
-    scene.draw(canvas, lens, F32(now / 1000.0))
+    session.resize(vec2(F32(canvas.client_width), F32(canvas.client_height)))
+
+    // The first frame has no earlier one to build on, and is drawn as if long after it.
+    scene.draw(canvas, session.world, session.lens, if is_first { 60 } else { seconds })
+    is_first = false
   }
 }
 

@@ -5,9 +5,10 @@ import ../life/nest { polar }
 // The direction that the light comes from.
 pub const sunward: Vec2 = vec2(-0.6, -0.8)
 
-// `pixel` is the width of one of the screen's pixels, which edges are smoothed over.
-pub fn color_at(at: Vec2, pixel: F32, time: F32) -> Rgb {
-  grain = grain_at(at * 1.25)
+// `glow` lights the floor. `pixel` is the width of one of the screen's pixels, which edges are
+// smoothed over.
+pub fn color_at(at: Vec2, glow: Rgb, pixel: F32, time: F32) -> Rgb {
+  grain = grain_at(at.rotate(vec2(1.25, 0.7)))
   ragged = (noise(at * 0.8) - 0.5) * 0.55 + (grain.gap - 0.4) * 0.22
   clearance = polar(at).clearance() + ragged
   toward_sun = polar(at + sunward * 0.9).clearance() + ragged
@@ -21,20 +22,19 @@ pub fn color_at(at: Vec2, pixel: F32, time: F32) -> Rgb {
     meadow(at, grain, time)
   }
 
-  wall(at, grain, clearance, toward_sun).mix(floor * light, smoothstep(-pixel, pixel, clearance))
+  lit_wall = wall(at, grain, clearance, toward_sun) * (glow * 5 + 1)
+  lit_floor = (floor + glow * (0.9 + grain.shade * 0.15)) * light
+  lit_wall.mix(lit_floor, smoothstep(-pixel, pixel, clearance))
 }
 
-// How much of a place is open floor, and not wall.
-pub fn openness(at: Vec2) -> F32 { smoothstep(-0.5, 0.6, polar(at).clearance()) }
-
 fn wall(at: Vec2, grain: Grain, clearance: F32, toward_sun: F32) -> Rgb {
-  sand = rgb(0.115, 0.062, 0.034).mix(rgb(0.19, 0.115, 0.06), noise(at * 0.17))
+  sand = rgb(0.085, 0.045, 0.026).mix(rgb(0.15, 0.088, 0.046), noise(at * 0.17))
   bevel = smoothstep(-1.1, 0, clearance) * (toward_sun - clearance)
   sand * ((0.7 + grain.shade * 0.45) * (1 + grain.lit * 0.4) * max(1 + bevel * 0.85, 0.3))
 }
 
 fn chamber_floor(at: Vec2, grain: Grain) -> Rgb {
-  rgb(0.022, 0.013, 0.013) * (0.75 + noise(at * 0.4) * 0.4 + grain.shade * 0.16 + grain.lit * 0.12)
+  rgb(0.014, 0.009, 0.009) * (0.75 + noise(at * 0.4) * 0.4 + grain.shade * 0.16 + grain.lit * 0.12)
 }
 
 // The ants have trodden the ground bare around the nest, and moss takes over farther out.

@@ -1,16 +1,37 @@
-// Draws a frame.
+// Draws a frame, from the ground up.
 import browser
-import graphics { Frame }
+import gpu
+import graphics { Frame, RenderPass }
 import shading { black }
+import ../life/world { World }
+import ./figure { Figure }
 import ./ground
 import ./lens { Lens, unbend }
+import ./stain
 
-pub fn draw(canvas: HTMLCanvasElement, lens: Lens, time: F32) {
-  frame = Frame.new(canvas)
+// `seconds` have passed in the world since the last frame.
+pub fn draw(canvas: HTMLCanvasElement, world: World, lens: Lens, seconds: F32) {
+  var frame = Frame.new(canvas)
   camera = lens.camera()
   blur = camera.size.y / F32(frame.height)
+  time = F32(world.time)
+  stains = stain.update(edit frame, world.ants, seconds)
   frame.render_to_screen(black, (edit pass) => {
     pass.camera = camera
-    pass.fill(pixel => ground.color_at(unbend(pixel.position_2d()), blur, time))
+    pass.fill(pixel => {
+      at = pixel.position_2d()
+      ground.color_at(unbend(at), stain.light_at(stains, at), blur, time)
+    })
+
+    draw_figures(edit pass, [figure.queen(time)] + world.ants.map(ant => figure.of(ant)), blur)
   })
+}
+
+fn draw_figures(edit pass: RenderPass, figures: [Figure], blur: F32) {
+  pass.draw_quads(
+    gpu.Buffer.of(figures),
+    :premultiplied,
+    figure => figure.quad(),
+    (pixel, figure) => figure.color_at(pixel.uv, blur),
+  )
 }

@@ -19,6 +19,9 @@ const lingering: F32 = 7
 // With a task, she walks to it, handles it, and may then have something to carry.
 pub type Doing = idling | approaching | handling | carrying
 
+// From this `day` of her life, she had this occupation.
+pub data Stint { day: F32, job: Job? }
+
 pub data Ant {
   serial: Int,
   body: Body,
@@ -33,6 +36,7 @@ pub data Ant {
   pause: F32 = 0,
   next_sniff: F32 = 0,
   occupation: Job? = none,
+  career: List<Stint> = [],
   seconds_off_work: F32 = 0,
   has_foraged: Bool = false,
 }
@@ -72,8 +76,14 @@ pub fn Ant.grow_older(edit self, seconds: F32) -> Bool {
   @age += seconds / day_seconds
   @haunt = mix(@haunt, haunt_at(@age), seconds / 20)
   @seconds_off_work = if @doing == :idling { @seconds_off_work + seconds } else { 0 }
-  if @seconds_off_work > lingering { @occupation = none }
+  if @seconds_off_work > lingering { @take_up(none) }
   @age.floor() > day
+}
+
+pub fn Ant.take_up(edit self, job: Job?) {
+  if job == @occupation { return }
+  @occupation = job
+  @career.push(Stint { day: @age, job })
 }
 
 pub fn Ant.is_veteran(self) -> Bool { @has_foraged and @age >= old_age }

@@ -72,7 +72,8 @@ fn sniff(edit ant: Ant, id: Size, edit colony: Colony, calls: [Call], edit rng: 
   call = calls.max_by(call => pull_of(ant, call, id, colony)) else return
   if colony.offer(id, call.site, call.distance(ant.body.at))
       and colony.workers[id].task is some(task) {
-    (ant.doing, ant.goal, ant.occupation) = (:approaching, task.chore.spot, task.site.job)
+    (ant.doing, ant.goal) = (:approaching, task.chore.spot)
+    ant.take_up(task.site.job)
   }
 }
 
