@@ -48,7 +48,7 @@ fn loner(world: World, job: Job?) -> Ant {
   }) else panic("every such ant is in a crowd")
 }
 
-fn abdomen(ant: Ant) -> Vec2 { ant.body.at - direction(ant.body.heading) * 0.55 }
+fn abdomen(ant: Ant) -> Vec2 { ant.body.at - direction(ant.body.heading) * 0.5 }
 
 test "the walls are sand, the floors are dark, and there's moss outside" {
   set_time_limit(2m)

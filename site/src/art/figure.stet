@@ -34,7 +34,7 @@ pub fn of(ant: Ant) -> Figure {
   Figure {
     at: bend(ant.body.at),
     facing: direction(ant.body.heading + nod),
-    size: mix(0.92, 0.68, youth) + F32(ant.serial % 5) * 0.025,
+    size: mix(0.82, 0.62, youth) + F32(ant.serial % 5) * 0.02,
     gait: ant.body.gait,
     fidget,
     coat,

@@ -68,7 +68,7 @@ pub fn habits_for(edit rng: Rng, keen_on: Job) -> Habits {
 }
 
 // Age gives her no job. It only moves the place where she waits, and so the needs that she meets.
-pub fn haunt_at(age: F32) -> F32 { min(9 + age * 0.95, 53) }
+pub fn haunt_at(age: F32) -> F32 { min(10 + age * 0.93, 53) }
 
 // Returns whether she has begun a new day.
 pub fn Ant.grow_older(edit self, seconds: F32) -> Bool {

@@ -21,7 +21,7 @@ pub fn cradles(edit rng: Rng) -> List<Cradle> {
   List.filled_by(Ring.nursery.rooms * cradles_per_room, k => {
     center = nest.room_center(Ring.nursery.first_room + k / cradles_per_room)
     place = F32(k % cradles_per_room) + 0.5
-    at = center + direction(place * golden_angle) * (place.sqrt() * 0.8)
+    at = center + direction(place * golden_angle) * (place.sqrt() * 0.92)
     Cradle { at, growth: if rng.chance(0.85) { between(edit rng, 0, 1) } else { none } }
   })
 }

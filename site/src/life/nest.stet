@@ -7,15 +7,15 @@ import ../rules/colony { RoomId }
 
 // A ring begins at the radius `start`, and its floor lies within `half_width` of `middle`.
 pub table Ring | start: F32 | middle: F32 | half_width: F32 | first_room: Int | rooms: Int {
-  royal        | 0          | 0           | 5.2             | 0               | 1
-  nursery      | 6.4        | 13.4        | 5.9             | 1               | 6
-  galleries    | 20.7       | 26.2        | 4.2             | 7               | 12
-  granary      | 31.8       | 37          | 3.9             | 19              | 18
-  meadow       | 42.6       | 53          | 8.6             | 37              | 12
+  royal        | 0          | 0           | 5               | 0               | 1
+  nursery      | 6.1        | 14.2        | 7               | 1               | 6
+  galleries    | 22.3       | 27.3        | 3.9             | 7               | 12
+  granary      | 32.3       | 37.3        | 3.9             | 19              | 18
+  meadow       | 42.5       | 53          | 8.6             | 37              | 12
 }
 
 // The meadow's floor starts at the rim, and goes on for ever.
-pub const rim: F32 = 44.4
+pub const rim: F32 = 43.8
 const tunnel_half_width: F32 = 1.35
 
 // Directions that are spaced evenly around the nest, the first of them at the angle `first`.

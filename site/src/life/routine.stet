@@ -51,6 +51,9 @@ fn walk(edit ant: Ant, hurry: F32, seconds: F32) -> Bool {
 
 fn idle(edit ant: Ant, edit rng: Rng, seconds: F32) {
   if not walk(edit ant, 0.7, seconds) { return }
+
+  // If she's jostled, she stays where she's put.
+  ant.goal = ant.body.at
   ant.pause -= seconds
   if ant.pause <= 0 { stroll(edit ant, edit rng) }
 }
@@ -89,7 +92,7 @@ table handling_seconds(job: Job) -> F32 {
   :nursing  => 2.2
   :building => 2
   :milling  => 7
-  :foraging => 0.7
+  :foraging => 2.5
 }
 
 // Returns whether the task is done.

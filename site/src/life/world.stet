@@ -5,6 +5,7 @@ import ../rules/colony { Chore, Colony, Site }
 import ../rules/jobs { Job }
 import ./ant { Ant }
 import ./brood { Cradle }
+import ./crowd
 import ./nest { Ring, between }
 import ./routine { Call, Deed }
 
@@ -74,6 +75,7 @@ fn World.step(edit self, seconds: F32) {
   @weather(seconds)
   @raise_brood(seconds)
   @move_ants(seconds)
+  @jostle(seconds)
   @bury_the_old()
 }
 
@@ -84,6 +86,14 @@ fn World.move_ants(edit self, seconds: F32) {
     if routine.act(edit @ants[id], id, edit @colony, calls, edit @rng, seconds) is some(deed) {
       @take_effect(deed)
     }
+  }
+}
+
+// An ant who has her jaws in something stands her ground.
+fn World.jostle(edit self, seconds: F32) {
+  for id, push in crowd.pushes(@ants.map(ant => ant.body.at)) {
+    if push == Vec2.zero() or @ants[id].doing == :handling { continue }
+    @ants[id].body.shove(push * (seconds * 2))
   }
 }
 
