@@ -74,6 +74,39 @@ test "each ant is drawn where she is, in the color of her job, and the queen is 
   expect queen.b > queen.r > queen.g + 20
 }
 
+// The first of these places that no ant is standing on.
+fn uncovered(world: World, places: [Vec2]) -> Vec2 {
+  clear = places.first_where(at => world.ants.all(ant => (ant.body.at - at).length() > 1.4))
+  clear else panic("ants cover them all")
+}
+
+// Where a job's chores lie, apart from any that are still falling.
+fn waiting_spots(world: World, job: Job) -> List<Vec2> {
+  calls = world.calls().filter(call => call.site.job == job)
+  chores = calls.flat_map(call => world.colony.backlog(call.site).waiting)
+  chores.filter(chore => chore.since < world.time - 0.5).map(chore => chore.spot)
+}
+
+test "larvae, seeds, clods and bread are drawn where they lie" {
+  set_time_limit(2m)
+  (tab, world) = (open_paused(), World.new(1))
+  larvae = world.cradles.filter(cradle => 0.3 < (cradle.growth else 0) < 0.7 and cradle.hunger < 3)
+  larva = color_at(tab, uncovered(world, larvae.map(cradle => cradle.at)))
+  expect larva.r > 180 and larva.g > 170 and larva.b > 160
+
+  for job in [Job.foraging, :milling] {
+    seed = color_at(tab, uncovered(world, waiting_spots(world, job)))
+    expect seed.g > 160 and seed.g > seed.b + 40
+  }
+
+  clod = color_at(tab, uncovered(world, waiting_spots(world, :building)))
+  expect clod.r > 90 and clod.r > clod.g > clod.b
+
+  loaves = world.traces.filter(trace => trace.kind == :loaf and trace.left > 0.5)
+  loaf = color_at(tab, uncovered(world, loaves.map(trace => trace.at)))
+  expect loaf.r > 170 and loaf.r > loaf.g > loaf.b + 30
+}
+
 test "a browser without WebGPU is told so" {
   tab = open_tab("/")
   expect tab.is_visible("This page needs WebGPU.")

@@ -2,9 +2,9 @@
 import shading { Rgb, srgb }
 import ../rules/jobs { Job }
 
-pub const idle: Rgb = srgb(0xa39890)
+pub const idle: Rgb = srgb(0x8f8782)
 
-const by_job: [Rgb; 4] = [srgb(0xff5c93), srgb(0x35dfa4), srgb(0xffb52b), srgb(0x5b9dff)]
+const by_job: [Rgb; 4] = [srgb(0xff6b9d), srgb(0x45e8ae), srgb(0xffb52b), srgb(0x66a8ff)]
 
 pub fn of(occupation: Job?) -> Rgb {
   job = occupation else return idle

@@ -62,13 +62,13 @@ pub fn Figure.color_at(self, uv: Vec2, pixel: F32) -> Rgba {
   blur = pixel / @size
   light = sunward.rotate(vec2(@facing.x, -@facing.y))
   shadow = smoothstep(0.3, -0.15, to_ellipse(at + light * 0.25 + vec2(0.15, 0), vec2(1.05, 0.42)))
-  var color = black.with_alpha(shadow * 0.6)
+  var color = black.with_alpha(shadow * 0.5)
 
   // A leg may be thinner than a pixel, and is then drawn fainter.
-  legs = coverage(@to_limbs(at) - max(0.04, blur * 0.4), blur) * saturate(0.35 + 0.04 / blur)
+  legs = coverage(@to_limbs(at) - max(0.04, blur * 0.4), blur) * saturate(0.2 + 0.05 / blur)
   color = paint(color, @coat * 0.5, legs)
 
-  belly = vec2(0.52 * @girth, 0.26 + 0.13 * @girth)
+  belly = vec2(0.52 * @girth, 0.29 + 0.13 * @girth)
   bands = 1 - smoothstep(0.6, 1, sin(at.x * 24 - at.y * at.y * 30)) * saturate(0.4 - blur * 4)
   color = segment(color, at - vec2(0.1, 0), vec2(0.36, 0.19), @coat * 0.75, light, blur)
   color = segment(color, at + vec2(0.14 + belly.x, 0), belly, @coat * bands, light, blur)

@@ -7,6 +7,7 @@ import ../life/world { World }
 import ./figure { Figure }
 import ./ground
 import ./lens { Lens, unbend }
+import ./props { Prop }
 import ./stain
 
 // `seconds` have passed in the world since the last frame.
@@ -23,6 +24,7 @@ pub fn draw(canvas: HTMLCanvasElement, world: World, lens: Lens, seconds: F32) {
       ground.color_at(unbend(at), stain.light_at(stains, at), blur, time)
     })
 
+    draw_props(edit pass, props.all(world), blur)
     draw_figures(edit pass, [figure.queen(time)] + world.ants.map(ant => figure.of(ant)), blur)
   })
 }
@@ -33,5 +35,14 @@ fn draw_figures(edit pass: RenderPass, figures: [Figure], blur: F32) {
     :premultiplied,
     figure => figure.quad(),
     (pixel, figure) => figure.color_at(pixel.uv, blur),
+  )
+}
+
+fn draw_props(edit pass: RenderPass, items: [Prop], blur: F32) {
+  pass.draw_quads(
+    gpu.Buffer.of(items),
+    :premultiplied,
+    prop => prop.quad(),
+    (pixel, prop) => prop.color_at(pixel.uv, blur),
   )
 }

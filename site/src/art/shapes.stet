@@ -18,7 +18,7 @@ pub fn coverage(distance: F32, blur: F32) -> F32 { smoothstep(blur * 0.7, blur *
 pub fn dome(color: Rgb, at: Vec2, light: Vec2, gloss: F32) -> Rgb {
   normal = Vec3.of(at, sqrt(max(1 - at.length_squared(), 0)))
   facing = saturate(normal.dot(Vec3.of(light * 0.55, 0.835)))
-  color * (0.3 + facing * facing * 0.85) + white * (facing.powi(40) * gloss)
+  color * (0.42 + facing * facing * 0.72) + white * (facing.powi(40) * gloss)
 }
 
 // Paints over a premultiplied color.

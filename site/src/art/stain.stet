@@ -28,7 +28,7 @@ pub fn update(edit frame: Frame, ants: [Ant], seconds: F32) -> Texture {
     pass.draw_quads(
       gpu.Buffer.of(blots),
       :add,
-      blot => Quad.square(blot.at, 2.6),
+      blot => Quad.square(blot.at, 3.8),
       (pixel, blot) => blot.color.with_alpha(smoothstep(0.5, 0, (pixel.uv - 0.5).length()).powi(2)),
     )
   })
@@ -37,5 +37,5 @@ pub fn update(edit frame: Frame, ants: [Ant], seconds: F32) -> Texture {
 // The light that the stain adds at a place in the picture. It levels off where ants crowd.
 pub fn light_at(stain: Texture, at: Vec2) -> Rgb {
   ink = stain.sample(at / (half_span * 2) + 0.5).rgb()
-  ink * (0.3 / (1 + max(max(ink.r, ink.g), ink.b) * 2.2))
+  ink * (0.42 / (1 + max(max(ink.r, ink.g), ink.b) * 2.9))
 }

@@ -3,7 +3,7 @@ import random { Rng }
 import shading { Vec2, direction, mix, saturate }
 import ./nest { Ring, between }
 
-const cradles_per_room = 34
+const cradles_per_room = 28
 const growing_seconds: F32 = 68
 const feeds_a_second: F32 = 0.15
 
@@ -21,7 +21,7 @@ pub fn cradles(edit rng: Rng) -> List<Cradle> {
   List.filled_by(Ring.nursery.rooms * cradles_per_room, k => {
     center = nest.room_center(Ring.nursery.first_room + k / cradles_per_room)
     place = F32(k % cradles_per_room) + 0.5
-    at = center + direction(place * golden_angle) * (place.sqrt() * 0.92)
+    at = center + direction(place * golden_angle) * (place.sqrt() * 1.08)
     Cradle { at, growth: if rng.chance(0.85) { between(edit rng, 0, 1) } else { none } }
   })
 }
@@ -45,4 +45,4 @@ pub fn Cradle.grow(edit self, seconds: F32) -> Bool {
 }
 
 // The chance each second that the queen fills an empty cradle. She lays faster when there's bread.
-pub fn laying_rate(loaves: F32) -> F32 { 0.02 + (loaves / 1000).powi(2) }
+pub fn laying_rate(loaves: Int) -> F32 { 0.02 + (F32(loaves) / 820).powi(2) }

@@ -1,7 +1,7 @@
 // What an ant does from moment to moment. Nobody directs her: she idles, sniffs for needs, and sees
 // a chore through if one moves her.
 import random { Rng }
-import shading { Vec2, direction, mix, sin }
+import shading { Vec2, direction, mix, sign, sin }
 import ../rules/colony { Colony, Site, Task }
 import ../rules/jobs { Job, Paces }
 import ./ant { Ant }
@@ -127,7 +127,9 @@ fn destination(task: Task, edit rng: Rng) -> Vec2? {
       nest.on_floor(direction(angle + between(edit rng, -3, 3) / wall) * wall)
     }
     :milling => {
-      shelf = ring.room_spokes().snap(angle) + between(edit rng, -0.08, 0.08)
+      // The middle of the wall is kept clear, since there may be a tunnel there.
+      middle = ring.room_spokes().snap(angle)
+      shelf = middle + sign(nest.turn_between(middle, angle)) * between(edit rng, 0.06, 0.15)
       nest.on_floor(direction(shelf) * (ring.middle - ring.half_width))
     }
     :foraging => {

@@ -8,17 +8,15 @@ import ./brood { Cradle }
 import ./crowd
 import ./nest { Ring, between }
 import ./routine { Call, Deed }
+import ./traces { Trace }
 
 // No step is longer than this many seconds, so that no ant can stride through a wall.
 pub const longest_step: F32 = 0.1
 
-const founders = 880
+const founders = 720
 const settling_seconds: F32 = 10
-const clods_a_second = 21.0
-const seeds_a_second = 12.0
-
-// A loaf lasts for about this many seconds before someone eats it.
-const loaf_seconds: F32 = 20
+const clods_a_second = 17.0
+const seeds_a_second = 10.0
 
 // The weather adds nothing to a site that has this much waiting.
 const most_neglect = 25
@@ -28,7 +26,7 @@ pub type World {
   pub readonly colony: Colony = Colony(),
   pub readonly ants: List<Ant> = [],
   pub readonly cradles: List<Cradle>,
-  pub readonly loaves: F32 = 240,
+  pub readonly traces: List<Trace> = [],
   pub readonly time: F64 = 0,
   next_serial: Int = 1,
   rng: Rng,
@@ -39,7 +37,7 @@ pub fn World.new(seed: Int) -> World {
   var rng = random.new(seed)
   var world = World { cradles: brood.cradles(edit rng), rng }
   for k in 0..founders { world.add_founder(F32(k) / founders * 58) }
-  for _ in 0..240 { world.litter(:granary, :milling) }
+  for _ in 0..200 { world.litter(:granary, :milling) }
   world.run(settling_seconds)
   world
 }
@@ -71,7 +69,7 @@ pub fn World.run(edit self, seconds: F32) {
 
 fn World.step(edit self, seconds: F32) {
   @time += seconds
-  @loaves -= @loaves * seconds / loaf_seconds
+  traces.wear_away(edit @traces, seconds)
   @weather(seconds)
   @raise_brood(seconds)
   @move_ants(seconds)
@@ -114,13 +112,14 @@ pub fn World.calls(self) -> List<Call> {
 fn World.take_effect(edit self, deed: Deed) {
   match deed.task.site.job {
     :nursing => if deed.task.chore.cradle is some(cradle) { @cradles[cradle].hunger -= 1 }
-    :building => {}
-    :milling => @loaves += 1
+    :building => @traces.push(Trace { kind: :patch, at: deed.at })
+    :milling => @traces.push(Trace { kind: :loaf, at: deed.at })
     :foraging => @add_chore(:milling, deed.at)
   }
 }
 
 fn World.raise_brood(edit self, seconds: F32) {
+  laying_rate = brood.laying_rate(@traces.count(trace => trace.kind == :loaf))
   for cradle in 0..@cradles.size {
     spot = @cradles[cradle].at
     if @cradles[cradle].cries(edit @rng, seconds) {
@@ -128,7 +127,7 @@ fn World.raise_brood(edit self, seconds: F32) {
     }
 
     if @cradles[cradle].grow(seconds) { @add_ant(spot, 0, :nursing) }
-    if @cradles[cradle].growth is none and @rng.chance(brood.laying_rate(@loaves) * seconds) {
+    if @cradles[cradle].growth is none and @rng.chance(laying_rate * seconds) {
       @cradles[cradle].growth = 0
     }
   }
@@ -143,7 +142,7 @@ fn World.bury_the_old(edit self) {
 }
 
 fn World.add_chore(edit self, job: Job, spot: Vec2) {
-  @colony.add_chore(Site { room: nest.room_at(spot), job }, Chore { spot })
+  @colony.add_chore(Site { room: nest.room_at(spot), job }, Chore { spot, since: @time })
 }
 
 // The galleries crumble, and seeds fall in the meadow.

@@ -38,8 +38,8 @@ test "generations later, the young still nurse and the old still forage, and som
   var world = World.new(each(1, 2))
   world.run(800)
   expect world.ants.all(ant => ant.serial > founders)
-  expect 750 < world.ants.size < 1000
-  expect 100 < world.ants.count(ant => ant.occupation is none) < 350
+  expect 600 < world.ants.size < 850
+  expect 80 < world.ants.count(ant => ant.occupation is none) < 290
   for k in 1..Job.all.size {
     expect average_age(world, Job.all[k]) > average_age(world, Job.all[k - 1]) + 6
   }
