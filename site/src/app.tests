@@ -2,7 +2,8 @@
 // a test can build the same world and knows where everything in it should be drawn.
 import shading { Vec2, direction, vec2 }
 import test_tabs { BrowserTab, TestColor, css, open_blank_tab, open_tab, wait }
-import ./art/lens { Lens }
+import ./art/lens { Lens, bend }
+import ./art/props
 import ./life/ant { Ant }
 import ./life/nest { Ring }
 import ./life/world { World }
@@ -74,9 +75,14 @@ test "each ant is drawn where she is, in the color of her job, and the queen is 
   expect queen.b > queen.r > queen.g + 20
 }
 
-// The first of these places that no ant is standing on.
+// The first of these places that no ant is standing on, and no second thing lies across.
 fn uncovered(world: World, places: [Vec2]) -> Vec2 {
-  clear = places.first_where(at => world.ants.all(ant => (ant.body.at - at).length() > 1.4))
+  things = props.all(world)
+  clear = places.first_where(at => {
+    world.ants.all(ant => (ant.body.at - at).length() > 1.4)
+      and things.count(thing => (thing.at - bend(at)).length() < 0.9) <= 1
+  })
+
   clear else panic("ants cover them all")
 }
 

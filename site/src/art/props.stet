@@ -8,7 +8,7 @@ import ../life/ant { Ant }
 import ../life/brood { Cradle, most_hunger }
 import ../life/traces { Trace }
 import ../life/world { World }
-import ../rules/colony { Chore, Task }
+import ../rules/colony { Chore, Site, Task }
 import ../rules/jobs { Job }
 import ./ground { sunward }
 import ./lens { bend }
@@ -28,18 +28,26 @@ pub data Prop {
 
 pub fn all(world: World) -> List<Prop> {
   var props = world.cradles.filter_map(cradle => of_cradle(cradle, F32(world.time)))
-  for call in world.calls() {
-    for chore in world.colony.backlog(call.site).waiting {
-      if of_chore(call.site.job, chore, world.time) is some(prop) { props.push(prop) }
-    }
-  }
+  props.append(waiting(world, :milling) + waiting(world, :foraging))
+  props.append(world.traces.map(of_trace))
+  props.append(waiting(world, :building))
 
   for id, worker in world.colony.workers {
     task = worker.task else continue
     if of_task(task, world.ants[id], world.time) is some(prop) { props.push(prop) }
   }
 
-  props + world.traces.map(of_trace)
+  props
+}
+
+fn waiting(world: World, job: Job) -> List<Prop> {
+  var props = List<Prop>()
+  for room in 0..colony.room_count {
+    chores = world.colony.backlog(Site { room, job }).waiting
+    props.append(chores.filter_map(chore => of_chore(job, chore, world.time)))
+  }
+
+  props
 }
 
 // A number from 0.0 to 1.0 that gives the thing at a spot its own look.
@@ -69,6 +77,8 @@ fn of_chore(job: Job, chore: Chore, time: F64) -> Prop? {
     :milling | :foraging => seed(chore.spot)
   }
 
+  if chore.is_rubble { prop.radii *= 1.6 }
+
   // What has just fallen is still in the air, and looks larger.
   if job != :milling {
     prop.radii *= 1 + saturate(1 - F32(time - chore.since) * 3).powi(2)
@@ -82,6 +92,7 @@ fn of_task(task: Task, ant: Ant, time: F64) -> Prop? {
   var prop = try of_chore(task.site.job, task.chore, time)
   if ant.doing != :carrying { return prop }
   if task.site.job == :milling { prop = loaf(task.chore.spot) }
+  if task.site.job == :building { prop = clod(task.chore.spot) }
   Prop {
     ..prop,
     at: bend(ant.body.at) + direction(ant.body.heading) * 1.1,

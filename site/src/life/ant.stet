@@ -11,7 +11,7 @@ pub const day_seconds: F32 = 6
 pub const longest_life = 66
 
 // From this day on, an ant who has foraged counts as a veteran.
-pub const old_age: F32 = 36
+pub const old_age: F32 = 33
 
 // She keeps a job's color for this many seconds after finishing, in case she takes more of it.
 const lingering: F32 = 7
@@ -54,7 +54,7 @@ pub fn Ant.new(edit rng: Rng, serial: Int, at: Vec2, age: F32) -> Ant {
 
 // The least and the most that a ceiling can be. Few ants go back to nursing gladly.
 table reluctance(job: Job) -> (F32, F32) {
-  :nursing => (70, 440)
+  :nursing => (110, 340)
   else     => (40, 80)
 }
 
@@ -68,19 +68,23 @@ pub fn habits_for(edit rng: Rng, keen_on: Job) -> Habits {
 }
 
 // Age gives her no job. It only moves the place where she waits, and so the needs that she meets.
-pub fn haunt_at(age: F32) -> F32 { min(10 + age * 0.93, 53) }
+pub fn haunt_at(age: F32) -> F32 { min(10 + age * 1.05, 53) }
 
 // Returns whether she has begun a new day.
 pub fn Ant.grow_older(edit self, seconds: F32) -> Bool {
   day = @age.floor()
   @age += seconds / day_seconds
   @haunt = mix(@haunt, haunt_at(@age), seconds / 20)
-  @seconds_off_work = if @doing == :idling { @seconds_off_work + seconds } else { 0 }
-  if @seconds_off_work > lingering { @take_up(none) }
   @age.floor() > day
 }
 
+pub fn Ant.spend_idle(edit self, seconds: F32) {
+  @seconds_off_work += seconds
+  if @seconds_off_work > lingering { @take_up(none) }
+}
+
 pub fn Ant.take_up(edit self, job: Job?) {
+  @seconds_off_work = 0
   if job == @occupation { return }
   @occupation = job
   @career.push(Stint { day: @age, job })

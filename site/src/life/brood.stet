@@ -5,7 +5,7 @@ import ./nest { Ring, between }
 
 const cradles_per_room = 28
 const growing_seconds: F32 = 68
-const feeds_a_second: F32 = 0.15
+const feeds_a_second: F32 = 0.17
 
 // Turning by this much each time packs things evenly, as in a sunflower.
 pub const golden_angle: F32 = 2.39996
@@ -45,4 +45,4 @@ pub fn Cradle.grow(edit self, seconds: F32) -> Bool {
 }
 
 // The chance each second that the queen fills an empty cradle. She lays faster when there's bread.
-pub fn laying_rate(loaves: Int) -> F32 { 0.02 + (F32(loaves) / 820).powi(2) }
+pub fn laying_rate(loaves: Int) -> F32 { 0.02 + (F32(loaves) / 760).powi(2) }

@@ -50,6 +50,7 @@ fn walk(edit ant: Ant, hurry: F32, seconds: F32) -> Bool {
 // ## Between jobs
 
 fn idle(edit ant: Ant, edit rng: Rng, seconds: F32) {
+  ant.spend_idle(seconds)
   if not walk(edit ant, 0.7, seconds) { return }
 
   // If she's jostled, she stays where she's put.
@@ -59,10 +60,15 @@ fn idle(edit ant: Ant, edit rng: Rng, seconds: F32) {
 }
 
 // She picks somewhere nearby in her haunt to stand for a while.
-pub fn stroll(edit ant: Ant, edit rng: Rng) {
+fn stroll(edit ant: Ant, edit rng: Rng) {
   angle = polar(ant.body.at).angle + between(edit rng, -7, 7) / ant.haunt
   ant.goal = nest.on_floor(direction(angle) * (ant.haunt + between(edit rng, -2.5, 2.5)))
   (ant.doing, ant.pause) = (:idling, between(edit rng, 1, 9))
+}
+
+// She drops what she's doing, and takes a moment to collect herself.
+pub fn startle(edit ant: Ant) {
+  (ant.doing, ant.goal, ant.pause, ant.next_sniff) = (:idling, ant.body.at, 1, 1.5)
 }
 
 // She turns to the need that's strongest for her, and the ledger decides whether it's strong
@@ -70,7 +76,9 @@ pub fn stroll(edit ant: Ant, edit rng: Rng) {
 fn sniff(edit ant: Ant, id: Size, edit colony: Colony, calls: [Call], edit rng: Rng, seconds: F32) {
   ant.next_sniff -= seconds
   if ant.next_sniff > 0 { return }
-  ant.next_sniff = between(edit rng, 0.5, 1.5)
+
+  // The longer she has had nothing to do, the more she dozes.
+  ant.next_sniff = between(edit rng, 0.5, 1.5) * min(1 + ant.seconds_off_work / 5, 4)
 
   call = calls.max_by(call => pull_of(ant, call, id, colony)) else return
   if colony.offer(id, call.site, call.distance(ant.body.at))
@@ -115,14 +123,17 @@ fn work(edit ant: Ant, task: Task, edit rng: Rng, seconds: F32) -> Bool {
 }
 
 // Where she takes what she has picked up. A seed goes to the granary, bread is stacked by the inner
-// wall, and a clod is pressed back into a wall.
+// wall, a clod is pressed back into a wall, and rubble is dumped outside.
 fn destination(task: Task, edit rng: Rng) -> Vec2? {
   angle = polar(task.chore.spot).angle
   ring = nest.ring_of(task.site.room)
   match task.site.job {
     :nursing => none
+    :building if task.chore.is_rubble => {
+      nest.scatter(edit rng, direction(Ring.meadow.tunnels().snap(angle)) * (nest.rim + 6), 4)
+    }
     :building => {
-      side: F32 = if ring == :royal or rng.chance(0.5) { 1 } else { -1 }
+      side: F32 = if rng.chance(0.5) { 1 } else { -1 }
       wall = ring.middle + ring.half_width * side
       nest.on_floor(direction(angle + between(edit rng, -3, 3) / wall) * wall)
     }

@@ -11,15 +11,20 @@ const stride: F32 = 3
 // `gait` is the angle that her legs have reached in their cycle.
 pub data Body { at: Vec2, heading: F32, gait: F32 = 0 }
 
-// She turns toward the next stretch of the way, and slows down until she faces it. `veer` is an
-// angle by which she strays from the straight line.
+// `veer` is an angle by which she strays from the straight line.
 pub fn Body.walk(edit self, goal: Vec2, distance: F32, veer: F32) {
-  ahead = waypoint(@at, goal) - @at
+  step = @step_toward(waypoint(@at, goal), distance, veer)
+  @shove(step)
+}
+
+// Turns her toward a place, and returns the step that she takes. It's short until she faces there.
+pub fn Body.step_toward(edit self, place: Vec2, distance: F32, veer: F32) -> Vec2 {
+  ahead = place - @at
   turn = turn_between(@heading, ahead.y.atan2(ahead.x) + veer)
   most_turn = distance * 1.6
   @heading = turn_between(0, @heading + clamp(turn, -most_turn, most_turn))
   @gait = turn_between(0, @gait + distance * 4.5)
-  @shove(direction(@heading) * (distance * clamp(1.25 - turn.abs(), 0.1, 1)))
+  direction(@heading) * (distance * clamp(1.25 - turn.abs(), 0.1, 1))
 }
 
 // Moves her by a short step, and slides her along any wall that's in the way.

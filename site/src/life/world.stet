@@ -1,11 +1,12 @@
 // The whole world, and how it moves on. Nothing here draws.
 import random { Rng }
 import shading { Vec2, direction }
-import ../rules/colony { Chore, Colony, Site }
+import ../rules/colony { Chore, Colony, RoomId, Site }
 import ../rules/jobs { Job }
 import ./ant { Ant }
 import ./brood { Cradle }
 import ./crowd
+import ./dish { Captive }
 import ./nest { Ring, between }
 import ./routine { Call, Deed }
 import ./traces { Trace }
@@ -14,12 +15,18 @@ import ./traces { Trace }
 pub const longest_step: F32 = 0.1
 
 const founders = 720
-const settling_seconds: F32 = 10
+const settling_seconds: F32 = 15
 const clods_a_second = 17.0
-const seeds_a_second = 10.0
+const seeds_a_second = 9.0
 
 // The weather adds nothing to a site that has this much waiting.
 const most_neglect = 25
+
+// The viewer can spill no more seeds in a room that has this many waiting.
+const most_spilled = 500
+
+// A chamber can be used again once it has only this much rubble left.
+const passable_rubble = 60
 
 // Each ant has the same index in `ants` as in the colony's workers.
 pub type World {
@@ -27,7 +34,10 @@ pub type World {
   pub readonly ants: List<Ant> = [],
   pub readonly cradles: List<Cradle>,
   pub readonly traces: List<Trace> = [],
+  pub readonly captives: List<Captive> = [],
   pub readonly time: F64 = 0,
+  // The rubble that has yet to be carried out of each room.
+  rubble: List<Int> = List.filled(colony.room_count, 0),
   next_serial: Int = 1,
   rng: Rng,
 }
@@ -38,6 +48,7 @@ pub fn World.new(seed: Int) -> World {
   var world = World { cradles: brood.cradles(edit rng), rng }
   for k in 0..founders { world.add_founder(F32(k) / founders * 58) }
   for _ in 0..200 { world.litter(:granary, :milling) }
+  for _ in 0..120 { world.litter(:meadow, :foraging) }
   world.run(settling_seconds)
   world
 }
@@ -53,12 +64,19 @@ fn World.add_founder(edit self, age: F32) {
   ring = nest.ring_at(ant.haunt_at(age))
   at = nest.random_spot(edit @rng, ring.random_room(edit @rng))
   @add_ant(at, age, usual_job(ring))
+  @ants[@ants.size - 1].has_foraged = ring == :meadow
 }
 
 fn World.add_ant(edit self, at: Vec2, age: F32, keen_on: Job) {
   @ants.push(Ant.new(edit @rng, @next_serial, at, age))
   @colony.add_worker(ant.habits_for(edit @rng, keen_on))
   @next_serial += 1
+}
+
+// The last ant takes over her id.
+fn World.remove_ant(edit self, id: Size) -> Ant {
+  @colony.remove_worker(id)
+  @ants.swap_remove(id)
 }
 
 // Lets any length of time pass.
@@ -75,6 +93,7 @@ fn World.step(edit self, seconds: F32) {
   @move_ants(seconds)
   @jostle(seconds)
   @bury_the_old()
+  dish.step(edit @captives, edit @rng, seconds)
 }
 
 fn World.move_ants(edit self, seconds: F32) {
@@ -95,13 +114,14 @@ fn World.jostle(edit self, seconds: F32) {
   }
 }
 
-// Every site that has work waiting.
+// Every site that has work waiting, apart from what's under rubble.
 pub fn World.calls(self) -> List<Call> {
   var calls = List<Call>()
   for room in 0..colony.room_count {
+    is_buried = @is_buried(room)
     for job in Job.all {
       site = Site { room, job }
-      if @colony.backlog(site).waiting.is_empty() { continue }
+      if @colony.backlog(site).waiting.is_empty() or (is_buried and job != :building) { continue }
       calls.push(Call { site, from: nest.room_center(room) })
     }
   }
@@ -112,14 +132,18 @@ pub fn World.calls(self) -> List<Call> {
 fn World.take_effect(edit self, deed: Deed) {
   match deed.task.site.job {
     :nursing => if deed.task.chore.cradle is some(cradle) { @cradles[cradle].hunger -= 1 }
-    :building => @traces.push(Trace { kind: :patch, at: deed.at })
+    :building => {
+      if deed.task.chore.is_rubble { @rubble[deed.task.site.room] -= 1 }
+      @traces.push(Trace { kind: :patch, at: deed.at })
+    }
     :milling => @traces.push(Trace { kind: :loaf, at: deed.at })
     :foraging => @add_chore(:milling, deed.at)
   }
 }
 
 fn World.raise_brood(edit self, seconds: F32) {
-  laying_rate = brood.laying_rate(@traces.count(trace => trace.kind == :loaf))
+  loaves = @traces.count(trace => trace.kind == :loaf)
+  laying_rate: F32 = if @is_buried(Ring.royal.first_room) { 0 } else { brood.laying_rate(loaves) }
   for cradle in 0..@cradles.size {
     spot = @cradles[cradle].at
     if @cradles[cradle].cries(edit @rng, seconds) {
@@ -135,9 +159,7 @@ fn World.raise_brood(edit self, seconds: F32) {
 
 fn World.bury_the_old(edit self) {
   for id in reverse 0..@ants.size {
-    if @ants[id].age < @ants[id].lifespan { continue }
-    _ = @ants.swap_remove(id)
-    @colony.remove_worker(id)
+    if @ants[id].age >= @ants[id].lifespan { _ = @remove_ant(id) }
   }
 }
 
@@ -159,3 +181,59 @@ fn World.litter(edit self, ring: Ring, job: Job) {
 
 // A whole number whose average is `expected`.
 fn times(edit rng: Rng, expected: F64) -> Int { (expected + rng.float()).floor().to_int_clamped() }
+
+// ## Meddling
+
+// Lifts each ant who's chosen into the dish. What she was doing is left for someone else.
+pub fn World.scoop(edit self, is_chosen: fn(Ant) -> Bool) {
+  for id in reverse 0..@ants.size {
+    if not is_chosen(@ants[id]) { continue }
+    habits = copy @colony.workers[id].habits
+    ant = @remove_ant(id)
+    @captives.push(dish.capture(edit @rng, ant, habits))
+  }
+}
+
+// Puts up to `count` captives back, around a place.
+pub fn World.pour(edit self, at: Vec2, count: Int) {
+  for _ in 0..count {
+    var captive = @captives.pop() else return
+    captive.ant.body.at = nest.on_floor(nest.scatter(edit @rng, at, 4))
+    routine.startle(edit captive.ant)
+    @ants.push(captive.ant)
+    @colony.add_worker(captive.habits)
+  }
+}
+
+pub fn World.spill(edit self, at: Vec2, count: Int) {
+  for _ in 0..count {
+    spread = between(edit @rng, 2, 5.5)
+    spot = nest.on_floor(nest.scatter(edit @rng, at, spread))
+    waiting = @colony.backlog(Site { room: nest.room_at(spot), job: :foraging }).waiting.size
+    if waiting < most_spilled { @add_chore(:foraging, spot) }
+  }
+}
+
+pub fn World.can_collapse(self, room: RoomId) -> Bool {
+  nest.ring_of(room) != :meadow and not @is_buried(room)
+}
+
+// Fills a chamber with rubble. Nothing else can be done there until it has been dug out.
+pub fn World.collapse(edit self, room: RoomId) {
+  if not @can_collapse(room) { return }
+  for id in 0..@ants.size {
+    if @colony.workers[id].task?.site.room != room { continue }
+    @colony.abandon(id)
+    routine.startle(edit @ants[id])
+  }
+
+  // The oldest chores are taken first, so in this order the heap is cleared from its edges inward.
+  count = if nest.ring_of(room) == :nursery { 300 } else { 220 }
+  @rubble[room] += count
+  spots = List.filled_by(count, _ => nest.random_spot(edit @rng, room))
+  for spot in spots.sorted_by(spot => -(spot - nest.room_center(room)).length()) {
+    @colony.add_chore(Site { room, job: :building }, Chore { spot, since: @time, is_rubble: true })
+  }
+}
+
+pub fn World.is_buried(self, room: RoomId) -> Bool { @rubble[room] > passable_rubble }

@@ -11,14 +11,23 @@ test "each job is mostly done in its own ring" {
   expect share_in(world, :foraging, :meadow) > 0.5
 }
 
+fn expect_in_order(world: World) {
+  expect world.ants.size == world.colony.workers.size
+  for id, ant in world.ants {
+    task = world.colony.workers[id].task
+    expect nest.polar(ant.body.at).clearance() > 0
+    expect (ant.doing == :idling) == (task is none)
+    expect task is none or ant.occupation == task?.site.job
+  }
+
+  expect backlog_of(world, :nursing) == world.cradles.sum(cradle => Int(cradle.hunger))
+}
+
 test "no ant is ever inside a wall, and an ant is busy just when the ledger says so" {
   var world = World.new(2)
   for _ in 0..200 {
     world.run(longest_step)
-    for id, ant in world.ants {
-      expect nest.polar(ant.body.at).clearance() > 0
-      expect (ant.doing == :idling) == (world.colony.workers[id].task is none)
-    }
+    expect_in_order(world)
   }
 }
 
@@ -52,3 +61,101 @@ test "the nursing backlog is exactly the feeds that the brood are waiting for" {
     expect backlog_of(world, :nursing) == world.cradles.sum(cradle => Int(cradle.hunger))
   }
 }
+
+// ## Meddling
+
+fn working_at(world: World, job: Job) -> Int { world.ants.count(ant => ant.occupation == job) }
+
+fn young_again(world: World) -> Int { world.ants.count(ant => ant.is_young_again()) }
+
+test "without nurses, reserves and then old foragers fill the nursery, and later they leave it" {
+  set_time_limit(2m)
+  var world = World.new(1)
+  world.run(F32(each(0, 400)))
+  idle = world.ants.count(ant => ant.occupation is none)
+  expect young_again(world) == 0
+
+  world.scoop(ant => ant.occupation == :nursing)
+  expect working_at(world, :nursing) == 0
+  world.run(25)
+  expect working_at(world, :nursing) > 140 and young_again(world) >= 15
+  expect world.ants.count(ant => ant.occupation is none) < idle / 2
+
+  world.run(150)
+  expect working_at(world, :nursing) > 120 and young_again(world) < 3
+}
+
+test "a spill recruits foragers, and then makes work for millers" {
+  var world = World.new(1)
+  world.run(30)
+  (foragers, millers) = (working_at(world, :foraging), working_at(world, :milling))
+  world.spill(direction(0) * 70, 300)
+  world.run(12)
+  expect working_at(world, :foraging) > foragers + 100
+  world.run(25)
+  expect working_at(world, :milling) > millers + 40
+}
+
+test "a collapsed chamber is out of use until builders have dug it out" {
+  var world = World.new(1)
+  (room, builders) = (each(0, 2, 10, 25), working_at(world, :building))
+  world.collapse(room)
+  world.run(8)
+  expect world.is_buried(room) and working_at(world, :building) > builders + 60
+  for worker in world.colony.workers {
+    if worker.task is some(task) and task.site.room == room { expect task.site.job == :building }
+  }
+
+  world.run(60)
+  expect not world.is_buried(room)
+}
+
+test "the meadow has no roof to collapse" {
+  var world = World.new(1)
+  clods = backlog_of(world, :building)
+  world.collapse(Ring.meadow.first_room)
+  expect backlog_of(world, :building) == clods
+}
+
+test "an ant who's put back has the habits that she was taken with" {
+  var world = World.new(1)
+  (serial, habits) = (world.ants[7].serial, copy world.colony.workers[7].habits)
+  world.scoop(ant => ant.serial == serial)
+  world.pour(direction(1) * 60, 10)
+  id = world.ants.find_where(ant => ant.serial == serial) else panic("she's missing")
+  expect world.colony.workers[id].habits == habits and world.captives.is_empty()
+  expect (world.ants[id].body.at - direction(1) * 60).length() <= 4
+}
+
+test "a nest that loses every worker comes back" {
+  set_time_limit(2m)
+  var world = World.new(1)
+  world.scoop(_ => true)
+  world.collapse(Ring.royal.first_room)
+  world.run(600)
+  expect world.ants.size > 400 and world.captives.is_empty()
+}
+
+type Meddling = scoop(i8, i8) | pour(i8, i8) | spill(i8, i8) | collapse(RoomId) | wait
+type Meddlings = List<Meddling> where it.size <= 12
+
+test "the nest stays in order whatever the viewer does" (meddlings: Meddlings) {
+  set_time_limit(2m)
+  var world = World.new(4)
+  for meddling in meddlings {
+    population = world.ants.size + world.captives.size
+    match meddling {
+      :scoop(x, y) => world.scoop(ant => (ant.body.at - place(x, y)).length() < 15)
+      :pour(x, y) => world.pour(place(x, y), 50)
+      :spill(x, y) => world.spill(place(x, y), 200)
+      :collapse(room) => world.collapse(room)
+      :wait => {}
+    }
+
+    expect world.ants.size + world.captives.size == population
+    world.run(1)
+    expect_in_order(world)
+  }
+}
+
+fn place(x: i8, y: i8) -> Vec2 { Vec2 { x: F32(x), y: F32(y) } * 0.6 }

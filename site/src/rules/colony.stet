@@ -16,7 +16,7 @@ fn Site.index(self) -> Int { @room * 4 + Int(@job) }
 
 // One unit of work: a larva to feed, a clod to clear, a seed to mill or a seed to fetch. A feed
 // says which `cradle` asked for it. It has waited `since` this many seconds into the world's life.
-pub data Chore { spot: Vec2, since: F64 = 0, cradle: Size? = none }
+pub data Chore { spot: Vec2, since: F64 = 0, cradle: Size? = none, is_rubble: Bool = false }
 
 pub data Task { site: Site, chore: Chore }
 

@@ -28,7 +28,7 @@ pub fn Habits.threshold(self, job: Job) -> Threshold { @by_job[Int(job)].thresho
 
 pub fn Habits.ceiling(self, job: Job) -> Threshold { @by_job[Int(job)].ceiling }
 
-// Each unit of work takes a third off her threshold for that job.
+// Each unit of work halves her threshold for that job.
 pub fn Habits.practice(edit self, job: Job) {
   claim @threshold(job) < (old self).threshold(job) or @threshold(job) == keenest
   claim every other: Job {
@@ -36,7 +36,7 @@ pub fn Habits.practice(edit self, job: Job) {
   }
 
   edit habit = @by_job[Int(job)]
-  habit.threshold = max(habit.threshold * 2 / 3, keenest)
+  habit.threshold = max(habit.threshold / 2, keenest)
 }
 
 // A day passes, and every habit fades a little.
@@ -46,6 +46,6 @@ pub fn Habits.fade(edit self) {
   }
 
   for edit habit in @by_job {
-    habit.threshold = min(habit.threshold + habit.threshold / 6, habit.ceiling)
+    habit.threshold = min(habit.threshold + habit.threshold / 3, habit.ceiling)
   }
 }

@@ -1,0 +1,37 @@
+// The dish that scooped ants are kept in. Places in it are measured from its own middle.
+import random { Rng }
+import shading { Vec2 }
+import ../rules/habits { Habits }
+import ./ant { Ant }
+import ./nest
+
+pub const radius: F32 = 12
+
+// She keeps her habits for when she's put back. She was lifted `from` a place in the nest, this
+// many `seconds` ago.
+pub data Captive { ant: Ant, habits: Habits, from: Vec2, seconds: F32 = 0 }
+
+pub fn capture(edit rng: Rng, take ant: Ant, habits: Habits) -> Captive {
+  from = ant.body.at
+  ant.doing = :idling
+  ant.body.at = nest.scatter(edit rng, Vec2.zero(), radius - 1.5)
+  ant.goal = ant.body.at
+  Captive { ant, habits, from }
+}
+
+// Captives mill about, grow older and die, as they would anywhere.
+pub fn step(edit captives: List<Captive>, edit rng: Rng, seconds: F32) {
+  for edit captive in captives {
+    edit ant = captive.ant
+    captive.seconds += seconds
+    if ant.grow_older(seconds) { captive.habits.fade() }
+    if (ant.goal - ant.body.at).length() < 1.1 {
+      ant.goal = nest.scatter(edit rng, Vec2.zero(), radius - 1.5)
+    }
+
+    stride = ant.body.step_toward(ant.goal, seconds * 2.5, 0)
+    ant.body.at += stride
+  }
+
+  captives.retain(captive => captive.ant.age < captive.ant.lifespan)
+}
