@@ -1,9 +1,10 @@
-// The page: a canvas that fills the window.
+// The page: a canvas that fills the window, and the panels that lie over it.
 import browser
 import gpu
 import graphics
 import shading { vec2 }
 import ./art/scene
+import ./controls { Dish, Toolbox }
 import ./session
 
 var screen: HTMLCanvasElement? = none
@@ -36,18 +37,41 @@ task play {
     session.resize(vec2(F32(canvas.client_width), F32(canvas.client_height)))
 
     // The first frame has no earlier one to build on, and is drawn as if long after it.
-    scene.draw(canvas, session.world, session.lens, if is_first { 60 } else { seconds })
+    scene.draw(
+      canvas,
+      session.world,
+      session.lens,
+      session.current_overlay(),
+      if is_first { 60 } else { seconds },
+    )
     is_first = false
   }
 }
 
 view Page() {
-  <main>
+  <main class="dark">
     <canvas
       role="img"
-      aria-label="An ant nest, seen from above"
+      aria-label="An ant nest, seen from above. Nurses, builders, millers and foragers form four rings around the queen."
       on.mount={@screen = element}
+      on.pointerdown={session.press(event)}
+      on.pointermove={session.move(event)}
+      on.pointerup={session.lift(event)}
+      on.pointercancel={session.cancel(event)}
+      on.pointerleave={session.leave()}
     ></canvas>
-    if @has_gpu == false { <p>"This page needs WebGPU."</p> }
+    <header>
+      <h1>"Growing Young Again"</h1>
+      <p>
+        "Nobody assigns the work here. Each ant answers the needs that she meets, and drifts outward as she ages."
+      </p>
+    </header>
+    <div id="stage">
+      if @has_gpu == false { <p class="alert">"This page needs WebGPU."</p> }
+    </div>
+    <aside class="controls">
+      <Toolbox/>
+    </aside>
+    <Dish/>
   </main>
 }

@@ -1,22 +1,37 @@
 // What part of the world the window shows, and how the nest's plan is bent for the picture.
 import shading { Camera2d, Vec2, sin, vec2 }
 
-// The shorter side of the window shows this much of the world, until the viewer zooms in.
-const whole_span: F32 = 122
+// The stage shows this much of the world, until the viewer zooms in.
+const whole_span: F32 = 118
 
-// `window` is the canvas's size in CSS pixels, and `center` is the place in the middle of it.
-pub data Lens { window: Vec2 = vec2(1, 1), center: Vec2 = Vec2.zero(), zoom: F32 = 1 }
+// A square of the window, in CSS pixels.
+pub data Patch { center: Vec2 = Vec2.zero(), size: F32 = 1 }
 
-// The width of one CSS pixel, in the world's units.
-pub fn Lens.pixel(self) -> F32 { whole_span / max(min(@window.x, @window.y), 1) / @zoom }
-
-pub fn Lens.camera(self) -> Camera2d {
-  size = @window * @pixel()
-  Camera2d { top_left: @center - size / 2, size }
+// The largest square that's in the middle of a box.
+pub fn Patch.of(top_left: Vec2, size: Vec2) -> Patch {
+  Patch { center: top_left + size / 2, size: max(min(size.x, size.y), 1) }
 }
 
+// `window` is the canvas's size in CSS pixels. The `stage` is the part that no panel covers, and
+// `center` is what's drawn in the middle of that.
+pub data Lens {
+  window: Vec2 = vec2(1, 1),
+  stage: Patch = Patch {},
+  center: Vec2 = Vec2.zero(),
+  zoom: F32 = 1,
+}
+
+// The width of one CSS pixel, in the world's units.
+pub fn Lens.pixel(self) -> F32 { whole_span / @stage.size / @zoom }
+
+pub fn Lens.camera(self) -> Camera2d {
+  Camera2d { top_left: @drawn_under(Vec2.zero()), size: @window * @pixel() }
+}
+
+pub fn Lens.drawn_under(self, point: Vec2) -> Vec2 { @center + (point - @stage.center) * @pixel() }
+
 // The place in the plan that's drawn at a point of the window.
-pub fn Lens.place_under(self, point: Vec2) -> Vec2 { unbend(@camera().top_left + point * @pixel()) }
+pub fn Lens.place_under(self, point: Vec2) -> Vec2 { unbend(@drawn_under(point)) }
 
 pub fn Lens.point_of(self, place: Vec2) -> Vec2 { (bend(place) - @camera().top_left) / @pixel() }
 
@@ -34,7 +49,7 @@ fn sway(at: Vec2) -> Vec2 {
 }
 
 test "the place under a point is drawn at that point" (x: u8, y: u8) {
-  lens = Lens { window: vec2(800, 600), center: vec2(5, -9), zoom: 1.5 }
+  lens = Lens { stage: Patch.of(vec2(200, 0), vec2(500, 600)), center: vec2(5, -9), zoom: 1.5 }
   point = vec2(F32(x), F32(y)) * 3
   expect (lens.point_of(lens.place_under(point)) - point).length() < 0.5
 }

@@ -7,9 +7,9 @@ import ./nest
 
 pub const radius: F32 = 12
 
-// She keeps her habits for when she's put back. She was lifted `from` a place in the nest, this
-// many `seconds` ago.
-pub data Captive { ant: Ant, habits: Habits, from: Vec2, seconds: F32 = 0 }
+// She keeps her habits for when she's put back. As `flight` goes from 0.0 to 1.0, she's carried
+// `from` her place in the nest to the dish.
+pub data Captive { ant: Ant, habits: Habits, from: Vec2, flight: F32 = 0 }
 
 pub fn capture(edit rng: Rng, take ant: Ant, habits: Habits) -> Captive {
   from = ant.body.at
@@ -23,10 +23,10 @@ pub fn capture(edit rng: Rng, take ant: Ant, habits: Habits) -> Captive {
 pub fn step(edit captives: List<Captive>, edit rng: Rng, seconds: F32) {
   for edit captive in captives {
     edit ant = captive.ant
-    captive.seconds += seconds
     if ant.grow_older(seconds) { captive.habits.fade() }
     if (ant.goal - ant.body.at).length() < 1.1 {
-      ant.goal = nest.scatter(edit rng, Vec2.zero(), radius - 1.5)
+      nearby = nest.scatter(edit rng, ant.body.at, 6)
+      ant.goal = nearby * min((radius - 1.3) / nearby.length(), 1)
     }
 
     stride = ant.body.step_toward(ant.goal, seconds * 2.5, 0)

@@ -194,6 +194,13 @@ pub fn World.scoop(edit self, is_chosen: fn(Ant) -> Bool) {
   }
 }
 
+// The viewer's hand moves even while the world is paused, so these are the viewer's seconds.
+pub fn World.lift_captives(edit self, seconds: F32) {
+  for edit captive in @captives {
+    captive.flight = min(captive.flight + seconds * (0.9 + F32(captive.ant.serial % 8) / 10), 1)
+  }
+}
+
 // Puts up to `count` captives back, around a place.
 pub fn World.pour(edit self, at: Vec2, count: Int) {
   for _ in 0..count {

@@ -1,0 +1,35 @@
+// What belongs to the viewer and not to the nest: the dish, and the ring around the pointer.
+import math { pi }
+import shading { Vec2, mix, rgb, sin, smoothstep, white }
+import ../life/dish { Captive }
+import ./figure { Figure }
+import ./halo { Halo }
+import ./lens { Lens, Patch, bend }
+
+pub data Cursor { at: Vec2, radius: F32 }
+
+pub data Overlay { dish: Patch, cursor: Cursor? }
+
+pub fn Overlay.halos(self, lens: Lens) -> List<Halo> {
+  (center, radius) = (lens.drawn_under(@dish.center), @dish.size / 2 * lens.pixel())
+  var halos =
+    [Halo.disc(center, radius, lens.pixel(), rgb(0.008, 0.012, 0.014).opaque() * 0.93)].list()
+  if @cursor is some(cursor) {
+    halos.push(Halo.disc(bend(cursor.at), cursor.radius, lens.pixel(), white.opaque() * 0.03))
+    halos.push(Halo.ring(bend(cursor.at), cursor.radius, lens.pixel() * 1.5, white.opaque() * 0.7))
+  }
+
+  halos
+}
+
+// The dish stays the same size however far the viewer zooms. An ant who has just been scooped is
+// still on her way there, and looks larger at the top of her flight.
+pub fn Overlay.figure_of(self, captive: Captive, lens: Lens) -> Figure {
+  scale = @dish.size / 2 * lens.pixel() / dish.radius
+  flown = smoothstep(0, 1, captive.flight)
+  seat = lens.drawn_under(@dish.center) + captive.ant.body.at * scale
+  var flying = figure.of(captive.ant)
+  flying.at = bend(captive.from).mix(seat, flown)
+  flying.size *= mix(1, scale, flown) * (1 + sin(flown * pi) * 0.9)
+  flying
+}

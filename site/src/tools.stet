@@ -1,0 +1,28 @@
+// What the viewer can do to the nest with a pointer.
+import shading { Vec2 }
+import ./life/nest
+import ./life/world { World }
+
+// `reach` is the radius of the ring that's drawn around the pointer.
+pub table Tool | label: Str | key: Str | reach: F32 | hint: Str {
+  scoop        | "Scoop"    | "1"      | 6.5        | "Drag through the nest to lift ants into the dish."
+  pour         | "Pour"     | "2"      | 4          | "Tap or drag to put the dish's ants back, wherever you like."
+  spill        | "Spill"    | "3"      | 5          | "Tap or drag to spill seeds, outside the nest or in it."
+  collapse     | "Collapse" | "4"      | 6          | "Tap a chamber to bring its roof down."
+}
+
+// Nothing is put farther out than this, however wide the window is.
+const farthest: F32 = 100
+
+// A drag is passed on as a dab for each unit of its length.
+pub type Touch = tap | dab
+
+pub fn Tool.apply(self, edit world: World, place: Vec2, touch: Touch) {
+  at = place * (farthest / max(place.length(), farthest))
+  match self {
+    :scoop => world.scoop(ant => (ant.body.at - at).length() < @reach)
+    :pour => world.pour(at, if touch == :tap { 40 } else { 3 })
+    :spill => world.spill(at, if touch == :tap { 120 } else { 6 })
+    :collapse => if touch == :tap { world.collapse(nest.room_at(at)) }
+  }
+}
