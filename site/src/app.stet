@@ -3,7 +3,7 @@ import browser
 import gpu
 import graphics
 import shading { vec2 }
-import ./art/scene
+import ./art/scene { Scene }
 import ./controls { Dish, Toolbox }
 import ./session
 
@@ -26,25 +26,16 @@ task find_gpu {
 task play {
   run while @has_gpu == true and @screen is some(canvas)
 
-  var last_frame = await Window.next_frame(), is_first = true
+  var scene = Scene(), last_frame = await Window.next_frame()
   loop {
     now = await Window.next_frame()
 
     // A hidden tab gets no frames, so the gap is limited.
-    seconds = session.advance(F32(min(now - last_frame, 250.0) / 1000.0))
+    session.advance(F32(min(now - last_frame, 250.0) / 1000.0))
     last_frame = now
     graphics.resize_to_display(canvas)
     session.resize(vec2(F32(canvas.client_width), F32(canvas.client_height)))
-
-    // The first frame has no earlier one to build on, and is drawn as if long after it.
-    scene.draw(
-      canvas,
-      session.world,
-      session.lens,
-      session.current_overlay(),
-      if is_first { 60 } else { seconds },
-    )
-    is_first = false
+    scene.draw(canvas, session.world, session.lens, session.current_overlay())
   }
 }
 

@@ -1,5 +1,5 @@
 import shading { Vec2, direction }
-import test_tabs { open_tab }
+import test_tabs { open_tab, wait }
 import ./life/nest { Ring }
 import ./life/world { World }
 import ./looking { abdomen, color_at, job_of, loner, open_paused, uncovered }
@@ -61,4 +61,14 @@ test "larvae, seeds, clods and bread are drawn where they lie" {
 test "a browser without WebGPU is told so" {
   tab = open_tab("/")
   expect tab.is_visible("This page needs WebGPU.")
+}
+
+test "the nest is drawn again after the browser has taken its GPU away" {
+  set_time_limit(8m)
+  (tab, world) = (open_paused(), World.new(1))
+  tab.set_gpu_drawing(true)
+  tab.lose_gpu(missing_for: 1s)
+  wait(3s)
+  expect job_of(color_at(tab, abdomen(loner(world, :milling)))) == :milling
+  expect color_at(tab, direction(0.5) * Ring.meadow.start).r > 50
 }

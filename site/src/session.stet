@@ -19,12 +19,9 @@ var cursor: Vec2? = none
 
 // ## Each frame
 
-// Moves on by one frame, and returns how many seconds that was in the world.
-pub fn advance(seconds: F32) -> F32 {
+pub fn advance(seconds: F32) {
   @world.lift_captives(seconds)
-  if @is_paused { return 0 }
-  @world.run(seconds)
-  seconds
+  if not @is_paused { @world.run(seconds) }
 }
 
 // The style sheet decides where the nest and the dish go, by placing an element for each.

@@ -4,26 +4,41 @@ import gpu
 import graphics { Frame, RenderPass }
 import shading { black }
 import ../life/world { World }
+import ./backdrop { Backdrop }
 import ./figure { Figure }
 import ./ground
 import ./halo { Halo }
-import ./lens { Lens, unbend }
+import ./lens { Lens }
 import ./overlay { Overlay }
 import ./props { Prop }
 import ./stain
 
-// `seconds` have passed in the world since the last frame.
-pub fn draw(canvas: HTMLCanvasElement, world: World, lens: Lens, overlay: Overlay, seconds: F32) {
+// What's kept on the GPU from frame to frame. `time` is the world's, at the last frame.
+pub type Scene { backdrop: Backdrop, time: F64? = none }
+
+pub fn Scene.new() -> Scene { Scene { backdrop: Backdrop(1, 1) } }
+
+pub fn Scene.draw(
+  edit self,
+  canvas: HTMLCanvasElement,
+  world: World,
+  lens: Lens,
+  overlay: Overlay,
+) {
   var frame = Frame.new(canvas)
-  camera = lens.camera()
+  @backdrop.update(frame.width, frame.height, lens)
+
+  // The first frame has no earlier one to build on, and is drawn as if long after it.
+  stains = stain.update(edit frame, world.ants, F32(world.time - (@time else -60)))
+  @time = world.time
+
+  (camera, time, backdrop) = (lens.camera(), F32(world.time), @backdrop.texture)
   blur = camera.size.y / F32(frame.height)
-  time = F32(world.time)
-  stains = stain.update(edit frame, world.ants, seconds)
   frame.render_to_screen(black, (edit pass) => {
     pass.camera = camera
     pass.fill(pixel => {
-      at = pixel.position_2d()
-      ground.color_at(unbend(at), stain.light_at(stains, at), blur, time)
+      (at, texel) = (pixel.position_2d(), backdrop.load(pixel.column(), pixel.row()))
+      texel.rgb() * ground.dapple(at, time) + stain.light_at(stains, at) * texel.a
     })
 
     draw_figures(edit pass, [figure.queen(time)], blur)

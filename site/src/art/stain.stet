@@ -19,7 +19,10 @@ pub fn update(edit frame: Frame, ants: [Ant], seconds: F32) -> Texture {
   var blots = List<Blot>()
   for ant in ants {
     if ant.occupation is none { continue }
-    blots.push(Blot { at: bend(ant.body.at), color: colors.of(ant.occupation) * (1 - kept) })
+
+    // The stain is a deeper shade than the ants, so that they stand out on it.
+    deep = colors.of(ant.occupation).map(channel => channel.pow(1.5))
+    blots.push(Blot { at: bend(ant.body.at), color: deep * (1 - kept) })
   }
 
   frame.render_to_persistent_texture(0, texels, texels, (edit pass, before) => {
@@ -37,5 +40,5 @@ pub fn update(edit frame: Frame, ants: [Ant], seconds: F32) -> Texture {
 // The light that the stain adds at a place in the picture. It levels off where ants crowd.
 pub fn light_at(stain: Texture, at: Vec2) -> Rgb {
   ink = stain.sample(at / (half_span * 2) + 0.5).rgb()
-  ink * (0.42 / (1 + max(max(ink.r, ink.g), ink.b) * 2.9))
+  ink * (0.46 / (1 + max(max(ink.r, ink.g), ink.b) * 2.9))
 }
