@@ -50,6 +50,36 @@ aside {
   border-radius: 14px;
 }
 
+/* The census. art/colors.stet has the same colors, for the ants. */
+
+.job-nursing { --job: #ff6b9d; }
+.job-building { --job: #45e8ae; }
+.job-milling { --job: #ffb52b; }
+.job-foraging { --job: #66a8ff; }
+.job-idle { --job: #8f8782; }
+
+.census { grid-area: census; align-self: end; gap: 0.9rem; }
+h2 { margin-bottom: 0.3rem; font: 600 0.8rem var(--font-sans); }
+
+.news { min-height: 2lh; font: italic 1.1rem/1.3 var(--font-heading); transition: color 1s; }
+.news.headline { color: #ff9cbd; }
+
+.legend { display: grid; gap: 0.15rem; margin: 0; padding: 0; list-style: none; font-variant-numeric: tabular-nums; }
+.legend li { display: flex; align-items: baseline; gap: 0.5rem; margin: 0; }
+.legend li::before { content: ""; width: 0.65rem; height: 0.65rem; background: var(--job); border-radius: 50%; }
+.legend span { flex: 1; }
+.legend small, .axis { font-size: 0.75rem; color: var(--faint); }
+.legend b { min-width: 2rem; text-align: end; color: var(--job); }
+
+.bars { display: flex; gap: 2px; height: min(6rem, 11dvh); }
+.bars div { display: flex; flex: 1; flex-direction: column-reverse; }
+.bars i { background: var(--job); transition: height 0.25s linear; }
+.bars .job-idle, .timeline .job-idle { opacity: 0.5; }
+.axis { display: flex; justify-content: space-between; margin-top: 0.15rem; }
+
+.timeline svg { display: block; width: 100%; height: min(4.5rem, 8dvh); background: rgb(255 255 255 / 0.04); }
+.timeline polygon { fill: var(--job); }
+
 /* Controls */
 
 .controls { grid-area: controls; align-self: start; }

@@ -5,6 +5,7 @@ import graphics
 import shading { vec2 }
 import ./art/scene { Scene }
 import ./controls { Dish, Toolbox }
+import ./panel { Panel }
 import ./session
 
 var screen: HTMLCanvasElement? = none
@@ -57,6 +58,7 @@ view Page() {
         "Nobody assigns the work here. Each ant answers the needs that she meets, and drifts outward as she ages."
       </p>
     </header>
+    <Panel/>
     <div id="stage">
       if @has_gpu == false { <p class="alert">"This page needs WebGPU."</p> }
     </div>

@@ -39,7 +39,7 @@ test "a drag scoops all along its way, and the dish shows what it caught" {
   dish = patch_of(tab, "#dish")
   samples = List.filled_by(20, k => color_under(tab, dish.center + vec2(F32(k) * 4 - 40, 0)))
   expect samples.count(color => job_of(color) == :nursing) >= 3
-  caught = tab.texts(css("figcaption"))[0].cut(' ').0.to_int() else 0
+  caught = tab.texts(css(".dish figcaption"))[0].cut(' ').0.to_int() else 0
   expect caught > 120
 }
 

@@ -4,14 +4,23 @@ import shading { Vec2, vec2 }
 import extra/gestures { Motion }
 import ./art/lens { Lens, Patch }
 import ./art/overlay { Cursor, Overlay }
+import ./life/census { Census, Tally }
 import ./life/world { World }
 import ./tools { Tool }
 
+// The timeline has this many tallies, two seconds apart, which is 30 of the ants' days.
+pub const history_length = 90
+const history_gap = 2.0
+
 pub var world = World.new(1)
+pub var latest = Census.of(@world)
+pub var history: List<Tally> = []
 pub var lens = Lens {}
 pub var is_paused = Window.matches_media("(prefers-reduced-motion: reduce)")
 pub var tool = Tool.scoop
 
+var last_tally = -history_gap
+var since_census: F32 = 0
 var pointers = gestures.Pointers.new()
 
 // Where the pointer is in the window, if it's over the canvas.
@@ -22,6 +31,19 @@ var cursor: Vec2? = none
 pub fn advance(seconds: F32) {
   @world.lift_captives(seconds)
   if not @is_paused { @world.run(seconds) }
+  keep_count(seconds)
+}
+
+// Figures that changed on every frame would be too restless to read.
+fn keep_count(seconds: F32) {
+  @since_census += seconds
+  if @since_census < 0.24 { return }
+  (@latest, @since_census) = (Census.of(@world), 0)
+
+  if @world.time < @last_tally + history_gap { return }
+  @last_tally = @world.time - @world.time % history_gap
+  @history.push(@latest.everyone)
+  if @history.size > history_length { _ = @history.remove(0) }
 }
 
 // The style sheet decides where the nest and the dish go, by placing an element for each.

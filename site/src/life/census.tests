@@ -1,0 +1,39 @@
+import shading { vec2 }
+
+test "everyone is counted once, in the band for her age" {
+  world = World.new(1)
+  census = Census.of(world)
+  expect census.everyone.total() == world.ants.size
+  expect census.by_age.sum(band => band.total()) == world.ants.size
+  expect census.by_age[2].at(:nursing)
+    == world.ants.count(ant => 8 <= ant.age < 12 and ant.occupation == :nursing)
+}
+
+test "a nest that's left alone has no news" {
+  set_time_limit(2m)
+  var world = World.new(1), quiet = 0
+  for _ in 0..100 {
+    world.run(5)
+    if Census.of(world).news() == :settled { quiet += 1 }
+  }
+
+  expect quiet >= 97
+}
+
+test "the news follows the viewer's meddling" {
+  var world = World.new(1)
+  world.spill(vec2(60, 0), 300)
+  expect Census.of(world).news() == :harvest
+
+  world.collapse(10)
+  expect Census.of(world).news() == :buried
+
+  world.scoop(ant => ant.occupation == :nursing)
+  expect Census.of(world).news() == :hungry
+
+  world.run(20)
+  expect Census.of(world).news() == :young_again
+
+  world.scoop(_ => true)
+  expect Census.of(world).news() == :deserted
+}

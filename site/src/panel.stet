@@ -1,0 +1,115 @@
+// The panel that says who is doing what.
+import ./life/census { Tally }
+import ./rules/jobs { Job }
+import ./session
+
+pub table workers_of(job: Job) -> Str {
+  :nursing  => "Nurses"
+  :building => "Builders"
+  :milling  => "Millers"
+  :foraging => "Foragers"
+}
+
+pub view Panel() {
+  <aside class="census" aria-label="Census">
+    <Bulletin/>
+    <Legend/>
+    <AgeChart/>
+    <Timeline/>
+  </aside>
+}
+
+view Bulletin() {
+  live news = session.latest.news()
+
+  <p class="news" class.headline={@news == :young_again}>
+    match @news {
+      :deserted => "The nest is deserted, but its brood will still hatch."
+      :young_again => "{session.latest.young_again} old foragers have grown young again."
+      :hungry => "The brood are crying, and it carries a long way."
+      :buried => "Whoever is near drops in to dig out the rubble."
+      :harvest => "Seeds lie thick, and draw ants out of the nest."
+      :glut => "The granary is heaped, and needs more millers."
+      :stretched => "The reserves are spent. Nearly everyone is at work."
+      :settled => "The rings are whole. See what happens when they aren't."
+    }
+  </p>
+}
+
+view Legend() {
+  <ul class="legend">
+    for job in Job.all {
+      <li class="job-{job.name}">
+        <span>{workers_of(job)}</span>
+        <small>"{session.latest.backlog(job)} to do"</small>
+        <b>"{session.latest.everyone.at(job)}"</b>
+      </li>
+    }
+    <li class="job-idle">
+      <span>"Idle"</span>
+      <b>"{session.latest.everyone.idle}"</b>
+    </li>
+  </ul>
+}
+
+// A column for each few days of age. Pink at the right-hand end is the old, nursing again.
+view AgeChart() {
+  live tallest = max(session.latest.by_age.map(band => band.total()).max() else 0, 60)
+
+  <figure class="ages">
+    <h2>"Jobs by age"</h2>
+    <div
+      class="bars"
+      role="img"
+      aria-label="The share of each job, from the youngest ants to the oldest"
+    >
+      for k, band in session.latest.by_age key k {
+        <div>
+          for job in Job.all {
+            <i class="job-{job.name}" style.height="{band.at(job) * 100 / @tallest}%"></i>
+          }
+          <i class="job-idle" style.height="{band.idle * 100 / @tallest}%"></i>
+        </div>
+      }
+    </div>
+    <p class="axis"><span>"newly hatched"</span><span>"60 days old"</span></p>
+  </figure>
+}
+
+// Each layer is drawn from the floor up to the sum of the jobs so far, and the next covers its
+// foot.
+view Timeline() {
+  live tallest = max(session.history.map(tally => tally.total()).max() else 0, 800)
+
+  <figure class="timeline">
+    <h2>"Jobs over time"</h2>
+    <svg
+      viewBox="0 0 {session.history_length - 1} {@tallest}"
+      preserveAspectRatio="none"
+      role="img"
+      aria-label="The number of ants in each job, over the last 30 days"
+    >
+      <polygon
+        class="job-idle"
+        points={outline(session.history, @tallest, tally => tally.total())}
+      />
+      for job in Job.all.reversed() {
+        <polygon
+          class="job-{job.name}"
+          points={outline(session.history, @tallest, tally => up_to(tally, job))}
+        />
+      }
+    </svg>
+    <p class="axis"><span>"30 days ago"</span><span>"now"</span></p>
+  </figure>
+}
+
+fn up_to(tally: Tally, last: Job) -> Int { Job.all[..Int(last) + 1].sum(job => tally.at(job)) }
+
+// The points of a layer, which ends at the chart's right edge.
+fn outline(history: [Tally], floor: Int, height_of: fn(Tally) -> Int) -> Text {
+  left = session.history_length - history.size
+  var points = "{left},{floor}"
+  for k, tally in history { points.add(" {left + k},{floor - height_of(tally)}") }
+  points + " {session.history_length - 1},{floor}"
+}

@@ -1,0 +1,28 @@
+import test_tabs { css }
+import ./life/world { World }
+import ./looking { open_paused }
+
+with test_tabs
+
+test "the legend counts the ants in each job, and the work that's left" {
+  set_time_limit(8m)
+  (tab, world) = (open_paused(), World.new(1))
+  counts = Job.all.map(job => "{world.ants.count(ant => ant.occupation == job)}")
+  idle = "{world.ants.count(ant => ant.occupation is none)}"
+  expect tab.texts(css(".legend span")) == ["Nurses", "Builders", "Millers", "Foragers", "Idle"]
+  expect tab.texts(css(".legend b")) == counts + [idle]
+  expect tab.texts(css(".legend small"))[0]
+    == "{world.cradles.sum(cradle => Int(cradle.hunger))} to do"
+  expect tab.has_text(css(".news"), "The rings are whole.")
+
+  // The youngest are nurses, and the oldest are foragers.
+  expect tab.bounding_box(css(".bars > :first-child .job-nursing")).height > 30
+  expect tab.bounding_box(css(".bars > :nth-child(12) .job-nursing")).height == 0
+  expect tab.bounding_box(css(".bars > :nth-child(12) .job-foraging")).height > 10
+}
+
+test "a layer of the timeline ends at its right edge" {
+  tally = census.Census.of(World.new(1)).everyone
+  expect outline([tally, tally], 800, _ => 100) == "88,800 88,700 89,700 89,800"
+  expect up_to(tally, :building) == tally.at(:nursing) + tally.at(:building)
+}
