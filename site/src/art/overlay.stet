@@ -15,7 +15,7 @@ pub fn Overlay.halos(self, lens: Lens) -> List<Halo> {
   var halos =
     [Halo.disc(center, radius, lens.pixel(), rgb(0.008, 0.012, 0.014).opaque() * 0.93)].list()
   if @cursor is some(cursor) {
-    halos.push(Halo.disc(bend(cursor.at), cursor.radius, lens.pixel(), white.opaque() * 0.03))
+    halos.push(Halo.disc(bend(cursor.at), cursor.radius, lens.pixel(), white.opaque() * 0.012))
     halos.push(Halo.ring(bend(cursor.at), cursor.radius, lens.pixel() * 1.5, white.opaque() * 0.7))
   }
 

@@ -29,7 +29,7 @@ pub data Prop {
 pub fn all(world: World) -> List<Prop> {
   var props = world.cradles.filter_map(cradle => of_cradle(cradle, F32(world.time)))
   props.append(waiting(world, :milling) + waiting(world, :foraging))
-  props.append(world.traces.map(of_trace))
+  props.append(world.traces.filter_map(of_trace))
   props.append(waiting(world, :building))
 
   for id, worker in world.colony.workers {
@@ -100,10 +100,12 @@ fn of_task(task: Task, ant: Ant, time: F64) -> Prop? {
   }
 }
 
-fn of_trace(trace: Trace) -> Prop {
+fn of_trace(trace: Trace) -> Prop? {
   whole = match trace.kind {
     :loaf => loaf(trace.at)
     :patch => clod(trace.at)
+    :remains => remains(trace.at)
+    :dust | :hatching => return none
   }
 
   Prop { ..whole, radii: whole.radii * mix(0.1, 1, saturate(trace.left * 2)) }
@@ -122,6 +124,18 @@ fn clod(spot: Vec2) -> Prop {
 
 fn loaf(spot: Vec2) -> Prop {
   Prop { at: bend(spot), angle: 0, radii: vec2(0.4, 0.4), color: rgb(0.95, 0.66, 0.3), lumps: 0.4 }
+}
+
+// An ant who has died of old age lies curled up.
+fn remains(spot: Vec2) -> Prop {
+  Prop {
+    at: bend(spot),
+    angle: quirk(spot) * tau,
+    radii: vec2(0.7, 0.28),
+    color: rgb(0.12, 0.13, 0.16),
+    curl: 0.9,
+    ribs: 1,
+  }
 }
 
 // The quad leaves room for a curl and a shadow.

@@ -11,6 +11,7 @@ import ./halo { Halo }
 import ./lens { Lens }
 import ./overlay { Overlay }
 import ./props { Prop }
+import ./signs
 import ./stain
 
 // What's kept on the GPU from frame to frame. `time` is the world's, at the last frame.
@@ -43,8 +44,9 @@ pub fn Scene.draw(
 
     draw_figures(edit pass, [figure.queen(time)], blur)
     draw_props(edit pass, props.all(world), blur)
+    draw_halos(edit pass, signs.on_ground(world))
     draw_figures(edit pass, world.ants.map(ant => figure.of(ant)), blur)
-    draw_halos(edit pass, overlay.halos(lens))
+    draw_halos(edit pass, signs.in_air(world) + overlay.halos(lens))
     draw_figures(edit pass, world.captives.map(captive => overlay.figure_of(captive, lens)), blur)
   })
 }

@@ -5,6 +5,9 @@ import shading { Vec2 }
 pub table Kind | seconds: F32 {
   loaf         | 20
   patch        | 6
+  remains      | 8
+  dust         | 3
+  hatching     | 1.2
 }
 
 // `left` falls from 1.0 to 0.0.

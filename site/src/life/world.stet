@@ -150,7 +150,11 @@ fn World.raise_brood(edit self, seconds: F32) {
       @colony.add_chore(Site { room: nest.room_at(spot), job: :nursing }, Chore { spot, cradle })
     }
 
-    if @cradles[cradle].grow(seconds) { @add_ant(spot, 0, :nursing) }
+    if @cradles[cradle].grow(seconds) {
+      @add_ant(spot, 0, :nursing)
+      @traces.push(Trace { kind: :hatching, at: spot })
+    }
+
     if @cradles[cradle].growth is none and @rng.chance(laying_rate * seconds) {
       @cradles[cradle].growth = 0
     }
@@ -159,7 +163,9 @@ fn World.raise_brood(edit self, seconds: F32) {
 
 fn World.bury_the_old(edit self) {
   for id in reverse 0..@ants.size {
-    if @ants[id].age >= @ants[id].lifespan { _ = @remove_ant(id) }
+    if @ants[id].age < @ants[id].lifespan { continue }
+    dead = @remove_ant(id)
+    @traces.push(Trace { kind: :remains, at: dead.body.at })
   }
 }
 
@@ -236,8 +242,9 @@ pub fn World.collapse(edit self, room: RoomId) {
 
   // The oldest chores are taken first, so in this order the heap is cleared from its edges inward.
   count = if nest.ring_of(room) == :nursery { 300 } else { 220 }
-  @rubble[room] += count
   spots = List.filled_by(count, _ => nest.random_spot(edit @rng, room))
+  @rubble[room] += count
+  @traces.append(spots[..14].map(at => Trace { kind: :dust, at }))
   for spot in spots.sorted_by(spot => -(spot - nest.room_center(room)).length()) {
     @colony.add_chore(Site { room, job: :building }, Chore { spot, since: @time, is_rubble: true })
   }
