@@ -35,6 +35,7 @@ p, h1, h2, figure { margin: 0; }
 
 header { grid-area: header; padding: 0.25rem; }
 h1 { font: italic 500 1.9rem/1.1 var(--font-heading); letter-spacing: -0.01em; }
+header button { margin-top: 0.75rem; text-shadow: none; pointer-events: auto; }
 header p { margin-top: 0.5rem; color: #ddd5cd; }
 
 #stage { grid-area: stage; display: grid; place-items: center; margin-block: -1rem; }
@@ -87,6 +88,12 @@ h2 { margin-bottom: 0.3rem; font: 600 0.8rem var(--font-sans); }
 .toolbox button { justify-content: start; padding-inline: 0.55rem; }
 .toolbox [aria-pressed="true"] { color: #17120f; background: #f4eee8; }
 .hint { min-height: 2lh; font-size: 0.8rem; color: var(--faint); }
+.playback { display: flex; justify-content: space-between; padding-top: 0.5rem; border-top: 1px solid rgb(255 255 255 / 0.09); }
+.playback [aria-pressed="true"] { color: #17120f; background: #f4eee8; }
+
+.help { user-select: text; }
+.help h2 { font: italic 500 1.5rem var(--font-heading); }
+.help p { margin-block: 0.6rem; }
 
 .dish { grid-area: dish; display: grid; justify-items: center; gap: 0.35rem; }
 

@@ -3,8 +3,12 @@ import browser
 import gpu
 import graphics
 import shading { vec2 }
+import widgets/shortcuts
+import widgets/tooltips
 import ./art/scene { Scene }
-import ./controls { Dish, Toolbox }
+import ./commands
+import ./controls { Dish, Playback, Toolbox }
+import ./help { Help }
 import ./panel { Panel }
 import ./session
 
@@ -41,7 +45,9 @@ task play {
 }
 
 view Page() {
-  <main class="dark">
+  var keys = shortcuts.Listener()
+
+  <main class="dark" on.keydown={if @keys.press(event, commands.all) is some(order) { commands.run(order) }}>
     <canvas
       role="img"
       aria-label="An ant nest, seen from above. Nurses, builders, millers and foragers form four rings around the queen."
@@ -57,6 +63,7 @@ view Page() {
       <p>
         "Nobody assigns the work here. Each ant answers the needs that she meets, and drifts outward as she ages."
       </p>
+      <button class="primary" on.click={commands.run(:scoop_nurses)}>"Scoop every nurse"</button>
     </header>
     <Panel/>
     <div id="stage">
@@ -64,7 +71,10 @@ view Page() {
     </div>
     <aside class="controls">
       <Toolbox/>
+      <Playback/>
     </aside>
     <Dish/>
+    <tooltips.Tooltips/>
+    if commands.shows_help { <Help/> }
   </main>
 }

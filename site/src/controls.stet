@@ -1,5 +1,6 @@
 // The buttons, and the dish that scooped ants go to.
 import icons { Icon }
+import ./commands
 import ./session
 import ./tools { Tool }
 
@@ -20,6 +21,22 @@ pub view Toolbox() {
     }
   </div>
   <p class="hint">{session.tool.hint}</p>
+}
+
+pub view Playback() {
+  live verb = if session.is_paused { "Play" } else { "Pause" }
+
+  <div class="playback">
+    <button class="ghost icon" aria-label={@verb} data-tip={@verb} data-tip-keys="P" on.click={commands.run(:pause)}>
+      <Icon name={if session.is_paused { icons.play } else { icons.pause }}/>
+    </button>
+    <button class="ghost icon" aria-label="Fast forward" data-tip="Fast forward" data-tip-keys="F" aria-pressed={session.is_fast} on.click={commands.run(:hurry)}>
+      <Icon name={icons.fast_forward}/>
+    </button>
+    <button class="ghost icon" aria-label="Help" data-tip="How the nest works" data-tip-keys="?" on.click={commands.run(:help)}>
+      <Icon name={icons.circle_question_mark}/>
+    </button>
+  </div>
 }
 
 // The GPU draws the ants that are in it.

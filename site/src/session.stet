@@ -5,6 +5,7 @@ import extra/gestures { Motion }
 import ./art/lens { Lens, Patch }
 import ./art/overlay { Cursor, Overlay }
 import ./life/census { Census, Tally }
+import ./life/nest { Ring }
 import ./life/world { World }
 import ./tools { Tool }
 
@@ -17,6 +18,7 @@ pub var latest = Census.of(@world)
 pub var history: List<Tally> = []
 pub var lens = Lens {}
 pub var is_paused = Window.matches_media("(prefers-reduced-motion: reduce)")
+pub var is_fast = false
 pub var tool = Tool.scoop
 
 var last_tally = -history_gap
@@ -30,7 +32,10 @@ var cursor: Vec2? = none
 
 pub fn advance(seconds: F32) {
   @world.lift_captives(seconds)
-  if not @is_paused { @world.run(seconds) }
+  if not @is_paused {
+    @world.run(if @is_fast { seconds * 4 } else { seconds })
+  }
+
   keep_count(seconds)
 }
 
@@ -102,3 +107,15 @@ fn drag(motion: Motion) {
 // ## Commands
 
 pub fn choose(chosen: Tool) { @tool = chosen }
+
+pub fn toggle_pause() { @is_paused = not @is_paused }
+
+pub fn toggle_speed() { @is_fast = not @is_fast }
+
+pub fn scoop_nurses() { @world.scoop(ant => ant.occupation == :nursing) }
+
+fn some_place_in(ring: Ring) -> Vec2 { nest.room_center(ring.first_room + Random.below(ring.rooms)) }
+
+pub fn pour_all() { @world.pour(some_place_in(:meadow), @world.captives.size) }
+
+pub fn tap_somewhere(using: Tool, ring: Ring) { using.apply(edit @world, some_place_in(ring), :tap) }

@@ -1,0 +1,37 @@
+// Everything that a key can do. The buttons run the same commands.
+import widgets/shortcuts { Command }
+import ./session
+import ./tools { Tool }
+
+pub type Order = choose(Tool) | scoop_nurses | spill | collapse | pour_all | pause | hurry | help
+
+pub var shows_help = false
+
+pub live all = Tool.all.map(tool => Command {
+  id: Order.choose(tool),
+  label: tool.label,
+  keys: tool.key,
+})
+  + [
+    Command { id: Order.scoop_nurses, label: "Scoop every nurse", keys: "n" },
+    Command { id: Order.pour_all, label: "Empty the dish outside", keys: "e" },
+    Command { id: Order.spill, label: "Spill seeds somewhere", keys: "s" },
+    Command { id: Order.collapse, label: "Collapse some chamber", keys: "c" },
+    Command { id: Order.pause, label: "Pause or play", keys: "p" },
+    Command { id: Order.hurry, label: "Fast forward", keys: "f" },
+    Command { id: Order.help, label: "Help", keys: "?" },
+  ]
+
+pub fn run(order: Order) {
+  match order {
+    :choose(tool) => session.choose(tool)
+    :scoop_nurses => session.scoop_nurses()
+    :pour_all => session.pour_all()
+    :spill => session.tap_somewhere(:spill, :meadow)
+    :collapse =>
+      session.tap_somewhere(:collapse, if Random.below(2) == 0 { :galleries } else { :granary })
+    :pause => session.toggle_pause()
+    :hurry => session.toggle_speed()
+    :help => @shows_help = not @shows_help
+  }
+}
