@@ -47,7 +47,10 @@ task play {
 view Page() {
   var keys = shortcuts.Listener()
 
-  <main class="dark" on.keydown={if @keys.press(event, commands.all) is some(order) { commands.run(order) }}>
+  <main
+    class="dark"
+    on.keydown={if @keys.press(event, commands.all) is some(order) { commands.run(order) }}
+  >
     <canvas
       role="img"
       aria-label="An ant nest, seen from above. Nurses, builders, millers and foragers form four rings around the queen."

@@ -27,13 +27,32 @@ pub view Playback() {
   live verb = if session.is_paused { "Play" } else { "Pause" }
 
   <div class="playback">
-    <button class="ghost icon" aria-label={@verb} data-tip={@verb} data-tip-keys="P" on.click={commands.run(:pause)}>
+    <button
+      class="ghost icon"
+      aria-label={@verb}
+      data-tip={@verb}
+      data-tip-keys="P"
+      on.click={commands.run(:pause)}
+    >
       <Icon name={if session.is_paused { icons.play } else { icons.pause }}/>
     </button>
-    <button class="ghost icon" aria-label="Fast forward" data-tip="Fast forward" data-tip-keys="F" aria-pressed={session.is_fast} on.click={commands.run(:hurry)}>
+    <button
+      class="ghost icon"
+      aria-label="Fast forward"
+      data-tip="Fast forward"
+      data-tip-keys="F"
+      aria-pressed={session.is_fast}
+      on.click={commands.run(:hurry)}
+    >
       <Icon name={icons.fast_forward}/>
     </button>
-    <button class="ghost icon" aria-label="Help" data-tip="How the nest works" data-tip-keys="?" on.click={commands.run(:help)}>
+    <button
+      class="ghost icon"
+      aria-label="Help"
+      data-tip="How the nest works"
+      data-tip-keys="?"
+      on.click={commands.run(:help)}
+    >
       <Icon name={icons.circle_question_mark}/>
     </button>
   </div>

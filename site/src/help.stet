@@ -6,9 +6,15 @@ import ./commands
 pub view Help() {
   <dialog.Dialog class="help" aria-label="How the nest works" on.close={commands.run(:help)}>
     <h2>"How the nest works"</h2>
-    <p>"Work piles up by itself. Larvae get hungry, walls crumble, seeds fall, and seeds that are brought in need milling. Each pile makes a need that's felt less from farther away, and a large one sends out ripples."</p>
-    <p>"An ant takes a job only when the need where she stands is over her own threshold for it. Practice lowers that threshold, and disuse lets it rise again."</p>
-    <p>"Age gives her no job. It only moves her resting place outward, to where she meets other needs. Veterans have gray heads, and wear a blue ring when they go back to nursing."</p>
+    <p>
+      "Work piles up by itself. Larvae get hungry, walls crumble, seeds fall, and seeds that are brought in need milling. Each pile makes a need that's felt less from farther away, and a large one sends out ripples."
+    </p>
+    <p>
+      "An ant takes a job only when the need where she stands is over her own threshold for it. Practice lowers that threshold, and disuse lets it rise again."
+    </p>
+    <p>
+      "Age gives her no job. It only moves her resting place outward, to where she meets other needs. Veterans have gray heads, and wear a blue ring when they go back to nursing."
+    </p>
     <shortcuts.Sheet commands={commands.all}/>
     <footer><button on.click={commands.run(:help)}>"Close"</button></footer>
   </dialog.Dialog>

@@ -114,8 +114,12 @@ pub fn toggle_speed() { @is_fast = not @is_fast }
 
 pub fn scoop_nurses() { @world.scoop(ant => ant.occupation == :nursing) }
 
-fn some_place_in(ring: Ring) -> Vec2 { nest.room_center(ring.first_room + Random.below(ring.rooms)) }
+fn some_place_in(ring: Ring) -> Vec2 {
+  nest.room_center(ring.first_room + Random.below(ring.rooms))
+}
 
 pub fn pour_all() { @world.pour(some_place_in(:meadow), @world.captives.size) }
 
-pub fn tap_somewhere(using: Tool, ring: Ring) { using.apply(edit @world, some_place_in(ring), :tap) }
+pub fn tap_somewhere(using: Tool, ring: Ring) {
+  using.apply(edit @world, some_place_in(ring), :tap)
+}

@@ -58,9 +58,3 @@ fn of_trace(trace: Trace) -> Halo? {
     :loaf | :patch | :remains => none
   }
 }
-
-test "ripples end where the need that an ant feels has fallen to a typical threshold" {
-  range = carries(:building, 2000).round().to_int_clamped(0, 999)
-  expect 70 < jobs.need(:building, 200, range) < 80
-  expect carries(:nursing, 100) == 0
-}

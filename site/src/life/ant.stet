@@ -54,7 +54,7 @@ pub fn Ant.new(edit rng: Rng, serial: Int, at: Vec2, age: F32) -> Ant {
 
 // The least and the most that a ceiling can be. Few ants go back to nursing gladly.
 table reluctance(job: Job) -> (F32, F32) {
-  :nursing => (110, 340)
+  :nursing => (140, 320)
   else     => (40, 80)
 }
 

@@ -5,7 +5,7 @@ import ./nest { Ring, between }
 
 const cradles_per_room = 28
 const growing_seconds: F32 = 68
-const feeds_a_second: F32 = 0.17
+const feeds_a_second: F32 = 0.19
 
 // Turning by this much each time packs things evenly, as in a sunflower.
 pub const golden_angle: F32 = 2.39996

@@ -1,7 +1,7 @@
 // What an ant does from moment to moment. Nobody directs her: she idles, sniffs for needs, and sees
 // a chore through if one moves her.
 import random { Rng }
-import shading { Vec2, direction, mix, sign, sin }
+import shading { Vec2, direction, mix, sign, sin, smoothstep }
 import ../rules/colony { Colony, Site, Task }
 import ../rules/jobs { Job, Paces }
 import ./ant { Ant }
@@ -35,7 +35,7 @@ pub fn act(
   if not work(edit ant, task, edit rng, seconds) { return none }
   colony.finish(id)
   deed = Deed { task, at: ant.goal }
-  knock_off(edit ant, task, edit rng)
+  knock_off(edit ant, task, colony.backlog(task.site).waiting.size, edit rng)
   deed
 }
 
@@ -150,11 +150,12 @@ fn destination(task: Task, edit rng: Rng) -> Vec2? {
   }
 }
 
-// Work draws her haunt toward it, which is how a veteran comes to stay in the nursery. But she
-// heads for her haunt before she looks for more, so the farther it has drifted, the less she
-// practices.
-fn knock_off(edit ant: Ant, task: Task, edit rng: Rng) {
-  ant.haunt = mix(ant.haunt, nest.room_center(task.site.room).length(), 0.2)
+// Work draws her haunt toward it, and more so when much is left, which is how a veteran comes to
+// stay in the nursery. But she heads for her haunt before she looks for more, so the farther it has
+// drifted, the less she practices.
+fn knock_off(edit ant: Ant, task: Task, left_waiting: Int, edit rng: Rng) {
+  pull = mix(0.2, 0.85, smoothstep(8, 20, F32(left_waiting)))
+  ant.haunt = mix(ant.haunt, nest.room_center(task.site.room).length(), pull)
   if task.site.job == :foraging { ant.has_foraged = true }
   stroll(edit ant, edit rng)
   way_home = (ant.haunt - ant.body.at.length()).abs() / speed

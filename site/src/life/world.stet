@@ -16,7 +16,7 @@ pub const longest_step: F32 = 0.1
 
 const founders = 720
 const settling_seconds: F32 = 15
-const clods_a_second = 17.0
+const clods_a_second = 19.0
 const seeds_a_second = 9.0
 
 // The weather adds nothing to a site that has this much waiting.
@@ -142,8 +142,10 @@ fn World.take_effect(edit self, deed: Deed) {
 }
 
 fn World.raise_brood(edit self, seconds: F32) {
-  loaves = @traces.count(trace => trace.kind == :loaf)
-  laying_rate: F32 = if @is_buried(Ring.royal.first_room) { 0 } else { brood.laying_rate(loaves) }
+  // No bread reaches a buried queen, but she never stops laying altogether.
+  is_cut_off = @is_buried(Ring.royal.first_room)
+  laying_rate =
+    brood.laying_rate(if is_cut_off { 0 } else { @traces.count(trace => trace.kind == :loaf) })
   for cradle in 0..@cradles.size {
     spot = @cradles[cradle].at
     if @cradles[cradle].cries(edit @rng, seconds) {

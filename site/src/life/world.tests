@@ -80,6 +80,9 @@ test "without nurses, reserves and then old foragers fill the nursery, and later
   world.run(25)
   expect working_at(world, :nursing) > 140 and young_again(world) >= 15
   expect world.ants.count(ant => ant.occupation is none) < idle / 2
+  expect world.ants.count(
+    ant => ant.is_young_again() and ant.body.at.length() < Ring.galleries.start
+  ) >= 10
 
   world.run(150)
   expect working_at(world, :nursing) > 120 and young_again(world) < 3

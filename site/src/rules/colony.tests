@@ -24,7 +24,7 @@ test "a need that only equals her threshold isn't enough" {
 
 test "the same backlog moves her from nearby, but not from far away" {
   var colony = colony_with(4)
-  expect not colony.offer(0, cradles, 45)
+  expect not colony.offer(0, cradles, 60)
   expect colony.offer(0, cradles, 5)
 }
 

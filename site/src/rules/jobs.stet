@@ -3,7 +3,7 @@
 // `reach` is the distance at which a need is felt at half its strength. Hungry brood are felt a
 // long way off, which is what lets them call a forager home.
 pub table Job | reach: Int {
-  nursing     | 45
+  nursing     | 60
   building    | 8
   milling     | 7
   foraging    | 13
@@ -33,7 +33,7 @@ pub proof fn need_is_local(job: Job, less: u32, more: u32, near: Paces, far: Pac
 test need {
   :nursing, 0, 0    => 0
   :nursing, 8, 0    => 80
-  :nursing, 8, 45   => 40
+  :nursing, 8, 60   => 40
   :building, 8, 8   => 40
   :building, 8, 24  => 8
   :foraging, 8, 900 => 0
