@@ -39,6 +39,7 @@ header button { margin-top: 0.75rem; text-shadow: none; pointer-events: auto; }
 header p { margin-top: 0.5rem; color: #ddd5cd; }
 
 #stage { grid-area: stage; display: grid; place-items: center; margin-block: -1rem; }
+#stage button { pointer-events: auto; }
 
 aside {
   display: grid;

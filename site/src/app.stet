@@ -5,12 +5,15 @@ import graphics
 import shading { vec2 }
 import widgets/shortcuts
 import widgets/tooltips
+import ./art/overlay { Overlay }
 import ./art/scene { Scene }
 import ./commands
-import ./controls { Dish, Playback, Toolbox }
+import ./controls { Dish, Playback, Toolbox, Zoom }
 import ./help { Help }
 import ./panel { Panel }
+import ./pointer
 import ./session
+import ./viewing
 
 var screen: HTMLCanvasElement? = none
 var has_gpu: Bool? = none
@@ -36,13 +39,17 @@ task play {
     now = await Window.next_frame()
 
     // A hidden tab gets no frames, so the gap is limited.
-    session.advance(F32(min(now - last_frame, 250.0) / 1000.0))
+    seconds = F32(min(now - last_frame, 250.0) / 1000.0)
     last_frame = now
+    session.advance(seconds)
+    viewing.glide(seconds)
     graphics.resize_to_display(canvas)
-    session.resize(vec2(F32(canvas.client_width), F32(canvas.client_height)))
-    scene.draw(canvas, session.world, session.lens, session.current_overlay())
+    viewing.resize(vec2(F32(canvas.client_width), F32(canvas.client_height)))
+    scene.draw(canvas, session.world, viewing.lens, current_overlay())
   }
 }
+
+fn current_overlay() -> Overlay { Overlay { dish: viewing.patch_of("#dish"), cursor: pointer.cursor() } }
 
 view Page() {
   var keys = shortcuts.Listener()
@@ -55,11 +62,13 @@ view Page() {
       role="img"
       aria-label="An ant nest, seen from above. Nurses, builders, millers and foragers form four rings around the queen."
       on.mount={@screen = element}
-      on.pointerdown={session.press(event)}
-      on.pointermove={session.move(event)}
-      on.pointerup={session.lift(event)}
-      on.pointercancel={session.cancel(event)}
-      on.pointerleave={session.leave()}
+      on.pointerdown={pointer.press(event)}
+      on.pointermove={pointer.move(event)}
+      on.pointerup={pointer.lift(event)}
+      on.pointercancel={pointer.cancel(event)}
+      on.pointerleave={pointer.leave()}
+      on.wheel.prevent={pointer.turn_wheel(event)}
+      on.contextmenu.prevent={}
     ></canvas>
     <header>
       <h1>"Growing Young Again"</h1>
@@ -70,6 +79,7 @@ view Page() {
     </header>
     <Panel/>
     <div id="stage">
+      <Zoom/>
       if @has_gpu == false { <p class="alert">"This page needs WebGPU."</p> }
     </div>
     <aside class="controls">

@@ -1,8 +1,11 @@
 // The buttons, and the dish that scooped ants go to.
 import icons { Icon }
+import extra/zoomable/buttons
+import ./art/lens { most_zoom }
 import ./commands
 import ./session
 import ./tools { Tool }
+import ./viewing
 
 table icon_for(tool: Tool) -> icons.Drawing {
   :scoop    => icons.shovel
@@ -56,6 +59,20 @@ pub view Playback() {
       <Icon name={icons.circle_question_mark}/>
     </button>
   </div>
+}
+
+pub view Zoom() {
+  <buttons.Buttons
+    can_zoom_in={viewing.lens.zoom < most_zoom}
+    can_zoom_out={viewing.lens.zoom > 1 or viewing.lens.center.length() > 0}
+    on.zoom={
+      if value == 0.0 {
+        viewing.show_whole()
+      } else {
+        viewing.zoom(viewing.lens.stage.center, F32(value))
+      }
+    }
+  />
 }
 
 // The GPU draws the ants that are in it.

@@ -1,0 +1,30 @@
+import test_tabs { BrowserTab, css, wait }
+import ./life/world { World }
+import ./looking { abdomen, color_at, color_under, draw_once, job_of, loner, open_paused }
+
+with test_tabs
+
+test "zooming in enlarges the nest about its middle, and a button shows all of it again" {
+  set_time_limit(8m)
+  (tab, builder) = (open_paused(), loner(World.new(1), :building))
+  closer = Lens { stage: looking.patch_of(tab, "#stage"), zoom: 2 }
+  tab.click("Zoom in")
+  draw_once(tab)
+  expect job_of(color_under(tab, closer.point_of(abdomen(builder)))) == :building
+
+  tab.click("Show all")
+  wait(4s)
+  draw_once(tab)
+  expect job_of(color_at(tab, abdomen(builder))) == :building
+}
+
+test "two fingers move the view, and scoop nobody" {
+  set_time_limit(8m)
+  tab = open_paused()
+  tab.finger_down(css("canvas"), 560.0, 350.0)
+  tab.finger_down(css("canvas"), 700.0, 350.0, finger: 2)
+  tab.finger_move(css("canvas"), 860.0, 350.0, finger: 2)
+  tab.finger_up(finger: 2)
+  tab.finger_up()
+  expect tab.is_visible("The dish is empty") and not tab.is_disabled("Zoom out")
+}
