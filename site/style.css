@@ -64,6 +64,7 @@ aside {
 h2 { margin-bottom: 0.3rem; font: 600 0.8rem var(--font-sans); }
 
 .news { min-height: 2lh; font: italic 1.1rem/1.3 var(--font-heading); transition: color 1s; }
+.news .link { font: 0.8rem var(--font-sans); text-decoration: underline; }
 .news.headline { color: #ff9cbd; }
 
 .legend { display: grid; gap: 0.15rem; margin: 0; padding: 0; list-style: none; font-variant-numeric: tabular-nums; }
@@ -87,6 +88,7 @@ h2 { margin-bottom: 0.3rem; font: 600 0.8rem var(--font-sans); }
 .controls { grid-area: controls; align-self: start; }
 .toolbox { display: grid; grid-template-columns: 1fr 1fr; gap: 0.35rem; }
 .toolbox button { justify-content: start; padding-inline: 0.55rem; }
+.toolbox :last-child { grid-column: span 2; justify-content: center; }
 .toolbox [aria-pressed="true"] { color: #17120f; background: #f4eee8; }
 .hint { min-height: 2lh; font-size: 0.8rem; color: var(--faint); }
 .playback { display: flex; justify-content: space-between; padding-top: 0.5rem; border-top: 1px solid rgb(255 255 255 / 0.09); }
@@ -105,3 +107,17 @@ h2 { margin-bottom: 0.3rem; font: 600 0.8rem var(--font-sans); }
   border-radius: 50%;
   box-shadow: 0 0 0 2px rgb(215 235 240 / 0.45), inset 0 0 12px rgb(215 235 240 / 0.3), 4px 8px 18px rgb(0 0 0 / 0.6);
 }
+
+/* The ant who's being watched */
+
+.portrait { display: grid; gap: 0.3rem; padding-top: 0.4rem; border-top: 1px solid rgb(255 255 255 / 0.09); }
+.portrait .title { display: flex; align-items: center; justify-content: space-between; }
+.portrait h2 { margin: 0; font: italic 1.15rem var(--font-heading); }
+.portrait .caption { min-height: 2lh; font-size: 0.85rem; }
+
+.meter { display: grid; grid-template-columns: 3.6rem 1fr; align-items: center; font-size: 0.75rem; color: var(--job); }
+.meter div, .career { position: relative; height: 0.55rem; background: rgb(255 255 255 / 0.1); }
+.meter i, .meter b, .career i { position: absolute; inset-block: 0; background: var(--job); }
+.meter i, .meter b { transition: width 0.3s, left 0.3s; }
+.meter b { inset-block: -3px; width: 2px; background: white; }
+.career { height: 0.8rem; margin-top: 0.3rem; }

@@ -7,6 +7,7 @@ import widgets/shortcuts
 import widgets/tooltips
 import ./art/overlay { Overlay }
 import ./art/scene { Scene }
+import ./card { Card }
 import ./commands
 import ./controls { Dish, Playback, Toolbox, Zoom }
 import ./help { Help }
@@ -49,7 +50,13 @@ task play {
   }
 }
 
-fn current_overlay() -> Overlay { Overlay { dish: viewing.patch_of("#dish"), cursor: pointer.cursor() } }
+fn current_overlay() -> Overlay {
+  Overlay {
+    dish: viewing.patch_of("#dish"),
+    cursor: pointer.cursor(),
+    watched: viewing.watched_place(),
+  }
+}
 
 view Page() {
   var keys = shortcuts.Listener()
@@ -85,6 +92,7 @@ view Page() {
     <aside class="controls">
       <Toolbox/>
       <Playback/>
+      if viewing.watched is some(serial) { <Card serial={serial}/> }
     </aside>
     <Dish/>
     <tooltips.Tooltips/>

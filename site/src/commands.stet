@@ -2,8 +2,18 @@
 import widgets/shortcuts { Command }
 import ./session
 import ./tools { Tool }
+import ./viewing
 
-pub type Order = choose(Tool) | scoop_nurses | spill | collapse | pour_all | pause | hurry | help
+pub type Order =
+  | choose(Tool)
+  | scoop_nurses
+  | spill
+  | collapse
+  | pour_all
+  | watch
+  | pause
+  | hurry
+  | help
 
 pub var shows_help = false
 
@@ -17,6 +27,7 @@ pub live all = Tool.all.map(tool => Command {
     Command { id: Order.pour_all, label: "Empty the dish outside", keys: "e" },
     Command { id: Order.spill, label: "Spill seeds somewhere", keys: "s" },
     Command { id: Order.collapse, label: "Collapse some chamber", keys: "c" },
+    Command { id: Order.watch, label: "Watch some ant", keys: "w" },
     Command { id: Order.pause, label: "Pause or play", keys: "p" },
     Command { id: Order.hurry, label: "Fast forward", keys: "f" },
     Command { id: Order.help, label: "Help", keys: "?" },
@@ -30,6 +41,7 @@ pub fn run(order: Order) {
     :spill => session.tap_somewhere(:spill, :meadow)
     :collapse =>
       session.tap_somewhere(:collapse, if Random.below(2) == 0 { :galleries } else { :granary })
+    :watch => viewing.watch_someone()
     :pause => session.toggle_pause()
     :hurry => session.toggle_speed()
     :help => @shows_help = not @shows_help

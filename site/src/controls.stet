@@ -12,6 +12,7 @@ table icon_for(tool: Tool) -> icons.Drawing {
   :pour     => icons.undo_2
   :spill    => icons.wheat
   :collapse => icons.hammer
+  :watch    => icons.eye
 }
 
 pub view Toolbox() {

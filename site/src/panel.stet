@@ -1,4 +1,5 @@
 // The panel that says who is doing what.
+import ./commands
 import ./life/census { Tally }
 import ./rules/jobs { Job }
 import ./session
@@ -25,7 +26,10 @@ view Bulletin() {
   <p class="news" class.headline={@news == :young_again}>
     match @news {
       :deserted => "The nest is deserted, but its brood will still hatch."
-      :young_again => "{session.latest.young_again} old foragers have grown young again."
+      :young_again => {
+        "{session.latest.young_again} old foragers have grown young again. "
+        <button class="link" on.click={commands.run(:watch)}>"Follow one"</button>
+      }
       :hungry => "The brood are crying, and it carries a long way."
       :buried => "Whoever is near drops in to dig out the rubble."
       :harvest => "Seeds lie thick, and draw ants out of the nest."

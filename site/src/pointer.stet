@@ -1,6 +1,6 @@
 // Turns the pointer's events into uses of the tool, and into moves of the lens.
-import extra/gestures
 import shading { Vec2, vec2 }
+import extra/gestures
 import ./art/overlay { Cursor }
 import ./session
 import ./viewing
@@ -29,7 +29,7 @@ pub fn move(event: PointerEvent) {
   @point = vector(event.x, event.y)
   motion = @pointers.move(event) else return
   (to, shift) = (vector(motion.x, motion.y), vector(motion.dx, motion.dy))
-  if @is_panning {
+  if @is_panning or session.tool == :watch {
     viewing.pan(to, shift, F32(motion.scale))
   } else {
     drag(viewing.lens.place_under(to - shift), viewing.lens.place_under(to))
@@ -38,7 +38,8 @@ pub fn move(event: PointerEvent) {
 
 pub fn lift(event: PointerEvent) {
   if @pointers.lift(event) and not @is_panning {
-    session.touch(viewing.lens.place_under(vector(event.x, event.y)), :tap)
+    place = viewing.lens.place_under(vector(event.x, event.y))
+    if session.tool == :watch { viewing.watch_near(place) } else { session.touch(place, :tap) }
   }
 
   if event.touch { leave() }
@@ -56,8 +57,8 @@ pub fn turn_wheel(event: PointerEvent) {
   viewing.zoom(vector(motion.x, motion.y), F32(motion.scale))
 }
 
-// A quick drag arrives in long jumps, so the tool is used all along each of them. A slow one arrives
-// in steps shorter than a dab, so the count is rounded at random.
+// A quick drag arrives in long jumps, so the tool is used all along each of them. A slow one
+// arrives in steps shorter than a dab, so the count is rounded at random.
 fn drag(from: Vec2, to: Vec2) {
   dabs = ((to - from).length() + F32(Random.below(100)) / 100).floor()
   for k in 0..dabs.to_int_clamped() { session.touch(to.mix(from, F32(k) / dabs), :dab) }

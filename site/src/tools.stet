@@ -9,6 +9,7 @@ pub table Tool | label: Str | key: Str | reach: F32 | hint: Str {
   pour         | "Pour"     | "2"      | 4          | "Tap or drag to put the dish's ants back, wherever you like."
   spill        | "Spill"    | "3"      | 5          | "Tap or drag to spill seeds, outside the nest or in it."
   collapse     | "Collapse" | "4"      | 6          | "Tap a chamber to bring its roof down."
+  watch        | "Watch"    | "5"      | 2          | "Tap an ant to follow her life, or drag to look around."
 }
 
 // Nothing is put farther out than this, however wide the window is.
@@ -24,5 +25,6 @@ pub fn Tool.apply(self, edit world: World, place: Vec2, touch: Touch) {
     :pour => world.pour(at, if touch == :tap { 40 } else { 3 })
     :spill => world.spill(at, if touch == :tap { 120 } else { 6 })
     :collapse => if touch == :tap { world.collapse(nest.room_at(at)) }
+    :watch => {}
   }
 }

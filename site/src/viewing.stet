@@ -1,10 +1,18 @@
-// Where the viewer is looking.
+// Where the viewer is looking, and which ant they're watching.
 import page
 import shading { Vec2, exp, vec2 }
-import ./art/lens { Lens, Patch }
+import ./art/lens { Lens, Patch, bend, most_zoom }
+import ./life/ant { Ant }
+import ./session
+
+// The lens stays where it was put, glides back to the whole nest, or follows the watched ant.
+type Aim = still | whole | following(zoom: F32)
 
 pub var lens = Lens {}
-var is_going_home = false
+var aim = Aim.still
+
+// The serial number of the ant who's being watched.
+pub var watched: Int? = none
 
 // The style sheet decides where the nest and the dish go, by placing an element for each.
 pub fn patch_of(selector: Str) -> Patch {
@@ -15,15 +23,52 @@ pub fn patch_of(selector: Str) -> Patch {
 pub fn resize(window: Vec2) { (@lens.window, @lens.stage) = (window, patch_of("#stage")) }
 
 pub fn glide(seconds: F32) {
-  if @is_going_home { @lens.approach(Vec2.zero(), 1, 1 - exp(seconds * -3)) }
+  share = 1 - exp(seconds * -3)
+  match @aim {
+    :still => {}
+    :whole => @lens.approach(Vec2.zero(), 1, share)
+    :following(zoom) => if watched_place() is some(at) { @lens.approach(bend(at), zoom, share) }
+  }
 }
 
 // Follows a drag or a pinch, which has moved by `shift` to `point`.
 pub fn pan(point: Vec2, shift: Vec2, scale: F32) {
-  @is_going_home = false
+  @aim = :still
   @lens.follow(point, shift, scale)
 }
 
-pub fn zoom(point: Vec2, scale: F32) { pan(point, Vec2.zero(), scale) }
+// Zooming doesn't lose the ant who's being followed.
+pub fn zoom(point: Vec2, scale: F32) {
+  if @aim is :following(zoom) {
+    @aim = :following((zoom * scale).clamp(1, most_zoom))
+  } else {
+    pan(point, Vec2.zero(), scale)
+  }
+}
 
-pub fn show_whole() { @is_going_home = true }
+pub fn show_whole() { @aim = :whole }
+
+// ## Watching
+
+// It's none unless she's in the nest.
+pub fn watched_place() -> Vec2? {
+  session.world.ants.first_where(ant => ant.serial == @watched)?.body.at
+}
+
+fn watch(ant: Ant) {
+  (@watched, @aim) = (ant.serial, :following(max(@lens.zoom, 3)))
+}
+
+pub fn watch_near(place: Vec2) {
+  nearest = session.world.ants.min_by(ant => (ant.body.at - place).length()) else return
+  if (nearest.body.at - place).length() < 5 { watch(nearest) }
+}
+
+// Picks a veteran who has grown young again, if there is one.
+pub fn watch_someone() {
+  veterans = session.world.ants.filter(ant => ant.is_young_again())
+  choices = if veterans.is_empty() { session.world.ants } else { veterans }
+  if not choices.is_empty() { watch(choices[Random.below(choices.size)]) }
+}
+
+pub fn stop_watching() { (@watched, @aim) = (none, :whole) }

@@ -1,4 +1,5 @@
-// What belongs to the viewer and not to the nest: the dish, and the ring around the pointer.
+// What belongs to the viewer and not to the nest: the dish, and the rings around the pointer and a
+// watched ant.
 import math { pi }
 import shading { Vec2, mix, rgb, sin, smoothstep, white }
 import ../life/dish { Captive }
@@ -8,12 +9,16 @@ import ./lens { Lens, Patch, bend }
 
 pub data Cursor { at: Vec2, radius: F32 }
 
-pub data Overlay { dish: Patch, cursor: Cursor? }
+pub data Overlay { dish: Patch, cursor: Cursor?, watched: Vec2? }
 
 pub fn Overlay.halos(self, lens: Lens) -> List<Halo> {
   (center, radius) = (lens.drawn_under(@dish.center), @dish.size / 2 * lens.pixel())
   var halos =
     [Halo.disc(center, radius, lens.pixel(), rgb(0.008, 0.012, 0.014).opaque() * 0.93)].list()
+  if @watched is some(at) {
+    halos.push(Halo.ring(bend(at), 2.2, lens.pixel() * 2.5, white.opaque()))
+  }
+
   if @cursor is some(cursor) {
     halos.push(Halo.disc(bend(cursor.at), cursor.radius, lens.pixel(), white.opaque() * 0.012))
     halos.push(Halo.ring(bend(cursor.at), cursor.radius, lens.pixel() * 1.5, white.opaque() * 0.7))

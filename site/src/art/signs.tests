@@ -43,7 +43,8 @@ test "a veteran who nurses again wears a ring" with test_tabs {
   world.scoop(ant => ant.occupation == :nursing)
   for _ in 0..12 { world.run(1) }
   veterans = world.ants.filter(ant => ant.is_young_again())
-  expect tab.texts(css(".news")) == ["{veterans.size} old foragers have grown young again."]
+  expect tab.texts(css(".news"))
+    == ["{veterans.size} old foragers have grown young again. Follow one"]
 
   alone = veterans.first_where(
     veteran => world.ants.count(ant => (ant.body.at - veteran.body.at).length() < 3) == 1

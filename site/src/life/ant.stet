@@ -4,7 +4,7 @@ import random { Rng }
 import shading { Vec2, mix }
 import ../rules/habits { Habit, Habits }
 import ../rules/jobs { Job }
-import ./nest { between }
+import ./nest { Ring, between }
 import ./walking { Body }
 
 pub const day_seconds: F32 = 6
@@ -69,6 +69,25 @@ pub fn habits_for(edit rng: Rng, keen_on: Job) -> Habits {
 
 // Age gives her no job. It only moves the place where she waits, and so the needs that she meets.
 pub fn haunt_at(age: F32) -> F32 { min(10 + age * 1.05, 53) }
+
+// The work that turns up in a ring.
+pub table usual_job(ring: Ring) -> Job {
+  :royal or :nursery => :nursing
+  :galleries         => :building
+  :granary           => :milling
+  :meadow            => :foraging
+}
+
+// Gives one of the first ants the life that most ants have.
+pub fn Ant.invent_past(edit self) {
+  for day in 0..=@age.to_int_clamped() {
+    job = usual_job(nest.ring_at(haunt_at(F32(day))))
+    if @career.last()?.job != job { @career.push(Stint { day: F32(day), job }) }
+    if job == :foraging { @has_foraged = true }
+  }
+
+  @occupation = @career.last()?.job
+}
 
 // Returns whether she has begun a new day.
 pub fn Ant.grow_older(edit self, seconds: F32) -> Bool {

@@ -53,18 +53,11 @@ pub fn World.new(seed: Int) -> World {
   world
 }
 
-table usual_job(ring: Ring) -> Job {
-  :royal or :nursery => :nursing
-  :galleries         => :building
-  :granary           => :milling
-  :meadow            => :foraging
-}
-
 fn World.add_founder(edit self, age: F32) {
   ring = nest.ring_at(ant.haunt_at(age))
   at = nest.random_spot(edit @rng, ring.random_room(edit @rng))
-  @add_ant(at, age, usual_job(ring))
-  @ants[@ants.size - 1].has_foraged = ring == :meadow
+  @add_ant(at, age, ant.usual_job(ring))
+  @ants[@ants.size - 1].invent_past()
 }
 
 fn World.add_ant(edit self, at: Vec2, age: F32, keen_on: Job) {

@@ -1,0 +1,31 @@
+// All that there is to know about one ant, for a viewer who's watching her.
+import ../rules/habits { Habits }
+import ../rules/jobs { Job }
+import ./ant { Ant }
+import ./world { World }
+
+// The strongest need for a job that reaches her, and her threshold for it.
+pub data Reading { key job: Job, need: Int, threshold: Int }
+
+pub data Portrait { ant: Ant, is_captive: Bool, readings: List<Reading> }
+
+// It's none once she has died.
+pub fn of(world: World, serial: Int) -> Portrait? {
+  if world.ants.find_where(ant => ant.serial == serial) is some(id) {
+    ant = world.ants[id]
+    readings = readings_of(world.colony.workers[id].habits, job => strongest_need(world, ant, job))
+    return Portrait { ant, is_captive: false, readings }
+  }
+
+  captive = try world.captives.first_where(captive => captive.ant.serial == serial)
+  Portrait { ant: captive.ant, is_captive: true, readings: readings_of(captive.habits, _ => 0) }
+}
+
+fn readings_of(habits: Habits, need_for: fn(Job) -> Int) -> List<Reading> {
+  Job.all.map(job => Reading { job, need: need_for(job), threshold: habits.threshold(job) })
+}
+
+fn strongest_need(world: World, ant: Ant, job: Job) -> Int {
+  calls = world.calls().filter(call => call.site.job == job)
+  calls.map(call => world.colony.need(call.site, call.distance(ant.body.at))).max() else 0
+}
