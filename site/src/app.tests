@@ -1,5 +1,7 @@
 import shading { Vec2, direction }
 import test_tabs { open_tab, wait }
+import ./art/lens { unbend }
+import ./art/plants
 import ./life/nest { Ring }
 import ./life/world { World }
 import ./looking { abdomen, color_at, job_of, loner, open_paused, uncovered }
@@ -12,7 +14,7 @@ test "the walls are sand, the floors are dark, and there's moss outside" {
   tab = open_paused()
   wall = color_at(tab, direction(0.5) * Ring.meadow.start)
   floor = color_at(tab, vec2(0, -4))
-  moss = color_at(tab, vec2(80, 0))
+  moss = color_at(tab, vec2(52, 45))
   expect wall.r > wall.g > wall.b and wall.r > floor.r + 30
   expect moss.g > moss.r and moss.g > moss.b
 }
@@ -71,4 +73,13 @@ test "the nest is drawn again after the browser has taken its GPU away" {
   wait(3s)
   expect job_of(color_at(tab, abdomen(loner(world, :milling)))) == :milling
   expect color_at(tab, direction(0.5) * Ring.meadow.start).r > 50
+}
+
+test "flowers are drawn where they grow" {
+  set_time_limit(8m)
+  petals = plants.all().filter(leaf => leaf.color.b > 0.15 and leaf.color.b > leaf.color.r * 1.5)
+  petal = petals.min_by(leaf => leaf.root.x.abs() + leaf.root.y.abs() * 1.5)
+    else panic("there are no violets")
+  color = color_at(open_paused(), unbend(petal.root + petal.span * 0.6))
+  expect color.b > color.r > color.g
 }
