@@ -88,7 +88,7 @@ h2 { margin-bottom: 0.3rem; font: 600 0.8rem var(--font-sans); }
 .controls { grid-area: controls; align-self: start; }
 .toolbox { display: grid; grid-template-columns: 1fr 1fr; gap: 0.35rem; }
 .toolbox button { justify-content: start; padding-inline: 0.55rem; }
-.toolbox :last-child { grid-column: span 2; justify-content: center; }
+.toolbox > :last-child { grid-column: span 2; justify-content: center; }
 .toolbox [aria-pressed="true"] { color: #17120f; background: #f4eee8; }
 .hint { min-height: 2lh; font-size: 0.8rem; color: var(--faint); }
 .playback { display: flex; justify-content: space-between; padding-top: 0.5rem; border-top: 1px solid rgb(255 255 255 / 0.09); }
@@ -121,3 +121,47 @@ h2 { margin-bottom: 0.3rem; font: 600 0.8rem var(--font-sans); }
 .meter i, .meter b { transition: width 0.3s, left 0.3s; }
 .meter b { inset-block: -3px; width: 2px; background: white; }
 .career { height: 0.8rem; margin-top: 0.3rem; }
+
+/* A short window has no room for the charts. */
+@media (height < 700px) { .timeline { display: none; } }
+@media (height < 560px) { .ages, header p, .hint { display: none; } }
+
+@media (width < 1000px) {
+  main { grid-template-columns: 14rem minmax(0, 1fr) 13.5rem; padding: 0.5rem; }
+  #stage { margin-block: -0.5rem; }
+  h1 { font-size: 1.4rem; }
+}
+
+/* In a tall window, the panels go below the nest. */
+@media (aspect-ratio < 1.15) {
+  main {
+    grid-template:
+      "header dish" auto
+      "stage stage" minmax(0, 1fr)
+      "census census" auto
+      "controls controls" auto / minmax(0, 1fr) auto;
+    gap: 0.4rem;
+  }
+
+  header p, .timeline, .ages h2, .legend small { display: none; }
+  header button { margin-top: 0.5rem; }
+  #stage { margin: 0 -0.5rem; }
+  #dish { width: min(7rem, 9dvh); }
+  .dish { font-size: 0.75rem; }
+  aside { gap: 0.4rem; padding: 0.6rem; }
+
+  .census { grid-template-columns: 8rem 1fr; gap: 0.3rem 1rem; }
+  .news { grid-column: span 2; font-size: 1rem; }
+  .legend { gap: 0; font-size: 0.8rem; line-height: 1.35; }
+  .bars { height: 4.2rem; }
+
+  .controls { grid-template-columns: 1fr auto; align-items: center; }
+  .toolbox { grid-column: span 2; grid-template-columns: repeat(5, 1fr); }
+  .toolbox button, .toolbox > :last-child { grid-column: auto; flex-direction: column; justify-content: center; gap: 0.1rem; height: auto; padding: 0.35rem 0; font-size: 0.8rem; }
+  .playback { padding: 0; border: 0; }
+
+  /* The card takes the census's place. */
+  .portrait { grid-column: span 2; }
+  .portrait .caption { min-height: 0; }
+  main:has(.portrait) .census { display: none; }
+}

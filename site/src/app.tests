@@ -1,5 +1,5 @@
 import shading { Vec2, direction }
-import test_tabs { open_tab, wait }
+import test_tabs { css, open_tab, wait }
 import ./art/lens { unbend }
 import ./art/plants
 import ./life/nest { Ring }
@@ -82,4 +82,15 @@ test "flowers are drawn where they grow" {
     else panic("there are no violets")
   color = color_at(open_paused(), unbend(petal.root + petal.span * 0.6))
   expect color.b > color.r > color.g
+}
+
+test "on a phone, the nest has the full width and no panel covers it" {
+  tab = open_tab("/")
+  tab.resize(390, 800)
+  stage = tab.bounding_box(css("#stage"))
+  census = tab.bounding_box(css(".census"))
+  controls = tab.bounding_box(css(".controls"))
+  expect stage.width == 390 and stage.height > 350
+  expect stage.y + stage.height <= census.y and census.y + census.height <= controls.y
+  expect controls.y + controls.height <= 800 and controls.x + controls.width <= 390
 }
