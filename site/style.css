@@ -5,7 +5,7 @@
   --font-heading: "Iowan Old Style", "Palatino Linotype", Palatino, Georgia, serif;
   --font-size: 14px;
   --radius: 10px;
-  --glass: rgb(12 11 10 / 0.74);
+  --glass: rgb(14 13 12 / 0.9);
   --faint: #b9b0a8;
 }
 
@@ -29,24 +29,22 @@ main {
 }
 
 header, aside, .dish, #stage { position: relative; }
-header, .dish, #stage { pointer-events: none; }
-header, .dish { text-shadow: 0 1px 8px black; }
+.dish, #stage { pointer-events: none; }
+.dish { text-shadow: 0 1px 4px black, 0 1px 10px black; }
 p, h1, h2, figure { margin: 0; }
 
-header { grid-area: header; padding: 0.25rem; }
-h1 { font: italic 500 1.9rem/1.1 var(--font-heading); letter-spacing: -0.01em; }
-header button { margin-top: 0.75rem; text-shadow: none; pointer-events: auto; }
+header { grid-area: header; }
+h1 { font: italic 500 1.75rem/1.1 var(--font-heading); letter-spacing: -0.01em; }
+header button { margin-top: 0.75rem; }
 header p { margin-top: 0.5rem; color: #ddd5cd; }
 
 #stage { grid-area: stage; display: grid; place-items: center; margin-block: -1rem; }
 #stage button { pointer-events: auto; }
 
-aside {
-  display: grid;
-  gap: 0.75rem;
-  max-height: 100%;
+aside { display: grid; gap: 0.75rem; max-height: 100%; overflow-y: auto; }
+
+header, aside {
   padding: 0.85rem;
-  overflow-y: auto;
   background: var(--glass);
   border: 1px solid rgb(255 255 255 / 0.09);
   border-radius: 14px;
@@ -94,9 +92,10 @@ h2 { margin-bottom: 0.3rem; font: 600 0.8rem var(--font-sans); }
 .playback { display: flex; justify-content: space-between; padding-top: 0.5rem; border-top: 1px solid rgb(255 255 255 / 0.09); }
 .playback [aria-pressed="true"] { color: #17120f; background: #f4eee8; }
 
-.help { user-select: text; }
-.help h2 { font: italic 500 1.5rem var(--font-heading); }
-.help p { margin-block: 0.6rem; }
+.help { width: min(38rem, 100%); max-width: calc(100vw - 2rem); user-select: text; }
+.help dl { display: block; columns: 15rem; column-gap: 2rem; }
+.help h2 { font: italic 500 1.5rem var(--font-heading); outline: none; }
+.help p { margin-block: 0.6rem; color: inherit; }
 
 .dish { grid-area: dish; display: grid; justify-items: center; gap: 0.35rem; }
 
@@ -144,11 +143,12 @@ h2 { margin-bottom: 0.3rem; font: 600 0.8rem var(--font-sans); }
   }
 
   header p, .timeline, .ages h2, .legend small { display: none; }
+  header { align-self: start; }
   header button { margin-top: 0.5rem; }
   #stage { margin: 0 -0.5rem; }
   #dish { width: min(7rem, 9dvh); }
   .dish { font-size: 0.75rem; }
-  aside { gap: 0.4rem; padding: 0.6rem; }
+  header, aside { gap: 0.4rem; padding: 0.6rem; }
 
   .census { grid-template-columns: 8rem 1fr; gap: 0.3rem 1rem; }
   .news { grid-column: span 2; font-size: 1rem; }

@@ -54,7 +54,7 @@ fn current_overlay() -> Overlay {
   Overlay {
     dish: viewing.patch_of("#dish"),
     cursor: pointer.cursor(),
-    watched: viewing.watched_place(),
+    watched: viewing.watched_ant(),
   }
 }
 

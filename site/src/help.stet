@@ -5,7 +5,7 @@ import ./commands
 
 pub view Help() {
   <dialog.Dialog class="help" aria-label="How the nest works" on.close={commands.run(:help)}>
-    <h2>"How the nest works"</h2>
+    <h2 tabindex="-1" autofocus>"How the nest works"</h2>
     <p>
       "Work piles up by itself. Larvae get hungry, walls crumble, seeds fall, and seeds that are brought in need milling. Each pile makes a need that's felt less from farther away, and a large one sends out ripples."
     </p>

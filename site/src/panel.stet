@@ -84,14 +84,15 @@ view AgeChart() {
 // foot.
 view Timeline() {
   live tallest = max(session.history.map(tally => tally.total()).max() else 0, 800)
+  live days = session.history.size / session.tallies_a_day
 
   <figure class="timeline">
     <h2>"Jobs over time"</h2>
     <svg
-      viewBox="0 0 {session.history_length - 1} {@tallest}"
+      viewBox="0 0 {max(session.history.size - 1, 1)} {@tallest}"
       preserveAspectRatio="none"
       role="img"
-      aria-label="The number of ants in each job, over the last 30 days"
+      aria-label="The number of ants in each job, over time"
     >
       <polygon
         class="job-idle"
@@ -104,16 +105,15 @@ view Timeline() {
         />
       }
     </svg>
-    <p class="axis"><span>"30 days ago"</span><span>"now"</span></p>
+    <p class="axis"><span>"{@days.with_noun("day", "days")} ago"</span><span>"now"</span></p>
   </figure>
 }
 
 fn up_to(tally: Tally, last: Job) -> Int { Job.all[..Int(last) + 1].sum(job => tally.at(job)) }
 
-// The points of a layer, which ends at the chart's right edge.
+// The points of a layer.
 fn outline(history: [Tally], floor: Int, height_of: fn(Tally) -> Int) -> Text {
-  left = session.history_length - history.size
-  var points = "{left},{floor}"
-  for k, tally in history { points.add(" {left + k},{floor - height_of(tally)}") }
-  points + " {session.history_length - 1},{floor}"
+  var points = "0,{floor}"
+  for k, tally in history { points.add(" {k},{floor - height_of(tally)}") }
+  points + " {history.size - 1},{floor}"
 }

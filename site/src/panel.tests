@@ -21,8 +21,8 @@ test "the legend counts the ants in each job, and the work that's left" {
   expect tab.bounding_box(css(".bars > :nth-child(12) .job-foraging")).height > 10
 }
 
-test "a layer of the timeline ends at its right edge" {
+test "a layer of the timeline has a point for each tally, and stands on the floor" {
   tally = census.Census.of(World.new(1)).everyone
-  expect outline([tally, tally], 800, _ => 100) == "88,800 88,700 89,700 89,800"
+  expect outline([tally, tally], 800, _ => 100) == "0,800 0,700 1,700 1,800"
   expect up_to(tally, :building) == tally.at(:nursing) + tally.at(:building)
 }

@@ -1,13 +1,15 @@
 // The state of the page: the world, its census, and the tool that the viewer holds.
 import shading { Vec2 }
+import ./life/ant
 import ./life/census { Census, Tally }
 import ./life/nest { Ring }
 import ./life/world { World }
 import ./tools { Tool, Touch }
 
-// The timeline has this many tallies, two seconds apart, which is 30 of the ants' days.
-pub const history_length = 90
-const history_gap = 2.0
+// The timeline keeps the last 30 of the ants' days.
+pub const tallies_a_day = 4
+const history_length = tallies_a_day * 30
+const history_gap = F64(ant.day_seconds) / tallies_a_day
 
 pub var world = World.new(1)
 pub var latest = Census.of(@world)
@@ -52,7 +54,7 @@ pub fn toggle_pause() { @is_paused = not @is_paused }
 
 pub fn toggle_speed() { @is_fast = not @is_fast }
 
-pub fn scoop_nurses() { @world.scoop(ant => ant.occupation == :nursing) }
+pub fn scoop_nurses() { @world.scoop(worker => worker.occupation == :nursing) }
 
 fn some_place_in(ring: Ring) -> Vec2 {
   nest.room_center(ring.first_room + Random.below(ring.rooms))

@@ -27,7 +27,9 @@ pub fn glide(seconds: F32) {
   match @aim {
     :still => {}
     :whole => @lens.approach(Vec2.zero(), 1, share)
-    :following(zoom) => if watched_place() is some(at) { @lens.approach(bend(at), zoom, share) }
+    :following(zoom) => if watched_ant() is some(ant) {
+      @lens.approach(bend(ant.body.at), zoom, share)
+    }
   }
 }
 
@@ -51,8 +53,8 @@ pub fn show_whole() { @aim = :whole }
 // ## Watching
 
 // It's none unless she's in the nest.
-pub fn watched_place() -> Vec2? {
-  session.world.ants.first_where(ant => ant.serial == @watched)?.body.at
+pub fn watched_ant() -> Ant? {
+  session.world.ants.first_where(ant => ant.serial == @watched)
 }
 
 fn watch(ant: Ant) {
@@ -64,9 +66,9 @@ pub fn watch_near(place: Vec2) {
   if (nearest.body.at - place).length() < 5 { watch(nearest) }
 }
 
-// Picks a veteran who has grown young again, if there is one.
+// Picks a veteran who has grown young again, if there is one with some life ahead of her.
 pub fn watch_someone() {
-  veterans = session.world.ants.filter(ant => ant.is_young_again())
+  veterans = session.world.ants.filter(ant => ant.is_young_again() and ant.lifespan - ant.age > 5)
   choices = if veterans.is_empty() { session.world.ants } else { veterans }
   if not choices.is_empty() { watch(choices[Random.below(choices.size)]) }
 }

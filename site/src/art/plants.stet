@@ -11,7 +11,15 @@ import ./shapes { coverage, paint }
 
 // `span` goes from the root to the tip. The leaf is widest near its tip if `bluntness` is over 1.0.
 // Its `base` has a color of its own, which makes the heart of a flower.
-pub data Leaf { root: Vec2, span: Vec2, width: F32, bluntness: F32, curve: F32, color: Rgb, base: Rgb }
+pub data Leaf {
+  root: Vec2,
+  span: Vec2,
+  width: F32,
+  bluntness: F32,
+  curve: F32,
+  color: Rgb,
+  base: Rgb,
+}
 
 // Every plant is a whorl of leaves.
 table Species | leaves: Int | length: F32 | width: F32 | bluntness: F32 | color: Rgb {
@@ -26,7 +34,10 @@ const pollen: Rgb = rgb(0.32, 0.2, 0.02)
 
 fn Species.is_large(self) -> Bool { @length > 10 }
 
-const mixture: [Species; _] = [:grass, :clover, :plantain, :violet, :grass, :plantain, :clover, :plantain, :grass, :clover, :daisy]
+const mixture: [Species; _] = [
+  :grass, :clover, :plantain, :violet, :grass, :plantain, :clover, :plantain, :grass, :clover,
+  :daisy,
+]
 
 // The clumps lie on a sunflower's spiral, so they're spread evenly with no pattern to be seen.
 pub fn all() -> List<Leaf> {

@@ -29,8 +29,8 @@ pub fn Scene.draw(
   var frame = Frame.new(canvas)
   @backdrop.update(frame.width, frame.height, lens)
 
-  // The first frame has no earlier one to build on, and is drawn as if long after it.
-  stains = stain.update(edit frame, world.ants, F32(world.time - (@time else -60)))
+  // The first frame has no earlier one to build on, and is drawn as if a few seconds after one.
+  stains = stain.update(edit frame, world.ants, F32(world.time - (@time else world.time - 4)))
   @time = world.time
 
   (camera, time, backdrop) = (lens.camera(), F32(world.time), @backdrop.texture)
@@ -44,10 +44,10 @@ pub fn Scene.draw(
 
     draw_figures(edit pass, [figure.queen(time)], blur)
     draw_props(edit pass, props.all(world), blur)
-    draw_halos(edit pass, signs.on_ground(world))
+    draw_halos(edit pass, signs.on_ground(world, lens.pixel()))
     draw_figures(edit pass, world.ants.map(ant => figure.of(ant)), blur)
     draw_halos(edit pass, signs.in_air(world) + overlay.halos(lens))
-    draw_figures(edit pass, world.captives.map(captive => overlay.figure_of(captive, lens)), blur)
+    draw_figures(edit pass, overlay.figures(world.captives, lens), blur)
   })
 }
 

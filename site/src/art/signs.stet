@@ -10,14 +10,18 @@ import ./lens { bend }
 
 fn light(color: Rgb, amount: F32) -> Rgba { (color * amount).with_alpha(0) }
 
-// What's drawn under the ants.
-pub fn on_ground(world: World) -> List<Halo> {
+// What's drawn under the ants. `pixel` is the width of one of the window's pixels.
+pub fn on_ground(world: World, pixel: F32) -> List<Halo> {
   var halos = world.calls().flat_map(call => ripples(world, call))
   for ant in world.ants {
     if not ant.is_young_again() { continue }
-    halos.push(Halo.disc(bend(ant.body.at), 0.6, 1.6, light(colors.of(:foraging), 0.16)))
     halos.push(
-      Halo.ring(bend(ant.body.at), 1.5, 0.24, white.mix(colors.of(:foraging), 0.4).opaque())
+      Halo.ring(
+        bend(ant.body.at),
+        1.35,
+        max(pixel * 1.4, 0.1),
+        colors.of(:foraging).mix(white, 0.15).opaque(),
+      )
     )
   }
 

@@ -17,7 +17,9 @@ test "a spill sends out blue ripples" with test_tabs {
   Tool.spill.apply(edit world, heap, :tap)
   call =
     world.calls().first_where(call => call.site.room == 40) else panic("the spill makes no call")
-  ripple = ripples(world, call).max_by(halo => halo.color.b) else panic("it has no ripples")
+
+  // The wider ripple is clear of the seeds themselves.
+  ripple = ripples(world, call).max_by(halo => halo.outer) else panic("it has no ripples")
   crest = lens.unbend(ripple.at + vec2(ripple.outer, 0))
 
   tab = open_paused()
@@ -50,7 +52,7 @@ test "a veteran who nurses again wears a ring" with test_tabs {
     veteran => world.ants.count(ant => (ant.body.at - veteran.body.at).length() < 3) == 1
   ) else panic("they're all in crowds")
   for angle in 0..3 {
-    ring = color_at(tab, lens.unbend(bend(alone.body.at) + direction(F32(angle * 2)) * 1.5))
+    ring = color_at(tab, lens.unbend(bend(alone.body.at) + direction(F32(angle * 2)) * 1.35))
     expect ring.b > 150 and ring.b > ring.r
   }
 }

@@ -99,11 +99,12 @@ fn World.move_ants(edit self, seconds: F32) {
   }
 }
 
-// An ant who has her jaws in something stands her ground.
+// An ant who has her jaws in something is harder to shift.
 fn World.jostle(edit self, seconds: F32) {
   for id, push in crowd.pushes(@ants.map(ant => ant.body.at)) {
-    if push == Vec2.zero() or @ants[id].doing == :handling { continue }
-    @ants[id].body.shove(push * (seconds * 2))
+    if push == Vec2.zero() { continue }
+    speed: F32 = if @ants[id].doing == :handling { 0.6 } else { 2.6 }
+    @ants[id].body.shove(push * (speed * seconds))
   }
 }
 
