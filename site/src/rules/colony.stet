@@ -42,6 +42,9 @@ pub fn Colony.backlog(self, site: Site) -> read Backlog { @backlogs[site.index()
 
 // The need that an ant feels at this distance from a site. Work that someone has taken makes none.
 pub fn Colony.need(self, site: Site, distance: Paces) -> Int {
+  claim result <= @backlog(site).waiting.size * jobs.need_per_unit
+  claim if distance == 0 { result == @backlog(site).waiting.size * jobs.need_per_unit }
+
   jobs.need(site.job, u32(@backlog(site).waiting.size), distance)
 }
 
@@ -84,6 +87,8 @@ pub fn Colony.offer(edit self, id: Size, site: Site, distance: Paces) -> Bool {
   claim result
     == (worker.task is none and (old self).need(site, distance) > worker.habits.threshold(site.job))
   claim if result { @workers[id].task?.site == site } else { identical(self, old self) }
+
+  claim identical(@workers[id].habits, worker.habits)
 
   // She never sets out for work that isn't there.
   claim if result { (old self).backlog(site).waiting.size > 0 }
@@ -142,6 +147,10 @@ pub fn Colony.remove_worker(edit self, id: Size) {
   require id < @workers.size
 
   claim @workers.size == old @workers.size - 1
+  claim every other in 0..@workers.size {
+    identical(@workers[other], (old @workers)[if other == id { @workers.size } else { other }])
+  }
+
   claim has_same_backlogs(self, old self)
 
   @abandon(id)
