@@ -4,12 +4,16 @@ import gpu
 import graphics { Frame, Texture }
 import shading { Camera2d, Quad, Rgb, Vec2, exp, smoothstep, vec2 }
 import ../life/ant { Ant }
+import ../rules/jobs { Job }
 import ./colors
 import ./lens { bend }
 
 const half_span: F32 = 110
 const texels = 640
 const fading_seconds: F32 = 5
+
+// The stain is a deeper shade than the ants, so that they stand out on it.
+const inks: List<Rgb> = Job.all.map(job => colors.of(job).map(channel => channel.pow(1.5)))
 
 data Blot { at: Vec2, color: Rgb }
 
@@ -18,11 +22,8 @@ pub fn update(edit frame: Frame, ants: [Ant], seconds: F32) -> Texture {
   kept = exp(-seconds / fading_seconds)
   var blots = List<Blot>()
   for ant in ants {
-    if ant.occupation is none { continue }
-
-    // The stain is a deeper shade than the ants, so that they stand out on it.
-    deep = colors.of(ant.occupation).map(channel => channel.pow(1.5))
-    blots.push(Blot { at: bend(ant.body.at), color: deep * (1 - kept) })
+    job = ant.occupation else continue
+    blots.push(Blot { at: bend(ant.body.at), color: inks[Int(job)] * (1 - kept) })
   }
 
   frame.render_to_persistent_texture(0, texels, texels, (edit pass, before) => {
