@@ -1,7 +1,8 @@
 import shading { Vec2, direction }
 import test_tabs { css, open_tab, wait }
-import ./art/lens { unbend }
+import ./art/lens { bend, unbend }
 import ./art/plants
+import ./art/props
 import ./life/nest { Ring }
 import ./life/world { World }
 import ./looking { abdomen, color_at, job_of, loner, open_paused, uncovered }
@@ -58,6 +59,30 @@ test "larvae, seeds, clods and bread are drawn where they lie" {
   loaves = world.traces.filter(trace => trace.kind == :loaf and trace.left > 0.5)
   loaf = color_at(tab, uncovered(world, loaves.map(trace => trace.at)))
   expect loaf.r > 170 and loaf.r > loaf.g > loaf.b + 30
+}
+
+// A patch of floor beside a worker, with nothing standing or lying on it.
+fn bare_floor(world: World, job: Job) -> Vec2 {
+  things = props.all(world)
+  beside = world.ants.filter(ant => ant.occupation == job).map(ant => ant.body.at * 1.05)
+  bare = beside.first_where(at => {
+    nearby = world.ants.filter(ant => (ant.body.at - at).length() < 4)
+    nest.polar(at).clearance() > 1.5
+      and nearby.count(ant => (ant.body.at - at).length() < 2.3) >= 2
+      and nearby.all(ant => ant.occupation == job and (ant.body.at - at).length() > 1.3)
+      and things.all(thing => (thing.at - bend(at)).length() > 1)
+  })
+
+  bare else panic("the floor is covered")
+}
+
+test "workers stain the floor around them with their color" {
+  set_time_limit(8m)
+  (tab, world) = (open_paused(), World.new(1))
+  green = color_at(tab, bare_floor(world, :building))
+  blue = color_at(tab, bare_floor(world, :foraging))
+  expect green.g > green.r + 25 and green.g > green.b
+  expect blue.b > blue.r + 25 and blue.b > blue.g
 }
 
 test "a browser without WebGPU is told so" {

@@ -5,6 +5,7 @@ import ./life/world { World }
 import ./looking {
   abdomen, color_at, color_under, job_of, loner, open_paused, patch_of, point_at, draw_once, tap,
 }
+import ./rules/colony { Site }
 
 with test_tabs
 
@@ -43,21 +44,34 @@ test "a drag scoops all along its way, and the dish shows what it caught" {
   expect caught > 120
 }
 
-test "spilled seeds and a collapse's rubble are drawn where the viewer tapped" {
+test "spilled seeds are drawn where the viewer tapped" {
   set_time_limit(8m)
-  tab = open_paused()
-  (heap, chamber) = (vec2(40, -42), nest.room_center(0) + vec2(0, -3.5))
-  expect color_at(tab, heap).r < 100 and color_at(tab, chamber).r < 70
+  (tab, heap) = (open_paused(), vec2(40, -42))
+  expect color_at(tab, heap).r < 100
 
   tab.click("Spill")
   tap(tab, heap)
   draw_once(tab)
   seed = color_at(tab, heap)
   expect seed.g > 110 and seed.g > seed.b + 30
+}
 
+test "a collapse fills the chamber that was tapped with rubble" {
+  set_time_limit(8m)
+  var world = World.new(1)
+  world.collapse(1)
+  dust = world.traces.filter(trace => trace.kind == :dust)
+  rubble = world.colony.backlog(Site { room: 1, job: :building }).waiting
+  in_view = rubble.last_where(chore => {
+    dust.all(puff => (puff.at - chore.spot).length() > 3)
+      and world.ants.all(ant => (ant.body.at - chore.spot).length() > 1.4)
+  }) else panic("dust and ants hide all of the rubble")
+
+  tab = open_paused()
   tab.click("Collapse")
-  tap(tab, chamber)
+  tap(tab, nest.room_center(1))
+  tab.hover("Collapse")
   draw_once(tab)
-  rubble = color_at(tab, chamber)
-  expect rubble.r > 80 and rubble.r > rubble.g > rubble.b
+  earth = color_at(tab, in_view.spot)
+  expect 80 < earth.r < 200 and earth.r > earth.g > earth.b + 10
 }

@@ -143,7 +143,10 @@ fn World.raise_brood(edit self, seconds: F32) {
   for cradle in 0..@cradles.size {
     spot = @cradles[cradle].at
     if @cradles[cradle].cries(edit @rng, seconds) {
-      @colony.add_chore(Site { room: nest.room_at(spot), job: :nursing }, Chore { spot, cradle })
+      @colony.add_chore(
+        Site { room: nest.room_at(spot), job: :nursing },
+        Chore { spot, since: @time, cradle },
+      )
     }
 
     if @cradles[cradle].grow(seconds) {

@@ -62,6 +62,21 @@ test "the nursing backlog is exactly the feeds that the brood are waiting for" {
   }
 }
 
+test "at a screen's frame rate, no ant is stuck with one chore, even in a crush" {
+  set_time_limit(4m)
+  var world = World.new(5), began = Map<(Int, u64, u32), F64>()
+  world.collapse(2)
+  world.spill(direction(2) * 80, 300)
+  for _ in 0..90 {
+    for _ in 0..60 { world.run(1.0 / 60.0) }
+    for id, ant in world.ants {
+      task = world.colony.workers[id].task else continue
+      key = (ant.serial, task.chore.since.bits(), task.chore.spot.x.bits())
+      expect world.time - began.get_or_insert(key, world.time) < 55
+    }
+  }
+}
+
 // ## Meddling
 
 fn working_at(world: World, job: Job) -> Int { world.ants.count(ant => ant.occupation == job) }
