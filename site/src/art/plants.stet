@@ -5,7 +5,7 @@ import shading {
   Quad, Rgb, Rgba, Vec2, black, direction, mix, rgb, saturate, sin, smoothstep, vec2,
 }
 import ../life/brood { golden_angle }
-import ../life/nest { between }
+import ../life/chance { between, scatter }
 import ./ground { sunward }
 import ./shapes { coverage, paint }
 
@@ -54,7 +54,7 @@ pub fn all() -> List<Leaf> {
 
 fn add_clump(edit leaves: List<Leaf>, edit rng: Rng, species: Species, center: Vec2) {
   for _ in 0..(if species.is_large() { 1 } else { 2 + rng.below(4) }) {
-    at = nest.scatter(edit rng, center + center.normalize_or_zero() * (species.length * 0.5), 6)
+    at = scatter(edit rng, center + center.normalize_or_zero() * (species.length * 0.5), 6)
     add_whorl(edit leaves, edit rng, species, at)
   }
 }

@@ -4,7 +4,8 @@ import random { Rng }
 import shading { Vec2, mix }
 import ../rules/habits { Habit, Habits }
 import ../rules/jobs { Job }
-import ./nest { Ring, between }
+import ./chance { between }
+import ./nest { Ring }
 import ./walking { Body }
 
 pub const day_seconds: F32 = 6

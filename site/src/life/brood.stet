@@ -1,7 +1,8 @@
 // The queen's young. Each lies in a cradle, asks for care, and grows from an egg into a worker.
 import random { Rng }
 import shading { Vec2, direction, mix, saturate }
-import ./nest { Ring, between }
+import ./chance { between }
+import ./nest { Ring }
 
 const cradles_per_room = 28
 const growing_seconds: F32 = 68

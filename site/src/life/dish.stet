@@ -3,7 +3,7 @@ import random { Rng }
 import shading { Vec2 }
 import ../rules/habits { Habits }
 import ./ant { Ant }
-import ./nest
+import ./chance { scatter }
 
 pub const radius: F32 = 12
 
@@ -14,7 +14,7 @@ pub data Captive { ant: Ant, habits: Habits, from: Vec2, flight: F32 = 0 }
 pub fn capture(edit rng: Rng, take ant: Ant, habits: Habits) -> Captive {
   from = ant.body.at
   ant.doing = :idling
-  ant.body.at = nest.scatter(edit rng, Vec2.zero(), radius - 1.5)
+  ant.body.at = scatter(edit rng, Vec2.zero(), radius - 1.5)
   ant.goal = ant.body.at
   Captive { ant, habits, from }
 }
@@ -25,7 +25,7 @@ pub fn step(edit captives: List<Captive>, edit rng: Rng, seconds: F32) {
     edit ant = captive.ant
     if ant.grow_older(seconds) { captive.habits.fade() }
     if (ant.goal - ant.body.at).length() < 1.1 {
-      nearby = nest.scatter(edit rng, ant.body.at, 6)
+      nearby = scatter(edit rng, ant.body.at, 6)
       ant.goal = nearby * min((radius - 1.3) / nearby.length(), 1)
     }
 

@@ -4,6 +4,7 @@ import math { tau }
 import random { Rng }
 import shading { Vec2, direction, fract, round, saturate, vec2 }
 import ../rules/colony { RoomId }
+import ./chance { scatter }
 
 // A ring begins at the radius `start`, and its floor lies within `half_width` of `middle`.
 pub table Ring | start: F32 | middle: F32 | half_width: F32 | first_room: Int | rooms: Int {
@@ -129,16 +130,6 @@ pub fn Ring.random_room(self, edit rng: Rng) -> RoomId { @first_room + rng.below
 pub fn room_center(room: RoomId) -> Vec2 {
   ring = ring_of(room)
   direction(ring.room_spokes().angle_of(F32(room - ring.first_room))) * ring.middle
-}
-
-// A number from `low` to `high`.
-pub fn between(edit rng: Rng, low: F32, high: F32) -> F32 {
-  low + rng.float32_pair().0 * (high - low)
-}
-
-// A place that's anywhere in a circle.
-pub fn scatter(edit rng: Rng, center: Vec2, radius: F32) -> Vec2 {
-  center + direction(between(edit rng, 0, tau)) * (between(edit rng, 0, 1).sqrt() * radius)
 }
 
 // A place on a room's floor, where an ant has space to stand.

@@ -5,7 +5,8 @@ import shading { Vec2, direction, mix, sign, sin, smoothstep }
 import ../rules/colony { Colony, Site, Task }
 import ../rules/jobs { Job, Paces }
 import ./ant { Ant }
-import ./nest { Ring, between, polar }
+import ./chance { between, scatter }
+import ./nest { Ring, polar }
 
 const speed: F32 = 5.5
 
@@ -130,7 +131,7 @@ fn destination(task: Task, edit rng: Rng) -> Vec2? {
   match task.site.job {
     :nursing => none
     :building if task.chore.is_rubble => {
-      nest.scatter(edit rng, direction(Ring.meadow.tunnels().snap(angle)) * (nest.rim + 6), 4)
+      scatter(edit rng, direction(Ring.meadow.tunnels().snap(angle)) * (nest.rim + 6), 4)
     }
     :building => {
       side: F32 = if rng.chance(0.5) { 1 } else { -1 }

@@ -1,21 +1,28 @@
 // The whole world, and how it moves on. Nothing here draws.
 import random { Rng }
-import shading { Vec2, direction }
+import shading { Vec2 }
 import ../rules/colony { Chore, Colony, RoomId, Site }
 import ../rules/jobs { Job }
 import ./ant { Ant }
 import ./brood { Cradle }
 import ./crowd
 import ./dish { Captive }
-import ./nest { Ring, between }
+import ./chance { between, scatter, times }
+import ./nest { Ring }
 import ./routine { Call, Deed }
 import ./traces { Trace }
 
 // No step is longer than this many seconds, so that no ant can stride through a wall.
 pub const longest_step: F32 = 0.1
 
+// The world opens on this many ants, with this much work already waiting, and after they have had
+// some seconds to settle in.
 const founders = 720
+const oldest_founder: F32 = 58
+const seeds_stored = 200
+const seeds_fallen = 120
 const settling_seconds: F32 = 15
+
 const clods_a_second = 19.0
 const seeds_a_second = 9.0
 
@@ -27,6 +34,7 @@ const most_spilled = 500
 
 // A chamber can be used again once it has only this much rubble left.
 const passable_rubble = 60
+const dust_puffs = 14
 
 // Each ant has the same index in `ants` as in the colony's workers.
 pub type World {
@@ -46,9 +54,9 @@ pub type World {
 pub fn World.new(seed: Int) -> World {
   var rng = random.new(seed)
   var world = World { cradles: brood.cradles(edit rng), rng }
-  for k in 0..founders { world.add_founder(F32(k) / founders * 58) }
-  for _ in 0..200 { world.litter(:granary, :milling) }
-  for _ in 0..120 { world.litter(:meadow, :foraging) }
+  for k in 0..founders { world.add_founder(F32(k) / founders * oldest_founder) }
+  for _ in 0..seeds_stored { world.litter(:granary, :milling) }
+  for _ in 0..seeds_fallen { world.litter(:meadow, :foraging) }
   world.run(settling_seconds)
   world
 }
@@ -71,6 +79,8 @@ fn World.remove_ant(edit self, id: Size) -> Ant {
   @colony.remove_worker(id)
   @ants.swap_remove(id)
 }
+
+// ## Time passing
 
 // Lets any length of time pass.
 pub fn World.run(edit self, seconds: F32) {
@@ -135,11 +145,13 @@ fn World.take_effect(edit self, deed: Deed) {
   }
 }
 
+// No bread reaches a buried queen, though she never stops laying altogether.
+fn World.loaves_for_queen(self) -> Int {
+  if @is_buried(Ring.royal.first_room) { 0 } else { @traces.count(trace => trace.kind == :loaf) }
+}
+
 fn World.raise_brood(edit self, seconds: F32) {
-  // No bread reaches a buried queen, but she never stops laying altogether.
-  is_cut_off = @is_buried(Ring.royal.first_room)
-  laying_rate =
-    brood.laying_rate(if is_cut_off { 0 } else { @traces.count(trace => trace.kind == :loaf) })
+  laying_rate = brood.laying_rate(@loaves_for_queen())
   for cradle in 0..@cradles.size {
     spot = @cradles[cradle].at
     if @cradles[cradle].cries(edit @rng, seconds) {
@@ -184,9 +196,6 @@ fn World.litter(edit self, ring: Ring, job: Job) {
   @add_chore(job, nest.random_spot(edit @rng, room))
 }
 
-// A whole number whose average is `expected`.
-fn times(edit rng: Rng, expected: F64) -> Int { (expected + rng.float()).floor().to_int_clamped() }
-
 // ## Meddling
 
 // Lifts each ant who's chosen into the dish. What she was doing is left for someone else.
@@ -210,7 +219,7 @@ pub fn World.lift_captives(edit self, seconds: F32) {
 pub fn World.pour(edit self, at: Vec2, count: Int) {
   for _ in 0..count {
     var captive = @captives.pop() else return
-    captive.ant.body.at = nest.on_floor(nest.scatter(edit @rng, at, 4))
+    captive.ant.body.at = nest.on_floor(scatter(edit @rng, at, 4))
     routine.startle(edit captive.ant)
     @ants.push(captive.ant)
     @colony.add_worker(captive.habits)
@@ -220,30 +229,34 @@ pub fn World.pour(edit self, at: Vec2, count: Int) {
 pub fn World.spill(edit self, at: Vec2, count: Int) {
   for _ in 0..count {
     spread = between(edit @rng, 2, 5.5)
-    spot = nest.on_floor(nest.scatter(edit @rng, at, spread))
+    spot = nest.on_floor(scatter(edit @rng, at, spread))
     waiting = @colony.backlog(Site { room: nest.room_at(spot), job: :foraging }).waiting.size
     if waiting < most_spilled { @add_chore(:foraging, spot) }
   }
 }
 
-pub fn World.can_collapse(self, room: RoomId) -> Bool {
-  nest.ring_of(room) != :meadow and not @is_buried(room)
+// How many clods fall when a chamber's roof comes down.
+table roof_of(ring: Ring) -> Size {
+  :meadow  => 0
+  :nursery => 300
+  else     => 220
 }
 
-// Fills a chamber with rubble. Nothing else can be done there until it has been dug out.
+// Fills a chamber with rubble. None of its other work is taken up until it has been dug out.
 pub fn World.collapse(edit self, room: RoomId) {
-  if not @can_collapse(room) { return }
+  count = roof_of(nest.ring_of(room))
+  if count == 0 or @is_buried(room) { return }
   for id in 0..@ants.size {
     if @colony.workers[id].task?.site.room != room { continue }
     @colony.abandon(id)
     routine.startle(edit @ants[id])
   }
 
-  // The oldest chores are taken first, so in this order the heap is cleared from its edges inward.
-  count = if nest.ring_of(room) == :nursery { 300 } else { 220 }
   spots = List.filled_by(count, _ => nest.random_spot(edit @rng, room))
   @rubble[room] += count
-  @traces.append(spots[..14].map(at => Trace { kind: :dust, at }))
+  @traces.append(spots[..dust_puffs].map(at => Trace { kind: :dust, at }))
+
+  // The oldest chores are taken first, so in this order the heap is cleared from its edges inward.
   for spot in spots.sorted_by(spot => -(spot - nest.room_center(room)).length()) {
     @colony.add_chore(Site { room, job: :building }, Chore { spot, since: @time, is_rubble: true })
   }

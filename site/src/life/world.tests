@@ -1,3 +1,5 @@
+import shading { direction }
+
 fn share_in(world: World, job: Job, ring: Ring) -> F64 {
   workers = world.ants.filter(ant => ant.occupation == job)
   F64(workers.count(ant => nest.ring_at(ant.body.at.length()) == ring)) / F64(workers.size)
