@@ -61,6 +61,19 @@ test "larvae, seeds, clods and bread are drawn where they lie" {
   expect loaf.r > 170 and loaf.r > loaf.g > loaf.b + 30
 }
 
+test "a forager on her way home holds a seed in her jaws" {
+  set_time_limit(8m)
+  world = World.new(1)
+  carrier = world.ants.first_where(ant => {
+    ant.occupation == :foraging
+      and ant.doing == :carrying
+      and world.ants.count(other => (other.body.at - ant.body.at).length() < 3) == 1
+  }) else panic("every carrier is in a crowd")
+
+  seed = color_at(open_paused(), carrier.body.at + direction(carrier.body.heading) * 1.1)
+  expect seed.g > 130 and seed.g > seed.b + 30
+}
+
 // A patch of floor beside a worker, with nothing standing or lying on it.
 fn bare_floor(world: World, job: Job) -> Vec2 {
   things = props.all(world)

@@ -1,4 +1,6 @@
+import shading { direction }
 import test_tabs { BrowserTab, css, wait }
+import ./life/nest { Ring }
 import ./life/world { World }
 import ./looking { abdomen, color_at, color_under, draw_once, job_of, loner, open_paused }
 
@@ -8,9 +10,16 @@ test "zooming in enlarges the nest about its middle, and a button shows all of i
   set_time_limit(8m)
   (tab, builder) = (open_paused(), loner(World.new(1), :building))
   closer = Lens { stage: looking.patch_of(tab, "#stage"), zoom: 2 }
+
+  // The ground is drawn only once for each view, so the GPU mustn't skip that frame.
+  tab.set_gpu_drawing(true)
   tab.click("Zoom in")
   draw_once(tab)
   expect job_of(color_under(tab, closer.point_of(abdomen(builder)))) == :building
+
+  // This is the thick wall between two nurseries. Without the zoom, it would be their doorway.
+  wall = color_under(tab, closer.point_of(direction(0.52) * (Ring.nursery.middle / 2)))
+  expect wall.r > 40 and wall.r > wall.g > wall.b
 
   tab.click("Show all")
   wait(4s)
