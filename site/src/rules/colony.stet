@@ -48,6 +48,33 @@ pub fn Colony.need(self, site: Site, distance: Paces) -> Int {
   jobs.need(site.job, u32(@backlog(site).waiting.size), distance)
 }
 
+// More work, or nearer work, is never felt less, and work that waits elsewhere isn't felt at all.
+pub proof fn need_follows_work(less: Colony, more: Colony, site: Site, near: Paces, far: Paces) {
+  require less.backlog(site).waiting.size <= more.backlog(site).waiting.size <= u32.max_value()
+  require near <= far
+
+  claim less.need(site, far) <= more.need(site, near)
+
+  (few, many) = (u32(less.backlog(site).waiting.size), u32(more.backlog(site).waiting.size))
+  jobs.need_is_ordered(site.job, few, many, far, far)
+  jobs.need_is_ordered(site.job, few, many, near, far)
+}
+
+// A need is weaker from the first pace on, and falls through half its strength at its job's reach.
+pub proof fn need_is_local(colony: Colony, site: Site, distance: Paces) {
+  (felt, full) = (colony.need(site, distance), colony.need(site, 0))
+
+  claim if full > 0 and distance > 0 { felt < full }
+  claim if distance <= site.job.reach { felt * 2 >= full }
+  claim if distance >= site.job.reach { felt * 2 <= full }
+
+  // The nest is some 90 paces across, and only the brood can call an ant from far across it. These
+  // figures are written out so that they don't move if a reach does.
+  claim if site.job != :nursing and distance >= 40 { felt * 10 <= full }
+  claim if site.job == :nursing and distance <= 60 { felt * 2 >= full }
+  claim if distance >= 180 { felt * 10 <= full }
+}
+
 // How the size of each backlog differs from what it was: by `change` at one site, and not
 // elsewhere.
 spec fn differs_by(after: Colony, before: Colony, changed: Site, change: Int) -> Bool {

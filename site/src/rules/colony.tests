@@ -28,6 +28,13 @@ test "the same backlog moves her from nearby, but not from far away" {
   expect colony.offer(0, cradles, 5)
 }
 
+test "a need is felt at half strength at its job's reach, and taken work makes none" {
+  var colony = colony_with(8)
+  expect (colony.need(cradles, 60), colony.need(rubble, 8), colony.need(rubble, 24)) == (40, 40, 8)
+  expect colony.offer(0, cradles, 0)
+  expect colony.need(cradles, 0) == 70
+}
+
 test "she takes the oldest chore, and no second job" {
   var colony = colony_with(9)
   expect colony.offer(0, cradles, 0)

@@ -25,7 +25,7 @@ pub fn need(job: Job, waiting: u32, distance: Paces) -> Int {
 }
 
 // More work, or nearer work, is never felt less.
-pub proof fn need_is_local(job: Job, less: u32, more: u32, near: Paces, far: Paces) {
+pub proof fn need_is_ordered(job: Job, less: u32, more: u32, near: Paces, far: Paces) {
   claim if less <= more { need(job, less, near) <= need(job, more, near) }
   claim if near <= far { need(job, more, far) <= need(job, more, near) }
 }
