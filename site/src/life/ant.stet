@@ -90,8 +90,12 @@ pub fn Ant.invent_past(edit self) {
   @occupation = @career.last()?.job
 }
 
+pub spec fn Ant.is_on_a_later_day(self, before: Ant) -> Bool { @age.floor() > before.age.floor() }
+
 // Returns whether she has begun a new day.
 pub fn Ant.grow_older(edit self, seconds: F32) -> Bool {
+  claim result == @is_on_a_later_day(old self)
+
   day = @age.floor()
   @age += seconds / day_seconds
   @haunt = mix(@haunt, haunt_at(@age), seconds / 20)

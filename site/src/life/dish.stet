@@ -12,6 +12,8 @@ pub const radius: F32 = 12
 pub data Captive { ant: Ant, habits: Habits, from: Vec2, flight: F32 = 0 }
 
 pub fn capture(edit rng: Rng, take ant: Ant, habits: Habits) -> Captive {
+  claim identical(result.habits, habits) and result.ant.serial == old ant.serial
+
   from = ant.body.at
   ant.doing = :idling
   ant.body.at = scatter(edit rng, Vec2.zero(), radius - 1.5)
@@ -21,17 +23,24 @@ pub fn capture(edit rng: Rng, take ant: Ant, habits: Habits) -> Captive {
 
 // Captives mill about, grow older and die, as they would anywhere.
 pub fn step(edit captives: List<Captive>, edit rng: Rng, seconds: F32) {
-  for edit captive in captives {
-    edit ant = captive.ant
-    if ant.grow_older(seconds) { captive.habits.fade() }
-    if (ant.goal - ant.body.at).length() < 1.1 {
-      nearby = scatter(edit rng, ant.body.at, 6)
-      ant.goal = nearby * min((radius - 1.3) / nearby.length(), 1)
-    }
+  for edit captive in captives { captive.step(edit rng, seconds) }
+  captives.retain(captive => captive.ant.age < captive.ant.lifespan)
+}
 
-    stride = ant.body.step_toward(ant.goal, seconds * 2.5, 0)
-    ant.body.at += stride
+fn Captive.step(edit self, edit rng: Rng, seconds: F32) {
+  claim if @ant.is_on_a_later_day(old @ant) {
+    @habits.are_faded(old @habits)
+  } else {
+    identical(@habits, old @habits)
   }
 
-  captives.retain(captive => captive.ant.age < captive.ant.lifespan)
+  edit ant = @ant
+  if ant.grow_older(seconds) { @habits.fade() }
+  if (ant.goal - ant.body.at).length() < 1.1 {
+    nearby = scatter(edit rng, ant.body.at, 6)
+    ant.goal = nearby * min((radius - 1.3) / nearby.length(), 1)
+  }
+
+  stride = ant.body.step_toward(ant.goal, seconds * 2.5, 0)
+  ant.body.at += stride
 }

@@ -135,9 +135,8 @@ pub fn Colony.finish(edit self, id: Size) {
 
   claim @workers[id].task is none and has_same_workers_but(self, old self, id)
   claim if worker.task is some(task) {
-    spec now = @workers[id].habits.threshold(task.site.job)
     differs_by(self, old self, task.site, -1)
-      and (now < worker.habits.threshold(task.site.job) or now == habits.keenest)
+      and @workers[id].habits.are_practiced(worker.habits, task.site.job)
   } else {
     identical(self, old self)
   }
@@ -153,6 +152,7 @@ pub fn Colony.abandon(edit self, id: Size) {
   require id < @workers.size
 
   claim @workers[id].task is none and has_same_workers_but(self, old self, id)
+  claim identical(@workers[id].habits, old @workers[id].habits)
   claim has_same_backlogs(self, old self)
 
   task = @workers[id].task else return
@@ -187,6 +187,7 @@ pub fn Colony.remove_worker(edit self, id: Size) {
 pub fn Colony.fade_habits(edit self, id: Size) {
   require id < @workers.size
 
+  claim @workers[id].habits.are_faded(old @workers[id].habits)
   claim identical(@workers[id].task, old @workers[id].task)
   claim has_same_backlogs(self, old self) and has_same_workers_but(self, old self, id)
 

@@ -13,6 +13,8 @@ pub type Habit { pub readonly threshold: Threshold, pub readonly ceiling: Thresh
   claim @threshold <= @ceiling
 
 pub fn Habit.new(threshold: Threshold, ceiling: Threshold) -> Habit {
+  claim result.ceiling == ceiling and if threshold <= ceiling { result.threshold == threshold }
+
   Habit { threshold: min(threshold, ceiling), ceiling }
 }
 
@@ -28,12 +30,26 @@ pub fn Habits.threshold(self, job: Job) -> Threshold { @by_job[Int(job)].thresho
 
 pub fn Habits.ceiling(self, job: Job) -> Threshold { @by_job[Int(job)].ceiling }
 
+// Her threshold for this job is lower, unless it was as low as thresholds go, and that's all.
+pub spec fn Habits.are_practiced(self, before: Habits, practiced: Job) -> Bool {
+  every job: Job {
+    spec (now, was) = (@threshold(job), before.threshold(job))
+    @ceiling(job) == before.ceiling(job)
+      and if job == practiced { now < was or now == keenest } else { now == was }
+  }
+}
+
+// Every threshold is higher, unless it was at its ceiling, and none has passed that.
+pub spec fn Habits.are_faded(self, before: Habits) -> Bool {
+  every job: Job {
+    spec (now, was) = (@threshold(job), before.threshold(job))
+    @ceiling(job) == before.ceiling(job) and (was < now <= @ceiling(job) or now == was == @ceiling(job))
+  }
+}
+
 // Each unit of work halves her threshold for that job.
 pub fn Habits.practice(edit self, job: Job) {
-  claim @threshold(job) < (old self).threshold(job) or @threshold(job) == keenest
-  claim every other: Job {
-    other == job or @threshold(other) == (old self).threshold(other)
-  }
+  claim @are_practiced(old self, job)
 
   edit habit = @by_job[Int(job)]
   habit.threshold = max(habit.threshold / 2, keenest)
@@ -41,9 +57,7 @@ pub fn Habits.practice(edit self, job: Job) {
 
 // A day passes, and every habit fades a little.
 pub fn Habits.fade(edit self) {
-  claim every job: Job {
-    (old self).threshold(job) <= @threshold(job) <= (old self).ceiling(job)
-  }
+  claim @are_faded(old self)
 
   for edit habit in @by_job {
     habit.threshold = min(habit.threshold + habit.threshold / 3, habit.ceiling)
