@@ -77,7 +77,7 @@ fn of_chore(job: Job, chore: Chore, time: F64) -> Prop? {
     :milling | :foraging => seed(chore.spot)
   }
 
-  if chore.is_rubble { prop.radii *= 1.6 }
+  if chore.kind == :rubble { prop.radii *= 1.6 }
 
   // What has just fallen is still in the air, and looks larger.
   if job != :milling {

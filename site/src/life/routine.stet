@@ -130,7 +130,7 @@ fn destination(task: Task, edit rng: Rng) -> Vec2? {
   ring = nest.ring_of(task.site.room)
   match task.site.job {
     :nursing => none
-    :building if task.chore.is_rubble => {
+    :building if task.chore.kind == :rubble => {
       scatter(edit rng, direction(Ring.meadow.tunnels().snap(angle)) * (nest.rim + 6), 4)
     }
     :building => {

@@ -135,9 +135,9 @@ pub fn World.calls(self) -> List<Call> {
 
 fn World.take_effect(edit self, deed: Deed) {
   match deed.task.site.job {
-    :nursing => if deed.task.chore.cradle is some(cradle) { @cradles[cradle].hunger -= 1 }
+    :nursing => if deed.task.chore.kind is :feed(cradle) { @cradles[cradle].hunger -= 1 }
     :building => {
-      if deed.task.chore.is_rubble { @rubble[deed.task.site.room] -= 1 }
+      if deed.task.chore.kind == :rubble { @rubble[deed.task.site.room] -= 1 }
       @traces.push(Trace { kind: :patch, at: deed.at })
     }
     :milling => @traces.push(Trace { kind: :loaf, at: deed.at })
@@ -157,7 +157,7 @@ fn World.raise_brood(edit self, seconds: F32) {
     if @cradles[cradle].cries(edit @rng, seconds) {
       @colony.add_chore(
         Site { room: nest.room_at(spot), job: :nursing },
-        Chore { spot, since: @time, cradle },
+        Chore { spot, since: @time, kind: :feed(cradle) },
       )
     }
 
@@ -258,7 +258,7 @@ pub fn World.collapse(edit self, room: RoomId) {
 
   // The oldest chores are taken first, so in this order the heap is cleared from its edges inward.
   for spot in spots.sorted_by(spot => -(spot - nest.room_center(room)).length()) {
-    @colony.add_chore(Site { room, job: :building }, Chore { spot, since: @time, is_rubble: true })
+    @colony.add_chore(Site { room, job: :building }, Chore { spot, since: @time, kind: :rubble })
   }
 }
 

@@ -14,9 +14,12 @@ pub data Site { room: RoomId, job: Job }
 
 fn Site.index(self) -> Int { @room * 4 + Int(@job) }
 
-// One unit of work: a larva to feed, a clod to clear, a seed to mill or a seed to fetch. A feed
-// says which `cradle` asked for it. It has waited `since` this many seconds into the world's life.
-pub data Chore { spot: Vec2, since: F64 = 0, cradle: Size? = none, is_rubble: Bool = false }
+// A feed says which cradle asked for it, and rubble is what a collapse has left.
+pub type Kind = ordinary | feed(cradle: Size) | rubble
+
+// One unit of work: a larva to feed, a clod to clear, a seed to mill or a seed to fetch. It has
+// waited `since` this many seconds into the world's life.
+pub data Chore { spot: Vec2, since: F64 = 0, kind: Kind = :ordinary }
 
 pub data Task { site: Site, chore: Chore }
 
@@ -75,29 +78,54 @@ pub proof fn need_is_local(colony: Colony, site: Site, distance: Paces) {
   claim if distance >= 180 { felt * 10 <= full }
 }
 
-// How the size of each backlog differs from what it was: by `change` at one site, and not
-// elsewhere.
-spec fn differs_by(after: Colony, before: Colony, changed: Site, change: Int) -> Bool {
+// ## What the claims count
+
+// A site's units of one kind that are waiting or in a worker's hands.
+pub spec fn Colony.unfinished(self, site: Site, kind: Kind) -> Int {
+  @backlog(site).waiting.count(chore => chore.kind == kind) + @workers.count(
+    worker => worker.task is some(task) and task.site == site and task.chore.kind == kind
+  )
+}
+
+// There are `change` more units of this kind at this site than before, and as many of any other.
+pub spec fn Colony.differs_by(
+  self,
+  before: Colony,
+  changed: Site,
+  kind: Kind,
+  change: Int,
+) -> Bool {
   every site: Site {
-    after.backlog(site).size
-      == before.backlog(site).size + (if site == changed { change } else { 0 })
+    spec here = if site == changed { change } else { 0 }
+    @backlog(site).size == before.backlog(site).size + here and every other: Kind {
+      @unfinished(site, other)
+        == before.unfinished(site, other) + (if other == kind { here } else { 0 })
+    }
   }
 }
 
-spec fn has_same_backlogs(after: Colony, before: Colony) -> Bool {
-  every site: Site { after.backlog(site).size == before.backlog(site).size }
+pub spec fn Colony.has_same_backlogs(self, before: Colony) -> Bool {
+  every site: Site {
+    @backlog(site).size == before.backlog(site).size
+      and every kind: Kind { @unfinished(site, kind) == before.unfinished(site, kind) }
+  }
 }
 
-spec fn has_same_workers_but(after: Colony, before: Colony, id: Int) -> Bool {
-  after.workers.size == before.workers.size and every other in 0..after.workers.size {
-    other == id or identical(after.workers[other], before.workers[other])
+pub spec fn Colony.has_same_workers_but(self, before: Colony, id: Int) -> Bool {
+  @workers.size == before.workers.size and every other in 0..@workers.size {
+    other == id or identical(@workers[other], before.workers[other])
   }
+}
+
+// The task's chore, just as it was found, has joined the back of its own site's line.
+spec fn Colony.has_queued(self, before: Colony, task: Task) -> Bool {
+  identical(@backlog(task.site).waiting, before.backlog(task.site).waiting + [task.chore])
 }
 
 // ## Work
 
 pub fn Colony.add_chore(edit self, site: Site, chore: Chore) {
-  claim differs_by(self, old self, site, 1)
+  claim @differs_by(old self, site, chore.kind, 1) and @has_queued(old self, Task { site, chore })
   claim identical(@workers, old @workers)
 
   edit backlog = @backlogs[site.index()]
@@ -117,9 +145,13 @@ pub fn Colony.offer(edit self, id: Size, site: Site, distance: Paces) -> Bool {
 
   claim identical(@workers[id].habits, worker.habits)
 
-  // She never sets out for work that isn't there.
+  // She never sets out for work that isn't there, and what she takes waits for nobody else.
   claim if result { (old self).backlog(site).waiting.size > 0 }
-  claim has_same_backlogs(self, old self) and has_same_workers_but(self, old self, id)
+  claim if result and @workers[id].task is some(task) {
+    identical([task.chore] + @backlog(site).waiting, (old self).backlog(site).waiting)
+  }
+
+  claim @has_same_backlogs(old self) and @has_same_workers_but(old self, id)
 
   if @workers[id].task is not none { return false }
   if @need(site, distance) <= @workers[id].habits.threshold(site.job) { return false }
@@ -133,9 +165,9 @@ pub fn Colony.finish(edit self, id: Size) {
   require id < @workers.size
   spec worker = old @workers[id]
 
-  claim @workers[id].task is none and has_same_workers_but(self, old self, id)
+  claim @workers[id].task is none and @has_same_workers_but(old self, id)
   claim if worker.task is some(task) {
-    differs_by(self, old self, task.site, -1)
+    @differs_by(old self, task.site, task.chore.kind, -1)
       and @workers[id].habits.are_practiced(worker.habits, task.site.job)
   } else {
     identical(self, old self)
@@ -151,9 +183,10 @@ pub fn Colony.finish(edit self, id: Size) {
 pub fn Colony.abandon(edit self, id: Size) {
   require id < @workers.size
 
-  claim @workers[id].task is none and has_same_workers_but(self, old self, id)
+  claim @workers[id].task is none and @has_same_workers_but(old self, id)
   claim identical(@workers[id].habits, old @workers[id].habits)
-  claim has_same_backlogs(self, old self)
+  claim if old @workers[id].task is some(task) { @has_queued(old self, task) }
+  claim @has_same_backlogs(old self)
 
   task = @workers[id].task else return
   @backlogs[task.site.index()].waiting.push(task.chore)
@@ -164,7 +197,7 @@ pub fn Colony.abandon(edit self, id: Size) {
 
 pub fn Colony.add_worker(edit self, habits: Habits) {
   claim identical(@workers, old @workers + [Worker { habits }])
-  claim has_same_backlogs(self, old self)
+  claim @has_same_backlogs(old self)
 
   @workers.push(Worker { habits })
 }
@@ -178,7 +211,8 @@ pub fn Colony.remove_worker(edit self, id: Size) {
     identical(@workers[other], (old @workers)[if other == id { @workers.size } else { other }])
   }
 
-  claim has_same_backlogs(self, old self)
+  claim if old @workers[id].task is some(task) { @has_queued(old self, task) }
+  claim @has_same_backlogs(old self)
 
   @abandon(id)
   _ = @workers.swap_remove(id)
@@ -189,7 +223,7 @@ pub fn Colony.fade_habits(edit self, id: Size) {
 
   claim @workers[id].habits.are_faded(old @workers[id].habits)
   claim identical(@workers[id].task, old @workers[id].task)
-  claim has_same_backlogs(self, old self) and has_same_workers_but(self, old self, id)
+  claim @has_same_backlogs(old self) and @has_same_workers_but(old self, id)
 
   @workers[id].habits.fade()
 }

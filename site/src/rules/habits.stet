@@ -43,7 +43,8 @@ pub spec fn Habits.are_practiced(self, before: Habits, practiced: Job) -> Bool {
 pub spec fn Habits.are_faded(self, before: Habits) -> Bool {
   every job: Job {
     spec (now, was) = (@threshold(job), before.threshold(job))
-    @ceiling(job) == before.ceiling(job) and (was < now <= @ceiling(job) or now == was == @ceiling(job))
+    @ceiling(job) == before.ceiling(job)
+      and (was < now <= @ceiling(job) or now == was == @ceiling(job))
   }
 }
 
