@@ -11,9 +11,23 @@ import ./nest { Ring, polar }
 const speed: F32 = 5.5
 
 // A site that has work waiting, and the place that its need spreads from.
-pub data Call { site: Site, from: Vec2 }
+pub type Call { pub readonly site: Site, pub readonly from: Vec2 }
+  claim identical(@from, nest.room_center(@site.room))
+
+pub fn Call.new(site: Site) -> Call {
+  claim result.site == site
+
+  Call { site, from: nest.room_center(site.room) }
+}
 
 pub fn Call.distance(self, at: Vec2) -> Paces { (at - @from).length().to_int_clamped(0, 10_000) }
+
+// The brief's first rule: the need where she stands is over her own threshold. The distance is in
+// whole paces to the middle of the room, and is worked out here without the code's help.
+pub spec fn is_moved_by(site: Site, ant: Ant, id: Size, colony: Colony) -> Bool {
+  spec paces = (ant.body.at - nest.room_center(site.room)).length().to_int_clamped(0, 10_000)
+  colony.need(site, paces) > colony.workers[id].habits.threshold(site.job)
+}
 
 // A task that has been finished, and where its load was put down.
 pub data Deed { task: Task, at: Vec2 }
@@ -27,6 +41,20 @@ pub fn act(
   edit rng: Rng,
   seconds: F32,
 ) -> Deed? {
+  require id < colony.workers.size
+  spec worker = old colony.workers[id]
+
+  claim if worker.task is none and colony.workers[id].task is some(task) {
+    is_moved_by(task.site, ant, id, old colony) and calls.any(call => call.site == task.site)
+  }
+
+  // When it's time for her to look, she passes over no need that's strong enough.
+  claim if worker.task is none
+      and old ant.next_sniff - seconds <= 0
+      and colony.workers[id].task is none {
+    every call in calls { not is_moved_by(call.site, ant, id, old colony) }
+  }
+
   task = colony.workers[id].task else {
     idle(edit ant, edit rng, seconds)
     sniff(edit ant, id, edit colony, calls, edit rng, seconds)

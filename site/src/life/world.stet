@@ -126,7 +126,7 @@ pub fn World.calls(self) -> List<Call> {
     for job in Job.all {
       site = Site { room, job }
       if @colony.backlog(site).waiting.is_empty() or (is_buried and job != :building) { continue }
-      calls.push(Call { site, from: nest.room_center(room) })
+      calls.push(Call(site))
     }
   }
 
