@@ -32,6 +32,45 @@ pub spec fn is_moved_by(site: Site, ant: Ant, id: Size, colony: Colony) -> Bool 
 // A task that has been finished, and where its load was put down.
 pub data Deed { task: Task, at: Vec2 }
 
+// What she's seen to be doing agrees with her task in the ledger.
+pub spec fn is_in_step(ant: Ant, held: Task?) -> Bool {
+  task = held else return ant.doing == :idling
+  ant.occupation == task.site.job and match ant.doing {
+    :idling => false
+    :approaching | :handling => identical(ant.goal, task.chore.spot)
+    :carrying => task.site.job != :nursing
+  }
+}
+
+spec fn has_reached(ant: Ant, place: Vec2) -> Bool { (place - ant.body.at).length() < 1.1 }
+
+// A feed is done when its time is up, and any other chore when its load has been delivered.
+pub spec fn is_done(ant: Ant, task: Task, seconds: F32) -> Bool {
+  if task.site.job == :nursing {
+    ant.doing == :handling and not (ant.pause - seconds > 0)
+  } else {
+    ant.doing == :carrying and has_reached(ant, ant.goal)
+  }
+}
+
+// She skips no stage. She reaches the chore, handles it for over a second, and only then carries
+// it.
+spec fn has_worked_on(ant: Ant, before: Ant, task: Task, seconds: F32) -> Bool {
+  match before.doing {
+    :idling | :approaching => if has_reached(before, task.chore.spot) {
+      ant.doing == :handling and ant.pause > 1
+    } else {
+      ant.doing == :approaching
+    }
+    :handling => if before.pause - seconds > 0 {
+      ant.doing == :handling and identical(ant.pause, before.pause - seconds)
+    } else {
+      ant.doing == :carrying
+    }
+    :carrying => ant.doing == :carrying and identical(ant.goal, before.goal)
+  }
+}
+
 // Moves the ant who has this id in the ledger on by one step.
 pub fn act(
   edit ant: Ant,
@@ -42,7 +81,10 @@ pub fn act(
   seconds: F32,
 ) -> Deed? {
   require id < colony.workers.size
+  proved require is_in_step(ant, colony.workers[id].task)
   spec worker = old colony.workers[id]
+
+  claim is_in_step(ant, colony.workers[id].task)
 
   claim if worker.task is none and colony.workers[id].task is some(task) {
     is_moved_by(task.site, ant, id, old colony) and calls.any(call => call.site == task.site)
@@ -54,6 +96,14 @@ pub fn act(
       and colony.workers[id].task is none {
     every call in calls { not is_moved_by(call.site, ant, id, old colony) }
   }
+
+  // A task is finished just when its work is done, and until then she has no other.
+  claim (result is not none) == (worker.task is some(task) and is_done(old ant, task, seconds))
+  claim if worker.task is some(task) and result is none {
+    has_worked_on(ant, old ant, task, seconds) and identical(colony, old colony)
+  }
+
+  claim if worker.task is none { ant.doing is :idling | :approaching }
 
   task = colony.workers[id].task else {
     idle(edit ant, edit rng, seconds)

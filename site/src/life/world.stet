@@ -49,6 +49,8 @@ pub type World {
   next_serial: Int = 1,
   rng: Rng,
 }
+  claim @ants.size == @colony.workers.size
+  claim every id in 0..@ants.size { routine.is_in_step(@ants[id], @colony.workers[id].task) }
 
 // A colony that has been going for some time, with ants of every age.
 pub fn World.new(seed: Int) -> World {
@@ -101,11 +103,15 @@ fn World.step(edit self, seconds: F32) {
 
 fn World.move_ants(edit self, seconds: F32) {
   calls = @calls()
-  for id in 0..@ants.size {
-    if @ants[id].grow_older(seconds) { @colony.fade_habits(id) }
-    if routine.act(edit @ants[id], id, edit @colony, calls, edit @rng, seconds) is some(deed) {
-      @take_effect(deed)
-    }
+  for id in 0..@ants.size { @move_ant(id, calls, seconds) }
+}
+
+fn World.move_ant(edit self, id: Size, calls: [Call], seconds: F32) {
+  require id < @ants.size
+
+  if @ants[id].grow_older(seconds) { @colony.fade_habits(id) }
+  if routine.act(edit @ants[id], id, edit @colony, calls, edit @rng, seconds) is some(deed) {
+    @take_effect(deed)
   }
 }
 
