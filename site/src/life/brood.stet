@@ -1,6 +1,7 @@
 // The queen's young. Each lies in a cradle, asks for care, and grows from an egg into a worker.
 import random { Rng }
 import shading { Vec2, direction, mix, saturate }
+import ../rules/colony { Site }
 import ./chance { between }
 import ./nest { Ring }
 
@@ -18,7 +19,11 @@ pub type Hunger = Int where 0 <= it <= most_hunger
 // `growth` runs from 0.0 to 1.0, and is none while the cradle is empty.
 pub data Cradle { at: Vec2, growth: F32?, hunger: Hunger = 0 }
 
+pub fn Cradle.site(self) -> Site { Site { room: nest.room_at(@at), job: :nursing } }
+
 pub fn cradles(edit rng: Rng) -> List<Cradle> {
+  claim every cradle in result { cradle.hunger == 0 }
+
   List.filled_by(Ring.nursery.rooms * cradles_per_room, k => {
     center = nest.room_center(Ring.nursery.first_room + k / cradles_per_room)
     place = F32(k % cradles_per_room) + 0.5

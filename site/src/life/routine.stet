@@ -105,6 +105,18 @@ pub fn act(
 
   claim if worker.task is none { ant.doing is :idling | :approaching }
 
+  // Finishing takes her own unit from the ledger, and is practice. Nothing else is either.
+  claim colony.has_same_workers_but(old colony, id)
+  claim if result is some(deed) {
+    identical(worker.task, some(deed.task))
+      and identical(deed.at, old ant.goal)
+      and colony.workers[id].task is none
+      and colony.differs_by(old colony, deed.task.site, deed.task.chore.kind, -1)
+      and colony.workers[id].habits.are_practiced(worker.habits, deed.task.site.job)
+  } else {
+    colony.has_same_backlogs(old colony) and identical(colony.workers[id].habits, worker.habits)
+  }
+
   task = colony.workers[id].task else {
     idle(edit ant, edit rng, seconds)
     sniff(edit ant, id, edit colony, calls, edit rng, seconds)

@@ -51,6 +51,21 @@ pub type World {
 }
   claim @ants.size == @colony.workers.size
   claim every id in 0..@ants.size { routine.is_in_step(@ants[id], @colony.workers[id].task) }
+  // The rubble that buries a room is exactly what's left of it in the ledger.
+  claim @rubble.size == colony.room_count
+  claim every site: Site {
+    @colony.unfinished(site, :rubble) == if site.job == :building { @rubble[site.room] } else { 0 }
+  }
+  // The nursing backlogs are exactly what the brood have asked for, cradle by cradle.
+  claim every site: Site {
+    site.job != :nursing or @colony.unfinished(site, :ordinary) == 0
+  }
+  claim every site: Site {
+    every k: Size {
+      @colony.unfinished(site, :feed(k))
+        == if k < @cradles.size and site == @cradles[k].site() { @cradles[k].hunger } else { 0 }
+    }
+  }
 
 // A colony that has been going for some time, with ants of every age.
 pub fn World.new(seed: Int) -> World {
@@ -110,9 +125,14 @@ fn World.move_ant(edit self, id: Size, calls: [Call], seconds: F32) {
   require id < @ants.size
 
   if @ants[id].grow_older(seconds) { @colony.fade_habits(id) }
-  if routine.act(edit @ants[id], id, edit @colony, calls, edit @rng, seconds) is some(deed) {
-    @take_effect(deed)
+  deed = routine.act(edit @ants[id], id, edit @colony, calls, edit @rng, seconds) else return
+  match deed.task.chore.kind {
+    :feed(cradle) => @cradles[cradle].hunger -= 1
+    :rubble => @rubble[deed.task.site.room] -= 1
+    :ordinary => {}
   }
+
+  @take_effect(deed)
 }
 
 // An ant who has her jaws in something is harder to shift.
@@ -141,11 +161,8 @@ pub fn World.calls(self) -> List<Call> {
 
 fn World.take_effect(edit self, deed: Deed) {
   match deed.task.site.job {
-    :nursing => if deed.task.chore.kind is :feed(cradle) { @cradles[cradle].hunger -= 1 }
-    :building => {
-      if deed.task.chore.kind == :rubble { @rubble[deed.task.site.room] -= 1 }
-      @traces.push(Trace { kind: :patch, at: deed.at })
-    }
+    :nursing => {}
+    :building => @traces.push(Trace { kind: :patch, at: deed.at })
     :milling => @traces.push(Trace { kind: :loaf, at: deed.at })
     :foraging => @add_chore(:milling, deed.at)
   }
@@ -161,10 +178,7 @@ fn World.raise_brood(edit self, seconds: F32) {
   for cradle in 0..@cradles.size {
     spot = @cradles[cradle].at
     if @cradles[cradle].cries(edit @rng, seconds) {
-      @colony.add_chore(
-        Site { room: nest.room_at(spot), job: :nursing },
-        Chore { spot, since: @time, kind: :feed(cradle) },
-      )
+      @colony.add_chore(@cradles[cradle].site(), Chore { spot, since: @time, kind: :feed(cradle) })
     }
 
     if @cradles[cradle].grow(seconds) {
@@ -187,6 +201,8 @@ fn World.bury_the_old(edit self) {
 }
 
 fn World.add_chore(edit self, job: Job, spot: Vec2) {
+  proved require job != :nursing
+
   @colony.add_chore(Site { room: nest.room_at(spot), job }, Chore { spot, since: @time })
 }
 
@@ -197,6 +213,8 @@ fn World.weather(edit self, seconds: F32) {
 }
 
 fn World.litter(edit self, ring: Ring, job: Job) {
+  proved require job != :nursing
+
   room = ring.random_room(edit @rng)
   if @colony.backlog(Site { room, job }).waiting.size >= most_neglect { return }
   @add_chore(job, nest.random_spot(edit @rng, room))
@@ -259,12 +277,12 @@ pub fn World.collapse(edit self, room: RoomId) {
   }
 
   spots = List.filled_by(count, _ => nest.random_spot(edit @rng, room))
-  @rubble[room] += count
   @traces.append(spots[..dust_puffs].map(at => Trace { kind: :dust, at }))
 
   // The oldest chores are taken first, so in this order the heap is cleared from its edges inward.
   for spot in spots.sorted_by(spot => -(spot - nest.room_center(room)).length()) {
     @colony.add_chore(Site { room, job: :building }, Chore { spot, since: @time, kind: :rubble })
+    @rubble[room] += 1
   }
 }
 
