@@ -56,6 +56,10 @@ pub type World {
   claim every site: Site {
     @colony.unfinished(site, :rubble) == if site.job == :building { @rubble[site.room] } else { 0 }
   }
+  // Nobody does anything in a buried room but dig.
+  claim every worker in @colony.workers {
+    if worker.task is some(task) { is_open(task.site, @rubble) }
+  }
   // The nursing backlogs are exactly what the brood have asked for, cradle by cradle.
   claim every site: Site {
     site.job != :nursing or @colony.unfinished(site, :ordinary) == 0
@@ -66,6 +70,10 @@ pub type World {
         == if k < @cradles.size and site == @cradles[k].site() { @cradles[k].hunger } else { 0 }
     }
   }
+
+spec fn is_open(site: Site, rubble: [Int]) -> Bool {
+  site.job == :building or rubble[site.room] <= passable_rubble
+}
 
 // A colony that has been going for some time, with ants of every age.
 pub fn World.new(seed: Int) -> World {
@@ -123,6 +131,9 @@ fn World.move_ants(edit self, seconds: F32) {
 
 fn World.move_ant(edit self, id: Size, calls: [Call], seconds: F32) {
   require id < @ants.size
+  proved require every call in calls { is_open(call.site, @rubble) }
+
+  claim every room: RoomId { @rubble[room] <= old @rubble[room] }
 
   if @ants[id].grow_older(seconds) { @colony.fade_habits(id) }
   deed = routine.act(edit @ants[id], id, edit @colony, calls, edit @rng, seconds) else return
@@ -146,6 +157,13 @@ fn World.jostle(edit self, seconds: F32) {
 
 // Every site that has work waiting, apart from what's under rubble.
 pub fn World.calls(self) -> List<Call> {
+  claim every call in result { is_open(call.site, @rubble) }
+  claim every site: Site {
+    if is_open(site, @rubble) and @colony.backlog(site).waiting.size > 0 {
+      result.any(call => call.site == site)
+    }
+  }
+
   var calls = List<Call>()
   for room in 0..colony.room_count {
     is_buried = @is_buried(room)
@@ -268,6 +286,8 @@ table roof_of(ring: Ring) -> Size {
 
 // Fills a chamber with rubble. None of its other work is taken up until it has been dug out.
 pub fn World.collapse(edit self, room: RoomId) {
+  claim @is_buried(room) or nest.ring_of(room) == :meadow
+
   count = roof_of(nest.ring_of(room))
   if count == 0 or @is_buried(room) { return }
   for id in 0..@ants.size {
@@ -280,10 +300,16 @@ pub fn World.collapse(edit self, room: RoomId) {
   @traces.append(spots[..dust_puffs].map(at => Trace { kind: :dust, at }))
 
   // The oldest chores are taken first, so in this order the heap is cleared from its edges inward.
-  for spot in spots.sorted_by(spot => -(spot - nest.room_center(room)).length()) {
+  for fallen, spot in spots.sorted_by(spot => -(spot - nest.room_center(room)).length()) {
+    invariant @rubble[room] >= fallen
+
     @colony.add_chore(Site { room, job: :building }, Chore { spot, since: @time, kind: :rubble })
     @rubble[room] += 1
   }
 }
 
-pub fn World.is_buried(self, room: RoomId) -> Bool { @rubble[room] > passable_rubble }
+pub fn World.is_buried(self, room: RoomId) -> Bool {
+  claim result == (@colony.unfinished(Site { room, job: :building }, :rubble) > passable_rubble)
+
+  @rubble[room] > passable_rubble
+}
