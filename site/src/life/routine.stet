@@ -3,6 +3,7 @@
 import random { Rng }
 import shading { Vec2, direction, mix, sign, sin, smoothstep }
 import ../rules/colony { Colony, Site, Task }
+import ../rules/habits { Habits }
 import ../rules/jobs { Job, Paces }
 import ./ant { Ant }
 import ./chance { between, scatter }
@@ -24,9 +25,9 @@ pub fn Call.distance(self, at: Vec2) -> Paces { (at - @from).length().to_int_cla
 
 // The brief's first rule: the need where she stands is over her own threshold. The distance is in
 // whole paces to the middle of the room, and is worked out here without the code's help.
-pub spec fn is_moved_by(site: Site, ant: Ant, id: Size, colony: Colony) -> Bool {
+pub spec fn is_moved_by(site: Site, ant: Ant, habits: Habits, colony: Colony) -> Bool {
   spec paces = (ant.body.at - nest.room_center(site.room)).length().to_int_clamped(0, 10_000)
-  colony.need(site, paces) > colony.workers[id].habits.threshold(site.job)
+  colony.need(site, paces) > habits.threshold(site.job)
 }
 
 // A task that has been finished, and where its load was put down.
@@ -87,14 +88,15 @@ pub fn act(
   claim is_in_step(ant, colony.workers[id].task)
 
   claim if worker.task is none and colony.workers[id].task is some(task) {
-    is_moved_by(task.site, ant, id, old colony) and calls.any(call => call.site == task.site)
+    is_moved_by(task.site, ant, worker.habits, old colony)
+      and calls.any(call => call.site == task.site)
   }
 
   // When it's time for her to look, she passes over no need that's strong enough.
   claim if worker.task is none
       and old ant.next_sniff - seconds <= 0
       and colony.workers[id].task is none {
-    every call in calls { not is_moved_by(call.site, ant, id, old colony) }
+    every call in calls { not is_moved_by(call.site, ant, worker.habits, old colony) }
   }
 
   // A task is finished just when its work is done, and until then she has no other.

@@ -1,7 +1,7 @@
 // The whole world, and how it moves on. Nothing here draws.
 import random { Rng }
 import shading { Vec2 }
-import ../rules/colony { Chore, Colony, RoomId, Site }
+import ../rules/colony { Chore, Colony, RoomId, Site, Task }
 import ../rules/jobs { Job }
 import ./ant { Ant }
 import ./brood { Cradle }
@@ -129,11 +129,43 @@ fn World.move_ants(edit self, seconds: F32) {
   for id in 0..@ants.size { @move_ant(id, calls, seconds) }
 }
 
+// The site whose chore she finishes in this step, if she does.
+spec fn finished_site(ant: Ant, held: Task?, seconds: F32) -> Site? {
+  task = try held
+  if routine.is_done(ant, task, seconds) { task.site } else { none }
+}
+
 fn World.move_ant(edit self, id: Size, calls: [Call], seconds: F32) {
   require id < @ants.size
   proved require every call in calls { is_open(call.site, @rubble) }
 
+  spec was = old @ants[id]
+  spec before = old @colony.workers[id]
+  spec finished = finished_site(was, before.task, seconds)
+  spec store = Site { room: nest.room_at(was.goal), job: :milling }
+
+  claim if before.task is none and @colony.workers[id].task is some(task) {
+    routine.is_moved_by(task.site, @ants[id], @colony.workers[id].habits, old @colony)
+  }
+
+  // A finished unit leaves its backlog. A seed that's brought home becomes one unit of milling
+  // where it was put down, and a seed that's milled becomes one loaf.
+  claim every site: Site {
+    @colony.backlog(site).size - (old @colony).backlog(site).size
+      == Int(finished?.job == :foraging and site == store) - Int(finished == site)
+  }
+
+  claim @loaves() == (old self).loaves() + Int(finished?.job == :milling)
   claim every room: RoomId { @rubble[room] <= old @rubble[room] }
+
+  // Apart from practice, her thresholds change once a day, when they fade.
+  claim if finished is none {
+    if @ants[id].is_on_a_later_day(was) {
+      @colony.workers[id].habits.are_faded(before.habits)
+    } else {
+      identical(@colony.workers[id].habits, before.habits)
+    }
+  }
 
   if @ants[id].grow_older(seconds) { @colony.fade_habits(id) }
   deed = routine.act(edit @ants[id], id, edit @colony, calls, edit @rng, seconds) else return
@@ -186,9 +218,11 @@ fn World.take_effect(edit self, deed: Deed) {
   }
 }
 
+fn World.loaves(self) -> Int { @traces.count(trace => trace.kind == :loaf) }
+
 // No bread reaches a buried queen, though she never stops laying altogether.
 fn World.loaves_for_queen(self) -> Int {
-  if @is_buried(Ring.royal.first_room) { 0 } else { @traces.count(trace => trace.kind == :loaf) }
+  if @is_buried(Ring.royal.first_room) { 0 } else { @loaves() }
 }
 
 fn World.raise_brood(edit self, seconds: F32) {
