@@ -274,9 +274,25 @@ fn World.litter(edit self, ring: Ring, job: Job) {
 
 // ## Meddling
 
+// How many ants have this serial, in the nest and the dish together.
+spec fn World.copies_of(self, serial: Int) -> Int {
+  @ants.count(ant => ant.serial == serial)
+    + @captives.count(captive => captive.ant.serial == serial)
+}
+
+// No ant and no unit of work has been made or lost.
+spec fn World.is_as_full_as(self, before: World) -> Bool {
+  @colony.has_same_backlogs(before.colony)
+    and every serial: Int { @copies_of(serial) == before.copies_of(serial) }
+}
+
 // Lifts each ant who's chosen into the dish. What she was doing is left for someone else.
 pub fn World.scoop(edit self, is_chosen: fn(Ant) -> Bool) {
+  claim @is_as_full_as(old self)
+
   for id in reverse 0..@ants.size {
+    invariant @is_as_full_as(old self)
+
     if not is_chosen(@ants[id]) { continue }
     habits = copy @colony.workers[id].habits
     ant = @remove_ant(id)
@@ -293,7 +309,11 @@ pub fn World.lift_captives(edit self, seconds: F32) {
 
 // Puts up to `count` captives back, around a place.
 pub fn World.pour(edit self, at: Vec2, count: Int) {
+  claim @is_as_full_as(old self)
+
   for _ in 0..count {
+    invariant @is_as_full_as(old self)
+
     var captive = @captives.pop() else return
     captive.ant.body.at = nest.on_floor(scatter(edit @rng, at, 4))
     routine.startle(edit captive.ant)
