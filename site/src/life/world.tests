@@ -79,6 +79,35 @@ test "at a screen's frame rate, no ant is stuck with one chore, even in a crush"
   }
 }
 
+test "the first ants are keen on the job of their ring, and on no other" {
+  var world = World.new(1)
+  for (age, keen_on) in [(5, Job.nursing), (16, :building), (26, :milling), (50, :foraging)] {
+    world.add_founder(F32(age))
+    habits = world.colony.workers[world.ants.size - 1].habits
+    expect Job.all.filter(job => habits.threshold(job) == 27) == [keen_on]
+  }
+}
+
+// The eggs that the queen lays in two seconds, if all of the cradles are empty.
+fn eggs_laid(loaves: Int, is_buried: Bool) -> Int {
+  var world = World.new(1)
+  for edit cradle in world.cradles { cradle.growth = none }
+  if is_buried { world.collapse(Ring.royal.first_room) }
+  world.traces = List.filled(loaves, Trace { kind: :loaf, at: Vec2.zero() })
+  for _ in 0..20 { world.raise_brood(longest_step) }
+  world.cradles.count(cradle => cradle.growth is not none)
+}
+
+test "bread makes the queen lay faster, unless she's buried" {
+  expect 0 < eggs_laid(0, false) < 20
+  expect eggs_laid(500, false) > 70
+  expect 0 < eggs_laid(500, true) < 20
+}
+
+test "an ant lives for about six minutes" {
+  expect World.new(1).ants.all(one => 5 * 60 < one.lifespan * ant.day_seconds < 7 * 60)
+}
+
 // ## Meddling
 
 fn working_at(world: World, job: Job) -> Int { world.ants.count(ant => ant.occupation == job) }
@@ -145,6 +174,18 @@ test "an ant who's put back has the habits that she was taken with" {
   id = world.ants.find_where(ant => ant.serial == serial) else panic("she's missing")
   expect world.colony.workers[id].habits == habits and world.captives.is_empty()
   expect (world.ants[id].body.at - direction(1) * 60).length() <= 4
+}
+
+test "the dish's ants age and forget while the world runs" {
+  var world = World.new(1)
+  world.scoop(ant => ant.occupation == :nursing)
+  expect world.captives.count(held => held.habits.threshold(:nursing) < 40) > 100
+
+  world.run(60)
+  expect world.captives.size > 100
+  expect world.captives.all(
+    held => held.habits.threshold(:nursing) == held.habits.ceiling(:nursing)
+  )
 }
 
 test "a nest that loses every worker comes back" {

@@ -1,0 +1,29 @@
+import ../rules/colony { Site }
+import ./nest
+
+// Worked out from the backlogs alone, for rooms that aren't buried.
+fn expected_need(world: World, ant: Ant, job: Job, buried: Int) -> Int {
+  var strongest = 0
+  for room in 0..colony.room_count {
+    if room == buried and job != :building { continue }
+    waiting = world.colony.backlog(Site { room, job }).waiting.size
+    paces = (ant.body.at - nest.room_center(room)).length().floor().to_int_clamped()
+    strongest = max(strongest, waiting * 10 * job.reach.pow(2) / (job.reach.pow(2) + paces.pow(2)))
+  }
+
+  strongest
+}
+
+test "a portrait has the strongest need for each job where she stands, and her own thresholds" {
+  var world = World.new(1)
+  world.collapse(2)
+  for id in 0..world.ants.size by 20 {
+    (ant, habits) = (world.ants[id], world.colony.workers[id].habits)
+    seen = of(world, ant.serial) else panic("she's missing")
+    expect seen.readings == Job.all.map(job => Reading {
+      job,
+      need: expected_need(world, ant, job, 2),
+      threshold: habits.threshold(job),
+    })
+  }
+}
