@@ -2,6 +2,7 @@
 import random { Rng }
 import shading { Vec2 }
 import ../rules/colony { Chore, Colony, RoomId, Site, Task }
+import ../rules/habits { Habits }
 import ../rules/jobs { Job }
 import ./ant { Ant }
 import ./brood { Cradle }
@@ -280,18 +281,30 @@ spec fn World.copies_of(self, serial: Int) -> Int {
     + @captives.count(captive => captive.ant.serial == serial)
 }
 
-// No ant and no unit of work has been made or lost.
-spec fn World.is_as_full_as(self, before: World) -> Bool {
+spec fn World.has_ant(self, serial: Int, habits: Habits) -> Bool {
+  (any id in 0..@ants.size {
+    @ants[id].serial == serial and identical(@colony.workers[id].habits, habits)
+  })
+    or any captive in @captives {
+      captive.ant.serial == serial and identical(captive.habits, habits)
+    }
+}
+
+// No ant and no unit of work has been made or lost, and each ant still has her own habits.
+spec fn World.is_only_rearranged_from(self, before: World) -> Bool {
   @colony.has_same_backlogs(before.colony)
+    and every id in 0..@ants.size { before.has_ant(@ants[id].serial, @colony.workers[id].habits) }
+    and every captive in @captives { before.has_ant(captive.ant.serial, captive.habits) }
     and every serial: Int { @copies_of(serial) == before.copies_of(serial) }
 }
 
 // Lifts each ant who's chosen into the dish. What she was doing is left for someone else.
 pub fn World.scoop(edit self, is_chosen: fn(Ant) -> Bool) {
-  claim @is_as_full_as(old self)
+  claim @is_only_rearranged_from(old self)
+  claim every ant in @ants { not is_chosen(ant) }
 
   for id in reverse 0..@ants.size {
-    invariant @is_as_full_as(old self)
+    invariant @is_only_rearranged_from(old self)
 
     if not is_chosen(@ants[id]) { continue }
     habits = copy @colony.workers[id].habits
@@ -309,10 +322,11 @@ pub fn World.lift_captives(edit self, seconds: F32) {
 
 // Puts up to `count` captives back, around a place.
 pub fn World.pour(edit self, at: Vec2, count: Int) {
-  claim @is_as_full_as(old self)
+  claim @is_only_rearranged_from(old self)
+  claim if count >= 0 { @captives.size == max(old @captives.size - count, 0) }
 
   for _ in 0..count {
-    invariant @is_as_full_as(old self)
+    invariant @is_only_rearranged_from(old self)
 
     var captive = @captives.pop() else return
     captive.ant.body.at = nest.on_floor(scatter(edit @rng, at, 4))
@@ -338,27 +352,46 @@ table roof_of(ring: Ring) -> Size {
   else     => 220
 }
 
+// No other work has been made or lost, and nobody's habits have changed.
+spec fn World.has_only_gained_rubble(self, before: World, room: RoomId) -> Bool {
+  spec fallen = @rubble[room] - before.rubble[room]
+  @colony.differs_by(before.colony, Site { room, job: :building }, :rubble, fallen)
+    and @ants.size == before.ants.size
+    and every id in 0..@ants.size {
+      identical(@colony.workers[id].habits, before.colony.workers[id].habits)
+    }
+}
+
 // Fills a chamber with rubble. None of its other work is taken up until it has been dug out.
 pub fn World.collapse(edit self, room: RoomId) {
   claim @is_buried(room) or nest.ring_of(room) == :meadow
+  claim @has_only_gained_rubble(old self, room)
 
   count = roof_of(nest.ring_of(room))
   if count == 0 or @is_buried(room) { return }
-  for id in 0..@ants.size {
-    if @colony.workers[id].task?.site.room != room { continue }
-    @colony.abandon(id)
-    routine.startle(edit @ants[id])
-  }
+  @evacuate(room)
 
   spots = List.filled_by(count, _ => nest.random_spot(edit @rng, room))
   @traces.append(spots[..dust_puffs].map(at => Trace { kind: :dust, at }))
 
   // The oldest chores are taken first, so in this order the heap is cleared from its edges inward.
   for fallen, spot in spots.sorted_by(spot => -(spot - nest.room_center(room)).length()) {
-    invariant @rubble[room] >= fallen
+    invariant @rubble[room] >= fallen and @has_only_gained_rubble(old self, room)
 
     @colony.add_chore(Site { room, job: :building }, Chore { spot, since: @time, kind: :rubble })
     @rubble[room] += 1
+  }
+}
+
+// Everyone who has a task in the room drops it.
+fn World.evacuate(edit self, room: RoomId) {
+  claim every worker in @colony.workers { worker.task?.site.room != room }
+  claim identical(@rubble, old @rubble) and @has_only_gained_rubble(old self, room)
+
+  for id in 0..@ants.size {
+    if @colony.workers[id].task?.site.room != room { continue }
+    @colony.abandon(id)
+    routine.startle(edit @ants[id])
   }
 }
 
