@@ -396,7 +396,7 @@ fn World.evacuate(edit self, room: RoomId) {
 }
 
 pub fn World.is_buried(self, room: RoomId) -> Bool {
-  claim result == (@colony.unfinished(Site { room, job: :building }, :rubble) > passable_rubble)
+  claim result == (@colony.unfinished(Site { room, job: :building }, :rubble) > 60)
 
   @rubble[room] > passable_rubble
 }
