@@ -15,33 +15,52 @@ The wheel or a pinch zooms, and `?` lists the keys. The page starts paused for s
 
 ## The rules
 
-Each room has a backlog for each job. The backlogs, and every ant's task and thresholds, are in a ledger that only the code in site/src/rules can write.
+Each room has a backlog for each job. The backlogs, and every ant's task and thresholds, are in a ledger that only the code in site/src/rules can write. Only life/routine.stet may offer a task or finish one, which package.stet enforces.
 
-**Proved,** of that ledger:
+**Proved,** about taking a job:
 
-- An ant who's offered a job takes it exactly when she has none, and the need is over her own threshold for it. Nothing else gives her a task, and she can hold only one.
+- An ant takes a job only when she has none, and the need where she stands is over her own threshold for it. She can hold only one. When she looks for work, she takes some if any need that calls her is strong enough, and all waiting work calls unless it's under rubble.
 - There's no need where no work is waiting. More work, or nearer work, is never felt less.
-- Finishing a task takes exactly one unit from its own backlog, and none from any other. Taking a task, dropping it or dying changes no backlog's size.
-- Every unfinished unit is either waiting or in the hands of one ant.
-- Finishing a task lowers her threshold for that job, until it's as low as thresholds go. Disuse never lowers one, or raises it past the ceiling that she was born with.
+- A need is local. It's weaker from the first pace on, and is at half strength at its job's reach. At 40 paces it's a tenth at most, except for the brood's, which is still at half at 60.
+
+About doing it:
+
+- A task is finished just when she has reached the chore, handled it for over a second and, unless it's a feed, carried its load to the place that she picked. Her color and what she's doing always agree with her task in the ledger.
+- Finishing takes exactly one unit from the task's own backlog, and none from any other. A seed that's brought home becomes one unit of milling, and one that's milled becomes one loaf.
+- Every unfinished unit is either waiting or in the hands of one ant. Taking a task, dropping it or dying changes no backlog's size, and a dropped chore waits again just as it was found.
+- The nursing backlogs are exactly what the brood have asked for, cradle by cradle.
+
+About habits:
+
+- Finishing a task lowers her threshold for that job, until it's as low as thresholds go, and moves no other. Taking a task or dropping it moves none.
+- Fading raises each threshold that's under the ceiling that she was born with, and never past it. In a turn in which she finishes nothing, in the nest or the dish, her habits fade if she has begun a new day, and otherwise stay as they are.
+
+About meddling:
+
+- A room is buried just when more than 60 clods of rubble have yet to be carried out, and then nobody has any task there but building. A collapse buries any room but the meadow's, adds only rubble, and changes nobody's habits.
+- Scooping and pouring make and lose no ant and no work, and each ant keeps her own habits. A scoop leaves behind nobody who was chosen.
+
+The claims about what an ant does are about one turn of hers, and take her position as they find it. They rely on the nest's plan for where a room's middle is and which room a place is in, and that's only tested. They cover calls that return: the code isn't proved free of panics, and indexes and ranges that aren't proved are checked at run time.
 
 **Only tested:**
 
-- That the world uses the ledger rightly. It measures the distance to each need, picks which one to offer her, and says when a task is finished. An ant is busy on screen just when the ledger says so, and the nursing backlog is exactly what the brood have asked for.
+- That whole steps add up. life/audit.tests watches a running nest, and checks that each ant has one turn, moves no more than a stride and dies only of old age, that thresholds move by the right amounts, and that every finished unit, stored seed and loaf is accounted for. Other tests check that captives age and forget as the world runs.
+- That she looks for work often enough, and which of several strong needs she answers.
+- Where each kind of load is put down, and about how long each chore takes.
 - An ant can walk between any two places, and never enters a wall or gets stuck.
 - Left alone for generations, the young nurse and the old forage. Without nurses, old foragers go back to the nursery, and later leave it.
-- Scooping and pouring neither make nor lose an ant, and a nest that loses every worker comes back.
+- A nest that loses every worker comes back. How long an ant lives and keeps her color, what she starts keen on, and how the brood grow and the queen lays.
 - The picture. Tests look in it for the walls, plants, queen, each color of ant, the stain that they leave, larvae, seeds, clods, bread, rubble, ripples, rings and the dish, and they read the panels.
 
 Dust, hatching and the dead are drawn but not tested. It has only been run on Chromium's software GPU.
 
 ## Where the brief is silent
 
-- A need comes from the work that nobody has taken yet, and weakens with distance from the middle of its room. The brood are felt much farther away than anything else.
+- A need comes from the work that nobody has taken yet, and weakens with distance from the middle of its room. That's measured in a straight line, through walls, and rounded down to whole paces. The brood are felt much farther away than anything else.
 - Age picks no job. It only moves where an ant waits. She hatches keen on nursing, and the first ants start keen on the job of their ring.
 - An ant keeps a job's color for seven seconds after finishing, and the legend counts her by that color.
-- A chore that's dropped goes back to where it was found. A few clods or seeds may lie for ever, if they make too small a need to move anyone.
-- Neglected brood grow slowly but never die, and the queen can't be scooped. Bread makes her lay faster.
+- A chore that's dropped goes back to where it was found. A buried room is used again once only 60 clods of its rubble are left. A few clods or seeds may lie for ever, if they make too small a need to move anyone.
+- Neglected brood grow slowly but never die, and a feed that was asked for is still brought after the cradle has emptied. The queen can't be scooped. Bread makes her lay faster.
 
 ## The code
 
