@@ -188,6 +188,19 @@ test "the dish's ants age and forget while the world runs" {
   )
 }
 
+test "ants who come back from a stay in the dish aren't counted at the jobs that they left" {
+  var world = World.new(1)
+  world.scoop(ant => ant.occupation == :nursing)
+  world.run(15)
+  expect young_again(world) >= 15
+
+  world.scoop(ant => ant.is_young_again())
+  world.run(8)
+  (nurses, veterans) = (working_at(world, :nursing), young_again(world))
+  world.pour(direction(1) * 53, world.captives.size)
+  expect (working_at(world, :nursing), young_again(world)) == (nurses, veterans)
+}
+
 test "a nest that loses every worker comes back" {
   set_time_limit(2m)
   var world = World.new(1)
