@@ -28,6 +28,7 @@ pub fn step(edit captives: List<Captive>, edit rng: Rng, seconds: F32) {
 }
 
 fn Captive.step(edit self, edit rng: Rng, seconds: F32) {
+  claim @ant.has_rested(old @ant, seconds)
   claim if @ant.is_on_a_later_day(old @ant) {
     @habits.are_faded(old @habits)
   } else {

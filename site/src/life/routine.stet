@@ -36,7 +36,7 @@ pub data Deed { task: Task, at: Vec2 }
 // What she's seen to be doing agrees with her task in the ledger.
 pub spec fn is_in_step(ant: Ant, held: Task?) -> Bool {
   task = held else return ant.doing == :idling
-  ant.occupation == task.site.job and match ant.doing {
+  ant.occupation == task.site.job and ant.seconds_off_work == 0 and match ant.doing {
     :idling => false
     :approaching | :handling => identical(ant.goal, task.chore.spot)
     :carrying => task.site.job != :nursing
@@ -106,6 +106,9 @@ pub fn act(
   }
 
   claim if worker.task is none { ant.doing is :idling | :approaching }
+  claim if worker.task is none and colony.workers[id].task is none {
+    ant.has_rested(old ant, seconds)
+  }
 
   // Finishing takes her own unit from the ledger, and is practice. Nothing else is either.
   claim colony.has_same_workers_but(old colony, id)
