@@ -21,7 +21,7 @@ pub fn capture(edit rng: Rng, take ant: Ant, habits: Habits) -> Captive {
   Captive { ant, habits, from }
 }
 
-// Captives mill about, grow older and die, as they would anywhere.
+// Captives mill about, grow older and die, as idle ants would anywhere.
 pub fn step(edit captives: List<Captive>, edit rng: Rng, seconds: F32) {
   for edit captive in captives { captive.step(edit rng, seconds) }
   captives.retain(captive => captive.ant.age < captive.ant.lifespan)
@@ -37,6 +37,7 @@ fn Captive.step(edit self, edit rng: Rng, seconds: F32) {
 
   edit ant = @ant
   if ant.grow_older(seconds) { @habits.fade() }
+  ant.spend_idle(seconds)
   if (ant.goal - ant.body.at).length() < 1.1 {
     nearby = scatter(edit rng, ant.body.at, 6)
     ant.goal = nearby * min((radius - 1.3) / nearby.length(), 1)
