@@ -102,3 +102,15 @@ test "she keeps a job's color for seven seconds after finishing" {
     if tenths != 70 { expect (ant.occupation == :building) == (tenths < 70) }
   }
 }
+
+test "the longer she has had nothing to do, the less often she looks for work" (seed: u8) {
+  var rng = random.new(seed), colony = colony_with([]), idle_for: F32 = 0
+  var ant = Ant.new(edit rng, 1, nest.room_center(gallery.room), 20)
+  while idle_for < 60 {
+    is_looking = ant.next_sniff <= 0.1
+    _ = act(edit ant, 0, edit colony, [], edit rng, 0.1)
+    idle_for += 0.1
+    if is_looking and idle_for < 2 { expect 0.5 <= ant.next_sniff <= 2.1 }
+    if is_looking and idle_for > 15.1 { expect 2 <= ant.next_sniff <= 6 }
+  }
+}
