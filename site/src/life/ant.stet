@@ -105,11 +105,8 @@ pub fn Ant.grow_older(edit self, seconds: F32) -> Bool {
 // She has spent these seconds without a task, and keeps her job's color for just the first seven.
 pub spec fn Ant.has_rested(self, before: Ant, seconds: F32) -> Bool {
   spec off_work = before.seconds_off_work + seconds
-  if off_work > 7 {
-    @occupation is none
-  } else {
-    @occupation == before.occupation and identical(@seconds_off_work, off_work)
-  }
+  identical(@seconds_off_work, off_work)
+    and if off_work > 7 { @occupation is none } else { @occupation == before.occupation }
 }
 
 pub fn Ant.spend_idle(edit self, seconds: F32) {
