@@ -77,7 +77,8 @@ test "a forager on her way home holds a seed in her jaws" {
 // A patch of floor beside a worker, with nothing standing or lying on it.
 fn bare_floor(world: World, job: Job) -> Vec2 {
   things = props.all(world)
-  beside = world.ants.filter(ant => ant.occupation == job).map(ant => ant.body.at * 1.05)
+  workers = world.ants.filter(ant => ant.occupation == job)
+  beside = workers.flat_map(ant => List.filled_by(6, k => ant.body.at + direction(F32(k)) * 1.6))
   bare = beside.first_where(at => {
     nearby = world.ants.filter(ant => (ant.body.at - at).length() < 4)
     nest.polar(at).clearance() > 1.5

@@ -111,11 +111,15 @@ pub spec fn Ant.has_rested(self, before: Ant, seconds: F32) -> Bool {
 
 pub fn Ant.spend_idle(edit self, seconds: F32) {
   @seconds_off_work += seconds
-  if @seconds_off_work > lingering { @take_up(none) }
+  if @seconds_off_work > lingering { @set_occupation(none) }
 }
 
-pub fn Ant.take_up(edit self, job: Job?) {
+pub fn Ant.take_up(edit self, job: Job) {
   @seconds_off_work = 0
+  @set_occupation(job)
+}
+
+fn Ant.set_occupation(edit self, job: Job?) {
   if job == @occupation { return }
   @occupation = job
   @career.push(Stint { day: @age, job })
