@@ -2,7 +2,7 @@ import shading { direction }
 import test_tabs { BrowserTab, css, wait }
 import ./life/nest { Ring }
 import ./life/world { World }
-import ./looking { abdomen, color_at, color_under, draw_once, job_of, loner, open_paused }
+import ./looking { abdomen, color_at, color_under, draw_once, job_of, loner, open_paused, tap }
 
 with test_tabs
 
@@ -36,4 +36,17 @@ test "two fingers move the view, and scoop nobody" {
   tab.finger_up(finger: 2)
   tab.finger_up()
   expect tab.is_visible("The dish is empty") and not tab.is_disabled("Zoom out")
+}
+
+test "the view still zooms after the ant that it followed has been scooped" {
+  set_time_limit(8m)
+  tab = open_paused()
+  tab.click("Watch")
+  tap(tab, loner(World.new(1), :nursing).body.at)
+  tab.click("Scoop every nurse")
+  expect tab.has_text(css(".caption"), "In the dish")
+
+  for _ in 0..3 { tab.click("Zoom in") }
+  wait(4s)
+  expect tab.is_disabled("Zoom in")
 }
