@@ -1,5 +1,5 @@
 import shading { direction }
-import test_tabs { BrowserTab, css, wait }
+import test_tabs { BrowserTab, becomes_true, css, wait }
 import ./life/nest { Ring }
 import ./life/world { World }
 import ./looking { abdomen, color_at, color_under, draw_once, job_of, loner, open_paused, tap }
@@ -49,4 +49,47 @@ test "the view still zooms after the ant that it followed has been scooped" {
   for _ in 0..3 { tab.click("Zoom in") }
   wait(4s)
   expect tab.is_disabled("Zoom in")
+}
+
+// "Zoom in" is disabled just when the lens is at its closest. This leaves it some way out.
+fn expect_zooms(tab: BrowserTab) {
+  for _ in 0..12 { tab.scroll_by(css("canvas"), 0.0, -300.0) }
+  wait(4s)
+  expect tab.is_disabled("Zoom in")
+
+  tab.click("Zoom out")
+  wait(1s)
+  expect tab.is_enabled("Zoom in")
+}
+
+test "the wheel and the buttons zoom, whatever has become of the watched ant" {
+  set_time_limit(8m)
+  oldest = World.new(1).ants.min_by(ant => ant.lifespan - ant.age) else panic("the nest is empty")
+  tab = open_paused()
+  tab.click("Watch")
+  tap(tab, oldest.body.at)
+  wait(4s)
+  expect tab.texts(css(".portrait h2")) == ["Ant {oldest.serial}"]
+  expect_zooms(tab)
+
+  // The lens has brought her to the middle of the stage.
+  tab.click("Scoop")
+  middle = looking.patch_of(tab, "#stage").center
+  tab.point_at(css("canvas"), F64(middle.x), F64(middle.y))
+  tab.pointer_down()
+  tab.pointer_up()
+  expect tab.has_text(css(".caption"), "In the dish")
+  expect_zooms(tab)
+
+  tab.press("e")
+  expect not tab.has_text(css(".caption"), "In the dish")
+  expect_zooms(tab)
+
+  tab.click("Play")
+  expect becomes_true(10s, () => tab.is_visible("She has died of old age."))
+  tab.click("Pause")
+  expect_zooms(tab)
+
+  tab.click("Stop watching")
+  expect_zooms(tab)
 }
