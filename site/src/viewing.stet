@@ -27,8 +27,10 @@ pub fn glide(seconds: F32) {
   match @aim {
     :still => {}
     :whole => @lens.approach(Vec2.zero(), 1, share)
-    :following(zoom) => if watched_ant() is some(ant) {
-      @lens.approach(bend(ant.body.at), zoom, share)
+    :following(zoom) => {
+      // While she's out of the nest, the lens waits where it is.
+      center = watched_ant().map(ant => bend(ant.body.at)) else @lens.center
+      @lens.approach(center, zoom, share)
     }
   }
 }
