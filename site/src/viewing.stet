@@ -3,6 +3,7 @@ import page
 import shading { Vec2, exp, vec2 }
 import ./art/lens { Lens, Patch, bend, most_zoom }
 import ./life/ant { Ant }
+import ./life/portrait
 import ./session
 
 // The lens stays where it was put, glides back to the whole nest, or follows the watched ant.
@@ -68,10 +69,8 @@ pub fn watch_near(place: Vec2) {
   if (nearest.body.at - place).length() < 5 { watch(nearest) }
 }
 
-// Picks a veteran who has grown young again, if there is one with some life ahead of her.
 pub fn watch_someone() {
-  veterans = session.world.ants.filter(ant => ant.is_young_again() and ant.lifespan - ant.age > 5)
-  choices = if veterans.is_empty() { session.world.ants } else { veterans }
+  choices = portrait.worth_watching(session.world.ants)
   if not choices.is_empty() { watch(choices[Random.below(choices.size)]) }
 }
 

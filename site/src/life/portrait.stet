@@ -29,3 +29,9 @@ fn strongest_need(world: World, ant: Ant, job: Job) -> Int {
   calls = world.calls().filter(call => call.site.job == job)
   calls.map(call => world.colony.need(call.site, call.distance(ant.body.at))).max() else 0
 }
+
+// The veterans who have grown young again, if there are any with some life ahead of them.
+pub fn worth_watching(ants: [Ant]) -> List<Ant> {
+  veterans = ants.filter(ant => ant.is_young_again() and ant.lifespan - ant.age > 5)
+  if veterans.is_empty() { copy ants } else { veterans }
+}

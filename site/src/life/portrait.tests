@@ -1,3 +1,5 @@
+import random
+import shading { Vec2 }
 import ../rules/colony { Site }
 import ./nest
 
@@ -26,4 +28,18 @@ test "a portrait has the strongest need for each job where she stands, and her o
       threshold: habits.threshold(job),
     })
   }
+}
+
+// She has foraged, and will live for 60 days.
+fn worker(serial: Int, age: F32, occupation: Job) -> Ant {
+  var rng = random.new(1)
+  Ant { ..Ant.new(edit rng, serial, Vec2.zero(), age), lifespan: 60, occupation, has_foraged: true }
+}
+
+test "a veteran who nurses is picked to be watched, even if they're all near their end" {
+  (forager, dying, hale) =
+    (worker(1, 40, :foraging), worker(2, 58, :nursing), worker(3, 40, :nursing))
+  expect worth_watching([forager, dying, hale]) == [hale]
+  expect worth_watching([forager, dying]) == [dying]
+  expect worth_watching([forager]) == [forager]
 }
