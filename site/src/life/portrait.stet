@@ -32,6 +32,9 @@ fn strongest_need(world: World, ant: Ant, job: Job) -> Int {
 
 // The veterans who have grown young again, if there are any with some life ahead of them.
 pub fn worth_watching(ants: [Ant]) -> List<Ant> {
+  claim result.is_empty() == ants.is_empty()
+  claim if ants.any(ant => ant.is_young_again()) { result.all(ant => ant.is_young_again()) }
+
   veterans = ants.filter(ant => ant.is_young_again() and ant.lifespan - ant.age > 5)
   if veterans.is_empty() { copy ants } else { veterans }
 }
