@@ -30,11 +30,14 @@ fn strongest_need(world: World, ant: Ant, job: Job) -> Int {
   calls.map(call => world.colony.need(call.site, call.distance(ant.body.at))).max() else 0
 }
 
-// The veterans who have grown young again, if there are any with some life ahead of them.
+// The veterans who have grown young again, if there are any, and best of all those with some life
+// ahead of them.
 pub fn worth_watching(ants: [Ant]) -> List<Ant> {
   claim result.is_empty() == ants.is_empty()
   claim if ants.any(ant => ant.is_young_again()) { result.all(ant => ant.is_young_again()) }
 
-  veterans = ants.filter(ant => ant.is_young_again() and ant.lifespan - ant.age > 5)
-  if veterans.is_empty() { copy ants } else { veterans }
+  veterans = ants.filter(ant => ant.is_young_again())
+  if veterans.is_empty() { return copy ants }
+  hale = veterans.filter(ant => ant.lifespan - ant.age > 5)
+  if hale.is_empty() { veterans } else { hale }
 }
