@@ -39,6 +39,19 @@ test "the keys spill, collapse, scoop and pour, and nothing moves while it's pau
   expect tab.is_visible("The dish is empty")
 }
 
+test "each press of C collapses another chamber, until the galleries and the granary are all down" {
+  set_time_limit(8m)
+  tab = open_paused()
+  clods = count_of(tab, ".job-building small")
+  for _ in 0..30 { tab.press("c") }
+  wait(500ms)
+  expect count_of(tab, ".job-building small") == clods + 30 * 220
+
+  tab.press("c")
+  wait(500ms)
+  expect count_of(tab, ".job-building small") == clods + 30 * 220
+}
+
 test "a key picks a tool, and another opens the help" {
   tab = open_tab("/")
   tab.press("3")
