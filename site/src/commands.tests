@@ -52,6 +52,21 @@ test "each press of C collapses another chamber, until the galleries and the gra
   expect count_of(tab, ".job-building small") == clods + 30 * 220
 }
 
+test "a key that picks its own place goes on adding work until there's no place left for it" {
+  set_time_limit(8m)
+  tab = open_paused()
+
+  // Each of the meadow's 12 rooms holds five spills.
+  (key, backlog, places): (Str, Literal, Int) =
+    each(("s", ".job-foraging small", 60), ("c", ".job-building small", 30))
+  for press in 1..=places + 1 {
+    before = count_of(tab, backlog)
+    tab.press(key)
+    wait(250ms)
+    expect (count_of(tab, backlog) > before) == (press <= places)
+  }
+}
+
 test "a key picks a tool, and another opens the help" {
   tab = open_tab("/")
   tab.press("3")
