@@ -38,9 +38,8 @@ pub fn run(order: Order) {
     :choose(tool) => session.choose(tool)
     :scoop_nurses => session.scoop_nurses()
     :pour_all => session.pour_all()
-    :spill => session.tap_somewhere(:spill, :meadow)
-    :collapse =>
-      session.tap_somewhere(:collapse, if Random.below(2) == 0 { :galleries } else { :granary })
+    :spill => session.spill_somewhere()
+    :collapse => session.collapse_somewhere()
     :watch => viewing.watch_someone()
     :pause => session.toggle_pause()
     :hurry => session.toggle_speed()

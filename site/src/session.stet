@@ -4,6 +4,7 @@ import ./life/ant
 import ./life/census { Census, Tally }
 import ./life/nest { Ring }
 import ./life/world { World }
+import ./rules/colony { RoomId }
 import ./tools { Tool, Touch }
 
 // The timeline keeps the last 30 of the ants' days.
@@ -56,12 +57,23 @@ pub fn toggle_speed() { @is_fast = not @is_fast }
 
 pub fn scoop_nurses() { @world.scoop(worker => worker.occupation == :nursing) }
 
-fn some_place_in(ring: Ring) -> Vec2 {
-  nest.room_center(ring.first_room + Random.below(ring.rooms))
+// It's none if there are no rooms to pick from.
+fn middle_of_any(rooms: [RoomId]) -> Vec2? {
+  if rooms.is_empty() { none } else { nest.room_center(rooms[Random.below(rooms.size)]) }
 }
 
-pub fn pour_all() { @world.pour(some_place_in(:meadow), @world.captives.size) }
+pub fn pour_all() {
+  place = middle_of_any(Ring.meadow.room_ids()) else panic("the meadow has rooms")
+  @world.pour(place, @world.captives.size)
+}
 
-pub fn tap_somewhere(using: Tool, ring: Ring) {
-  using.apply(edit @world, some_place_in(ring), :tap)
+pub fn spill_somewhere() {
+  rooms = Ring.meadow.room_ids().filter(room => @world.has_space_for_seeds(room))
+  if middle_of_any(rooms) is some(place) { Tool.spill.apply(edit @world, place, :tap) }
+}
+
+pub fn collapse_somewhere() {
+  chambers = Ring.galleries.room_ids() + Ring.granary.room_ids()
+  standing = chambers.filter(room => not @world.is_buried(room))
+  if middle_of_any(standing) is some(place) { Tool.collapse.apply(edit @world, place, :tap) }
 }

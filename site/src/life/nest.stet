@@ -125,6 +125,8 @@ pub fn ring_of(room: RoomId) -> Ring {
   Ring.all.last_where(ring => ring.first_room <= room) else panic("the first ring has room 0")
 }
 
+pub fn Ring.room_ids(self) -> List<RoomId> { List.filled_by(@rooms, k => @first_room + k) }
+
 pub fn Ring.random_room(self, edit rng: Rng) -> RoomId { @first_room + rng.below(@rooms) }
 
 pub fn room_center(room: RoomId) -> Vec2 {

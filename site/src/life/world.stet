@@ -340,9 +340,12 @@ pub fn World.spill(edit self, at: Vec2, count: Int) {
   for _ in 0..count {
     spread = between(edit @rng, 2, 5.5)
     spot = nest.on_floor(scatter(edit @rng, at, spread))
-    waiting = @colony.backlog(Site { room: nest.room_at(spot), job: :foraging }).waiting.size
-    if waiting < most_spilled { @add_chore(:foraging, spot) }
+    if @has_space_for_seeds(nest.room_at(spot)) { @add_chore(:foraging, spot) }
   }
+}
+
+pub fn World.has_space_for_seeds(self, room: RoomId) -> Bool {
+  @colony.backlog(Site { room, job: :foraging }).waiting.size < most_spilled
 }
 
 // How many clods fall when a chamber's roof comes down.
