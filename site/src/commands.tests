@@ -76,3 +76,14 @@ test "a key picks a tool, and another opens the help" {
   tab.click("Close")
   expect tab.count(css("dialog")) == 0
 }
+
+test "a key that's held down acts once" {
+  (tab, key) = (open_tab("/"), each("p", "f", "w"))
+  before = tab.screen()
+  tab.key_down(key)
+  after = tab.screen()
+  expect after != before
+
+  tab.key_repeat(key)
+  expect tab.screen() == after
+}
