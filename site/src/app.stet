@@ -63,7 +63,11 @@ view Page() {
 
   <main
     class="dark"
-    on.keydown={if @keys.press(event, commands.all) is some(order) { commands.run(order) }}
+    on.keydown={
+      if @keys.press(event, commands.all) is some(order) and not event.repeat {
+        commands.run(order)
+      }
+    }
   >
     <canvas
       role="img"
