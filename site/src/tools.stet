@@ -19,6 +19,14 @@ const farthest: F32 = 100
 pub type Touch = tap | dab
 
 pub fn Tool.apply(self, edit world: World, place: Vec2, touch: Touch) {
+  // A scoop takes just the ants who are inside its ring.
+  claim if self == :scoop {
+    (every ant in world.ants { not ((ant.body.at - place).length() < @reach) })
+      and world.captives.size
+        == old world.captives.size
+          + (old world.ants).count(ant => (ant.body.at - place).length() < @reach)
+  }
+
   at = place * (farthest / max(place.length(), farthest))
   match self {
     :scoop => world.scoop(ant => (ant.body.at - at).length() < @reach)

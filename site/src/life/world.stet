@@ -302,9 +302,12 @@ spec fn World.is_only_rearranged_from(self, before: World) -> Bool {
 pub fn World.scoop(edit self, is_chosen: fn(Ant) -> Bool) {
   claim @is_only_rearranged_from(old self)
   claim every ant in @ants { not is_chosen(ant) }
+  claim @captives.size == old @captives.size + (old @ants).count(is_chosen)
 
   for id in reverse 0..@ants.size {
     invariant @is_only_rearranged_from(old self)
+    invariant @captives.size + @ants.count(is_chosen)
+      == old @captives.size + (old @ants).count(is_chosen)
 
     if not is_chosen(@ants[id]) { continue }
     habits = copy @colony.workers[id].habits
