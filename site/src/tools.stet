@@ -27,12 +27,12 @@ pub fn Tool.apply(self, edit world: World, place: Vec2, touch: Touch) {
           + (old world.ants).count(ant => (ant.body.at - place).length() < @reach)
   }
 
-  at = place * (farthest / max(place.length(), farthest))
+  landing = place * (farthest / max(place.length(), farthest))
   match self {
-    :scoop => world.scoop(ant => (ant.body.at - at).length() < @reach)
-    :pour => world.pour(at, if touch == :tap { 40 } else { 3 })
-    :spill => world.spill(at, if touch == :tap { 120 } else { 6 })
-    :collapse => if touch == :tap { world.collapse(nest.room_at(at)) }
+    :scoop => world.scoop(ant => (ant.body.at - place).length() < @reach)
+    :pour => world.pour(landing, if touch == :tap { 40 } else { 3 })
+    :spill => world.spill(landing, if touch == :tap { 120 } else { 6 })
+    :collapse => if touch == :tap { world.collapse(nest.room_at(place)) }
     :watch => {}
   }
 }
