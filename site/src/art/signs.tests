@@ -1,7 +1,7 @@
 import shading { direction, vec2 }
 import test_tabs { css, wait }
 import ../life/nest
-import ../looking { color_at, draw_once, open_paused, tap }
+import ../looking { color_at, draw_once, open_paused, tap, uncovered }
 import ../tools { Tool }
 
 test "ripples end where the need that an ant feels has fallen to a typical threshold" {
@@ -55,4 +55,36 @@ test "a veteran who nurses again wears a ring" with test_tabs {
     ring = color_at(tab, lens.unbend(bend(alone.body.at) + direction(F32(angle * 2)) * 1.35))
     expect ring.b > 150 and ring.b > ring.r
   }
+}
+
+test "a hatching makes a pale ring, and the dead lie gray on the ground" with test_tabs {
+  set_time_limit(8m)
+  (tab, world) = (open_paused(), World.new(1))
+  hatching =
+    world.traces.last_where(trace => trace.kind == :hatching) else panic("none has hatched")
+  halo = of_trace(hatching) else panic("it has no ring")
+  for angle in 0..3 {
+    expect color_at(tab, lens.unbend(halo.at + direction(F32(angle * 2)) * halo.outer)).g > 90
+  }
+
+  dead = world.traces.filter(trace => trace.kind == :remains and trace.left > 0.5)
+  body = color_at(tab, uncovered(world, dead.map(trace => trace.at)))
+  expect body.r > 45 and body.b > body.r and body.b < body.r + 30
+}
+
+test "a collapse raises a cloud of dust, which hides the rubble" with test_tabs {
+  set_time_limit(8m)
+  var world = World.new(1)
+  world.collapse(0)
+  puffs = world.traces.filter(trace => trace.kind == :dust).map(trace => trace.at)
+  thickest = puffs.max_by(at => puffs.count(other => (other - at).length() < 2))
+    else panic("there's no dust")
+
+  tab = open_paused()
+  tab.click("Collapse")
+  tap(tab, nest.room_center(0))
+  tab.hover("Collapse")
+  draw_once(tab)
+  dust = color_at(tab, thickest)
+  expect (dust.r - 149).abs() < 12 and (dust.g - 126).abs() < 12 and (dust.b - 105).abs() < 12
 }
