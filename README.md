@@ -13,6 +13,19 @@ The wheel or a pinch zooms, and `?` lists the keys. The page starts paused for s
     stet prove   # proves the rules
     stet test    # runs the tests, some of them in Chromium
 
+## Questions for the owner
+
+The brief doesn't settle these. Each says what happens today, and then the alternative.
+
+1. **Should rubble keep ants out?** It only stops the room's own work. Ants walk through it, brood hatch under it, and foragers store seeds under it, well over 100 if there's a spill nearby. They could use another granary, but would need a rule for when all are buried.
+2. **Should a need come from where the work lies?** It spreads from the middle of the room, through walls. So seeds spilled far out in the meadow are felt, and ripple, from up to 50 paces away, and barely by an ant who stands on them. Each heap could make its own need.
+3. **Should distance be exact?** It's rounded down to whole paces. About 3 in 100 jobs are taken for a need that wouldn't be enough at the exact distance. Rounding up would err the other way.
+4. **Should a feed be canceled when its cradle empties?** It's still brought, and an egg that's laid there first inherits the hunger. About 4 in 100 unfinished feeds are for empty cradles. Canceling would take a unit from a backlog without any work being done.
+5. **Should the last scraps be cleared?** A collapse or a spill indoors leaves a handful of clods or seeds in the room for ever, since they make too small a need to move anyone. They could rot away, which would also remove work that nobody did.
+6. **Should a dropped load stay where it falls?** If its carrier is scooped, dies or is startled by a collapse, it jumps back to where it was found. It could join the backlog of the room that she was in.
+7. **Should the keyboard be able to aim?** Its keys scoop the nurses, and pour, spill, collapse and watch at random. Only a pointer can pan, pick a place or an ant, scoop other ants, pour or spill indoors, or collapse a nursery or the queen's chamber. The arrows could move a cursor.
+8. **Do very small windows matter?** In one that's wider than it's tall and under about 500 pixels across, the panels cover nearly all of the nest. They could fold away.
+
 ## The rules
 
 Each room has a backlog for each job. The backlogs, and every ant's task and thresholds, are in a ledger that only the code in site/src/rules can write. Only life/routine.stet may offer a task or finish one, which package.stet enforces.
@@ -25,7 +38,7 @@ Each room has a backlog for each job. The backlogs, and every ant's task and thr
 
 About doing it:
 
-- A task is finished just when she has reached the chore, handled it for over a second and, unless it's a feed, carried its load to the place that she picked. She's busy just when the ledger gives her a task, and her occupation is then that task's job. Drawing her in its color is only tested.
+- A task is finished just when she has reached the chore, handled it for over a second and, unless it's a feed, carried its load to the place that she picked. She's busy just when the ledger gives her a task, and her occupation is then that task's job. Without a task, in the nest or the dish, she keeps that occupation for just seven seconds.
 - Finishing takes exactly one unit from the task's own backlog, and none from any other. A seed that's brought home becomes one unit of milling, and one that's milled becomes one loaf.
 - Every unfinished unit is either waiting or in the hands of one ant. Taking a task, dropping it or dying changes no backlog's size, and a dropped chore waits again just as it was found.
 - The nursing backlogs are exactly what the brood have asked for, cradle by cradle.
@@ -37,30 +50,32 @@ About habits:
 
 About meddling:
 
-- A room is buried just when more than 60 clods of rubble have yet to be carried out, and then nobody has any task there but building. A collapse buries any room but the meadow's, adds only rubble, and changes nobody's habits.
-- Scooping and pouring make and lose no ant and no work, and each ant keeps her own habits. A scoop leaves behind nobody who was chosen.
+- A room is buried just when more than 60 clods of rubble have yet to be carried out, and then none of its work is in hand but building. Ants still walk through it, and bring seeds to it. A collapse buries any room but the meadow's, adds only rubble, and changes nobody's habits.
+- Scooping and pouring make and lose no ant and no work, and each ant keeps her own habits. A scoop takes every ant within its reach, and no others.
 
 The claims about what an ant does are about one turn of hers, and take her position as they find it. They rely on the nest's plan for where a room's middle is and which room a place is in, and that's only tested. They cover calls that return: the code isn't proved free of panics, and indexes and ranges that aren't proved are checked at run time.
 
 **Only tested:**
 
 - That whole steps add up. life/audit.tests watches a running nest, and checks that each ant has one turn, moves no more than a stride and dies only of old age, that thresholds move by the right amounts, and that every finished unit, stored seed and loaf is accounted for. Other tests check that captives age and forget as the world runs.
-- That she looks for work often enough, and which of several strong needs she answers.
+- That every call reaches her when she looks for work, how often she looks, and which of several strong needs she answers.
 - Where each kind of load is put down, and about how long each chore takes.
 - An ant can walk between any two places, and never enters a wall or gets stuck.
 - Left alone for generations, the young nurse and the old forage. Without nurses, old foragers go back to the nursery, and later leave it.
-- A nest that loses every worker comes back. How long an ant lives and keeps her color, what she starts keen on, and how the brood grow and the queen lays.
-- The picture. Tests look in it for the walls, plants, queen, each color of ant, the stain that they leave, larvae, seeds, clods, bread, rubble, ripples, rings and the dish, and they read the panels.
+- A nest that loses every worker comes back. How long an ant lives, what she starts keen on, and how the brood grow and the queen lays.
+- The keys, the pointer and the zoom.
+- The picture. Tests look in it for the walls, plants, queen, the color of each occupation, the stain that ants leave, larvae, hatchings, the dead, seeds, clods, bread, rubble, dust, ripples, rings and the dish, and they read the panels.
 
-Dust, hatching and the dead are drawn but not tested. It has only been run on Chromium's software GPU.
+It has only been run on Chromium's software GPU.
 
 ## Where the brief is silent
 
-- A need comes from the work that nobody has taken yet, and weakens with distance from the middle of its room. That's measured in a straight line, through walls, and rounded down to whole paces. The brood are felt much farther away than anything else.
+- A need comes from the work that nobody has taken yet, and weakens with distance from the middle of its room. The brood are felt much farther away than anything else.
 - Age picks no job. It only moves where an ant waits. She hatches keen on nursing, and the first ants start keen on the job of their ring.
-- An ant keeps a job's color for seven seconds after finishing, and the legend counts her by that color.
-- A chore that's dropped goes back to where it was found. A buried room is used again once only 60 clods of its rubble are left. A few clods or seeds may lie for ever, if they make too small a need to move anyone.
-- Neglected brood grow slowly but never die, and a feed that was asked for is still brought after the cradle has emptied. The queen can't be scooped. Bread makes her lay faster.
+- An ant keeps a job's color for seven seconds after her last task, and the legend counts her by that color. So the ants in the dish soon turn gray. The longer an ant has been idle, the less often she looks for work, down to once in about four seconds.
+- A room holds at most 500 spilled seeds, and a spill there then adds none. Seeds and poured ants land at most about 100 paces from the queen, even if the pointer is farther out.
+- "Follow one" and the W key pick a veteran who has grown young again, if there is one. The view follows her until it's dragged or pinched, and waits while she's in the dish.
+- Neglected brood grow slowly but never die. The queen can't be scooped. Bread makes her lay faster.
 
 ## The code
 
