@@ -1,4 +1,5 @@
 import shading { direction }
+import ../rules/habits { Habit }
 
 fn share_in(world: World, job: Job, ring: Ring) -> F64 {
   workers = world.ants.filter(ant => ant.occupation == job)
@@ -108,6 +109,36 @@ test "an ant lives for about six minutes" {
   expect World.new(1).ants.all(one => 5 * 60 < one.lifespan * ant.day_seconds < 7 * 60)
 }
 
+// ## One ant
+
+// A world with no brood and no work, and one ant who's about to look for some.
+fn lone_ant(at: Vec2, threshold: Int) -> World {
+  var world = World { cradles: [], rng: random.new(1) }
+  world.ants.push(Ant.new(edit world.rng, 1, at, 20))
+  world.colony.add_worker(Habits.new(_ => Habit(threshold, 300)))
+  world
+}
+
+fn heap_up(edit world: World, site: Site, spot: Vec2, count: Int) {
+  for _ in 0..count { world.colony.add_chore(site, Chore { spot }) }
+}
+
+test "each job in each room calls an ant, except that only digging does from under rubble" {
+  for room in 0..colony.room_count {
+    for job in Job.all {
+      for has_fallen in [false, true] {
+        (site, middle) = (Site { room, job }, nest.room_center(room))
+        var world = lone_ant(middle, 40)
+        heap_up(edit world, site, middle, 400)
+        if has_fallen { world.collapse(room) }
+        world.run(longest_step)
+        expect world.colony.workers[0].task?.site
+          == if world.is_buried(room) { Site { room, job: :building } } else { site }
+      }
+    }
+  }
+}
+
 // ## Meddling
 
 fn working_at(world: World, job: Job) -> Int { world.ants.count(ant => ant.occupation == job) }
@@ -143,6 +174,15 @@ test "a spill recruits foragers, and then makes work for millers" {
   expect working_at(world, :foraging) > foragers + 100
   world.run(25)
   expect working_at(world, :milling) > millers + 40
+}
+
+test "seeds that are spilled in a gallery or a granary are gathered within a minute" {
+  var world = World.new(1)
+  site = Site { room: each(Ring.galleries, :granary).first_room, job: :foraging }
+  world.spill(nest.room_center(site.room), 120)
+  expect world.colony.backlog(site).size > 110
+  world.run(60)
+  expect world.colony.backlog(site).size < 30
 }
 
 test "a collapsed chamber is out of use until builders have dug it out" {
