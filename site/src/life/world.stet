@@ -138,7 +138,7 @@ spec fn finished_site(ant: Ant, held: Task?, seconds: F32) -> Site? {
 
 fn World.move_ant(edit self, id: Size, calls: [Call], seconds: F32) {
   require id < @ants.size
-  proved require every call in calls { is_open(call.site, @rubble) }
+  proved require @calls_are(calls)
 
   spec was = old @ants[id]
   spec before = old @colony.workers[id]
@@ -147,6 +147,16 @@ fn World.move_ant(edit self, id: Size, calls: [Call], seconds: F32) {
 
   claim if before.task is none and @colony.workers[id].task is some(task) {
     routine.is_moved_by(task.site, @ants[id], @colony.workers[id].habits, old @colony)
+  }
+
+  // When it's time for her to look, she passes over no open backlog whose need is strong enough.
+  claim if before.task is none
+      and was.next_sniff - seconds <= 0
+      and @colony.workers[id].task is none {
+    every site: Site {
+      not is_open(site, old @rubble)
+        or not routine.is_moved_by(site, @ants[id], @colony.workers[id].habits, old @colony)
+    }
   }
 
   // A finished unit leaves its backlog. A seed that's brought home becomes one unit of milling
@@ -188,14 +198,17 @@ fn World.jostle(edit self, seconds: F32) {
   }
 }
 
-// Every site that has work waiting, apart from what's under rubble.
-pub fn World.calls(self) -> List<Call> {
-  claim every call in result { is_open(call.site, @rubble) }
-  claim every site: Site {
+// These have every site that has work waiting, apart from what's under rubble.
+spec fn World.calls_are(self, calls: [Call]) -> Bool {
+  (every call in calls { is_open(call.site, @rubble) }) and every site: Site {
     if is_open(site, @rubble) and @colony.backlog(site).waiting.size > 0 {
-      result.any(call => call.site == site)
+      calls.any(call => call.site == site)
     }
   }
+}
+
+pub fn World.calls(self) -> List<Call> {
+  claim @calls_are(result)
 
   var calls = List<Call>()
   for room in 0..colony.room_count {

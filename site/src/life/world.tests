@@ -139,6 +139,26 @@ test "each job in each room calls an ant, except that only digging does from und
   }
 }
 
+test "a room calls an ant from the moment that it's dug out" {
+  (site, spot) = (Site { room: 19, job: :milling }, nest.room_center(19))
+  var world = lone_ant(spot, 40)
+  heap_up(edit world, site, spot, 400)
+  for _ in 0..61 {
+    world.colony.add_chore(Site { room: 19, job: :building }, Chore { spot, kind: :rubble })
+  }
+
+  world.rubble[19] = 61
+  world.run(4)
+  expect world.is_buried(19) and world.ants[0].doing == :carrying
+
+  // She puts down the clod that opens the room just before a miller's turn.
+  world.ants[0].goal = world.ants[0].body.at
+  world.add_ant(spot, 20, :milling)
+  world.run(longest_step)
+  expect not world.is_buried(19)
+  expect world.colony.workers[1].task?.site == site
+}
+
 // ## Meddling
 
 fn working_at(world: World, job: Job) -> Int { world.ants.count(ant => ant.occupation == job) }
