@@ -32,7 +32,7 @@ Each room has a backlog for each job. The backlogs, and every ant's task and thr
 
 **Proved,** about taking a job:
 
-- An ant takes a job only when she has none, and the need where she stands is over her own threshold for it. She can hold only one. When she looks for work, she takes some if any need that calls her is strong enough, and all waiting work calls unless it's under rubble.
+- An ant takes a job only when she has none, and the need where she stands is over her own threshold for it. She can hold only one. When she looks for work, she takes some if any backlog's need is over her threshold, apart from the work that's under rubble.
 - There's no need where no work is waiting. More work, or nearer work, is never felt less.
 - A need is local. It's weaker from the first pace on, and is at half strength at its job's reach. At 40 paces it's a tenth at most, except for the brood's, which is still at half at 60.
 
@@ -58,7 +58,7 @@ The claims about what an ant does are about one turn of hers, and take her posit
 **Only tested:**
 
 - That whole steps add up. life/audit.tests watches a running nest, and checks that each ant has one turn, moves no more than a stride and dies only of old age, that thresholds move by the right amounts, and that every finished unit, stored seed and loaf is accounted for. Other tests check that captives age and forget as the world runs.
-- That every call reaches her when she looks for work, how often she looks, and which of several strong needs she answers.
+- How often she looks for work, and which of several strong needs she answers.
 - Where each kind of load is put down, and about how long each chore takes.
 - An ant can walk between any two places, and never enters a wall or gets stuck.
 - Left alone for generations, the young nurse and the old forage. Without nurses, old foragers go back to the nursery, and later leave it.

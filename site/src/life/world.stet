@@ -126,8 +126,13 @@ fn World.step(edit self, seconds: F32) {
 }
 
 fn World.move_ants(edit self, seconds: F32) {
-  calls = @calls()
-  for id in 0..@ants.size { @move_ant(id, calls, seconds) }
+  var calls = @calls()
+  for id in 0..@ants.size {
+    invariant @calls_are(calls)
+
+    // Finished work can make a new call, by storing a seed or opening a room.
+    if @move_ant(id, calls, seconds) { calls = @calls() }
+  }
 }
 
 // The site whose chore she finishes in this step, if she does.
@@ -136,7 +141,8 @@ spec fn finished_site(ant: Ant, held: Task?, seconds: F32) -> Site? {
   if routine.is_done(ant, task, seconds) { task.site } else { none }
 }
 
-fn World.move_ant(edit self, id: Size, calls: [Call], seconds: F32) {
+// Returns whether she has finished a task.
+fn World.move_ant(edit self, id: Size, calls: [Call], seconds: F32) -> Bool {
   require id < @ants.size
   proved require @calls_are(calls)
 
@@ -159,6 +165,8 @@ fn World.move_ant(edit self, id: Size, calls: [Call], seconds: F32) {
     }
   }
 
+  claim result or @calls_are(calls)
+
   // A finished unit leaves its backlog. A seed that's brought home becomes one unit of milling
   // where it was put down, and a seed that's milled becomes one loaf.
   claim every site: Site {
@@ -179,7 +187,7 @@ fn World.move_ant(edit self, id: Size, calls: [Call], seconds: F32) {
   }
 
   if @ants[id].grow_older(seconds) { @colony.fade_habits(id) }
-  deed = routine.act(edit @ants[id], id, edit @colony, calls, edit @rng, seconds) else return
+  deed = routine.act(edit @ants[id], id, edit @colony, calls, edit @rng, seconds) else return false
   match deed.task.chore.kind {
     :feed(cradle) => @cradles[cradle].hunger -= 1
     :rubble => @rubble[deed.task.site.room] -= 1
@@ -187,6 +195,7 @@ fn World.move_ant(edit self, id: Size, calls: [Call], seconds: F32) {
   }
 
   @take_effect(deed)
+  true
 }
 
 // An ant who has her jaws in something is harder to shift.
