@@ -10,6 +10,16 @@ test "ripples end where the need that an ant feels has fallen to a typical thres
   expect carries(:nursing, 100) == 0
 }
 
+test "a heap on the line between two rooms sends both rooms' ripples from where it lies" {
+  var world = World.new(1)
+  heap = vec2(51.2, 13.7)
+  world.spill(heap, 120)
+  calls = world.calls().filter(call => call.site.job == :foraging and call.site.room is 37 | 38)
+  halos = calls.flat_map(call => ripples(world, call))
+  expect halos.size == 4
+  for halo in halos { expect (lens.unbend(halo.at) - heap).length() < 6 }
+}
+
 test "a spill sends out blue ripples" with test_tabs {
   set_time_limit(8m)
   var world = World.new(1)

@@ -1,5 +1,6 @@
-import shading { direction }
+import shading { direction, vec2 }
 import ../rules/habits { Habit }
+import ./portrait
 
 fn share_in(world: World, job: Job, ring: Ring) -> F64 {
   workers = world.ants.filter(ant => ant.occupation == job)
@@ -159,6 +160,27 @@ test "a room calls an ant from the moment that it's dug out" {
   expect world.colony.workers[1].task?.site == site
 }
 
+// What her card would show, if she stood here with no task.
+fn need_at(world: World, at: Vec2, job: Job) -> Int {
+  var probed = copy world
+  probed.add_ant(at, 20, job)
+  seen = portrait.of(probed, world.next_serial) else panic("she's missing")
+  seen.readings[Int(job)].need
+}
+
+test "two heaps in a room make one need, which spreads from halfway between them" {
+  (x, need, is_taken) = each((65, 60, true), (53, 32, true), (52, 30, false))
+  var world = lone_ant(vec2(F32(x), 0), 30)
+  for _ in 0..3 {
+    world.add_chore(:foraging, vec2(60, 0))
+    world.add_chore(:foraging, vec2(70, 0))
+  }
+
+  expect need_at(world, vec2(F32(x), 0), :foraging) == need
+  world.move_ants(longest_step)
+  expect world.colony.workers[0].task?.chore.spot == if is_taken { vec2(60, 0) } else { none }
+}
+
 // ## Meddling
 
 fn working_at(world: World, job: Job) -> Int { world.ants.count(ant => ant.occupation == job) }
@@ -194,6 +216,13 @@ test "a spill recruits foragers, and then makes work for millers" {
   expect working_at(world, :foraging) > foragers + 100
   world.run(25)
   expect working_at(world, :milling) > millers + 40
+}
+
+test "a far heap is felt where it lies, and not in the middle of its room" {
+  var world = World.new(1)
+  world.spill(vec2(100, 0), 120)
+  expect need_at(world, vec2(100, 0), :foraging) > 1000
+  expect need_at(world, vec2(53, 0), :foraging) < 200
 }
 
 test "seeds that are spilled in a gallery or a granary are gathered within a minute" {
