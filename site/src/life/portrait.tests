@@ -1,15 +1,17 @@
 import random
-import shading { Vec2 }
+import shading { Vec2, vec2 }
 import ../rules/colony { Site }
-import ./nest
 
 // Worked out from the backlogs alone, for rooms that aren't buried.
 fn expected_need(world: World, ant: Ant, job: Job, buried: Int) -> Int {
   var strongest = 0
   for room in 0..colony.room_count {
     if room == buried and job != :building { continue }
-    waiting = world.colony.backlog(Site { room, job }).waiting.size
-    paces = (ant.body.at - nest.room_center(room)).length().floor().to_int_clamped()
+    chores = world.colony.backlog(Site { room, job }).waiting
+    waiting = chores.size
+    if waiting == 0 { continue }
+    from = vec2(chores.sum(chore => chore.spot.x), chores.sum(chore => chore.spot.y)) / F32(waiting)
+    paces = (ant.body.at - from).length().floor().to_int_clamped()
     strongest = max(strongest, waiting * 10 * job.reach.pow(2) / (job.reach.pow(2) + paces.pow(2)))
   }
 

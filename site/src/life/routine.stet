@@ -2,7 +2,7 @@
 // a chore through if one moves her.
 import random { Rng }
 import shading { Vec2, direction, mix, sign, sin, smoothstep }
-import ../rules/colony { Colony, Site, Task }
+import ../rules/colony { Colony, Site, Task, average_spot }
 import ../rules/habits { Habits }
 import ../rules/jobs { Job, Paces }
 import ./ant { Ant }
@@ -24,9 +24,10 @@ pub fn Call.new(site: Site) -> Call {
 pub fn Call.distance(self, at: Vec2) -> Paces { (at - @from).length().to_int_clamped(0, 10_000) }
 
 // The brief's first rule: the need where she stands is over her own threshold. The distance is in
-// whole paces to the middle of the room, and is worked out here without the code's help.
+// whole paces to where the work is waiting, and is worked out here without the code's help.
 pub spec fn is_moved_by(site: Site, ant: Ant, habits: Habits, colony: Colony) -> Bool {
-  spec paces = (ant.body.at - nest.room_center(site.room)).length().to_int_clamped(0, 10_000)
+  spec from = average_spot(colony.backlog(site).waiting)
+  spec paces = (ant.body.at - from).length().to_int_clamped(0, 10_000)
   colony.need(site, paces) > habits.threshold(site.job)
 }
 

@@ -21,6 +21,13 @@ pub type Kind = ordinary | feed(cradle: Size) | rubble
 // waited `since` this many seconds into the world's life.
 pub data Chore { spot: Vec2, since: F64 = 0, kind: Kind = :ordinary }
 
+// Without any chores there's no need to feel, so any place will do.
+pub fn average_spot(chores: [Chore]) -> Vec2 {
+  var total = Vec2.zero()
+  for chore in chores { total += chore.spot }
+  if chores.is_empty() { total } else { total / F32(chores.size) }
+}
+
 pub data Task { site: Site, chore: Chore }
 
 // A worker has room for just one task, so she can't do two jobs at once.

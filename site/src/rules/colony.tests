@@ -16,6 +16,13 @@ fn colony_with(chores: Int) -> Colony {
   colony
 }
 
+test "every chore counts equally toward the average spot" (spots: List<(i8, i8)>) {
+  if spots.is_empty() { return }
+  average = average_spot(spots.map(((x, y)) => Chore { spot: vec2(F32(x), F32(y)) }))
+  expect (F64(average.x) - F64(spots.sum(spot => Int(spot.0))) / F64(spots.size)).abs() < 0.0001
+  expect (F64(average.y) - F64(spots.sum(spot => Int(spot.1))) / F64(spots.size)).abs() < 0.0001
+}
+
 test "a need that only equals her threshold isn't enough" {
   var three = colony_with(3), four = colony_with(4)
   expect not three.offer(0, cradles, 0)
