@@ -36,8 +36,8 @@ test "each ant is drawn where she is, in the color of her job, and the queen is 
 
 // Where a job's chores lie, apart from any that are still falling.
 fn waiting_spots(world: World, job: Job) -> List<Vec2> {
-  calls = world.calls().filter(call => call.site.job == job)
-  chores = calls.flat_map(call => world.colony.backlog(call.site).waiting)
+  calls = world.calls().filter(site => site.job == job)
+  chores = calls.flat_map(site => world.colony.backlog(site).waiting)
   chores.filter(chore => chore.since < world.time - 0.5).map(chore => chore.spot)
 }
 

@@ -1,8 +1,8 @@
 // Signs of what can't be seen directly: how far a need carries, and who has grown young again.
 import shading { Rgb, Rgba, fract, rgb, smoothstep, sqrt, white }
-import ../life/routine { Call }
 import ../life/traces { Trace }
 import ../life/world { World }
+import ../rules/colony { Site }
 import ../rules/jobs { Job }
 import ./colors
 import ./halo { Halo }
@@ -12,7 +12,7 @@ fn light(color: Rgb, amount: F32) -> Rgba { (color * amount).with_alpha(0) }
 
 // What's drawn under the ants. `pixel` is the width of one of the window's pixels.
 pub fn on_ground(world: World, pixel: F32) -> List<Halo> {
-  var halos = world.calls().flat_map(call => ripples(world, call))
+  var halos = world.calls().flat_map(site => ripples(world, site))
   for ant in world.ants {
     if not ant.is_young_again() { continue }
     halos.push(
@@ -32,14 +32,14 @@ pub fn on_ground(world: World, pixel: F32) -> List<Halo> {
 pub fn in_air(world: World) -> List<Halo> { world.traces.filter_map(of_trace) }
 
 // A large backlog sends out ripples, as far as it would move a typical ant who isn't used to it.
-fn ripples(world: World, call: Call) -> List<Halo> {
-  job = call.site.job
-  range = carries(job, world.colony.need(call.site, 0))
+fn ripples(world: World, site: Site) -> List<Halo> {
+  (job, source) = (site.job, world.colony.backlog(site).source)
+  range = carries(job, world.colony.need(site, 0))
   if range < 12 { return [] }
   List.filled_by(2, k => {
-    spread = fract(F32(world.time % 1000) * 0.3 + F32(k) / 2 + F32(call.site.room) * 0.04)
+    spread = fract(F32(world.time % 1000) * 0.3 + F32(k) / 2 + F32(site.room) * 0.04)
     strength = smoothstep(12, 24, range) * smoothstep(0, 0.15, spread) * (1 - spread)
-    Halo.ring(bend(call.from), range * spread, 0.5 + spread, light(colors.of(job), strength * 0.2))
+    Halo.ring(bend(source), range * spread, 0.5 + spread, light(colors.of(job), strength * 0.2))
   })
 }
 

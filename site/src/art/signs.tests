@@ -14,8 +14,8 @@ test "a heap on the line between two rooms sends both rooms' ripples from where 
   var world = World.new(1)
   heap = vec2(51.2, 13.7)
   world.spill(heap, 120)
-  calls = world.calls().filter(call => call.site.job == :foraging and call.site.room is 37 | 38)
-  halos = calls.flat_map(call => ripples(world, call))
+  calls = world.calls().filter(site => site.job == :foraging and site.room is 37 | 38)
+  halos = calls.flat_map(site => ripples(world, site))
   expect halos.size == 4
   for halo in halos { expect (lens.unbend(halo.at) - heap).length() < 6 }
 }
@@ -26,7 +26,7 @@ test "a spill sends out blue ripples" with test_tabs {
   heap = nest.room_center(40)
   Tool.spill.apply(edit world, heap, :tap)
   call =
-    world.calls().first_where(call => call.site.room == 40) else panic("the spill makes no call")
+    world.calls().first_where(site => site.room == 40) else panic("the spill makes no call")
 
   // The wider ripple is clear of the seeds themselves.
   ripple = ripples(world, call).max_by(halo => halo.outer) else panic("it has no ripples")

@@ -26,8 +26,8 @@ fn readings_of(habits: Habits, need_for: fn(Job) -> Int) -> List<Reading> {
 }
 
 fn strongest_need(world: World, ant: Ant, job: Job) -> Int {
-  calls = world.calls().filter(call => call.site.job == job)
-  calls.map(call => world.colony.need(call.site, call.distance(ant.body.at))).max() else 0
+  calls = world.calls().filter(site => site.job == job)
+  calls.map(site => world.colony.need(site, world.colony.distance(site, ant.body.at))).max() else 0
 }
 
 // The veterans who have grown young again, if there are any, and best of all those with some life

@@ -4,24 +4,12 @@ import random { Rng }
 import shading { Vec2, direction, mix, sign, sin, smoothstep }
 import ../rules/colony { Colony, Site, Task, average_spot }
 import ../rules/habits { Habits }
-import ../rules/jobs { Job, Paces }
+import ../rules/jobs { Job }
 import ./ant { Ant }
 import ./chance { between, scatter }
 import ./nest { Ring, polar }
 
 const speed: F32 = 5.5
-
-// A site that has work waiting, and the place that its need spreads from.
-pub type Call { pub readonly site: Site, pub readonly from: Vec2 }
-  claim identical(@from, nest.room_center(@site.room))
-
-pub fn Call.new(site: Site) -> Call {
-  claim result.site == site
-
-  Call { site, from: nest.room_center(site.room) }
-}
-
-pub fn Call.distance(self, at: Vec2) -> Paces { (at - @from).length().to_int_clamped(0, 10_000) }
 
 // The brief's first rule: the need where she stands is over her own threshold. The distance is in
 // whole paces to where the work is waiting, and is worked out here without the code's help.
@@ -73,12 +61,13 @@ spec fn has_worked_on(ant: Ant, before: Ant, task: Task, seconds: F32) -> Bool {
   }
 }
 
-// Moves the ant who has this id in the ledger on by one step.
+// Moves the ant who has this id in the ledger on by one step. `calls` has the sites that she can
+// feel.
 pub fn act(
   edit ant: Ant,
   id: Size,
   edit colony: Colony,
-  calls: [Call],
+  calls: [Site],
   edit rng: Rng,
   seconds: F32,
 ) -> Deed? {
@@ -89,15 +78,14 @@ pub fn act(
   claim is_in_step(ant, colony.workers[id].task)
 
   claim if worker.task is none and colony.workers[id].task is some(task) {
-    is_moved_by(task.site, ant, worker.habits, old colony)
-      and calls.any(call => call.site == task.site)
+    is_moved_by(task.site, ant, worker.habits, old colony) and calls.has(task.site)
   }
 
   // When it's time for her to look, she passes over no need that's strong enough.
   claim if worker.task is none
       and old ant.next_sniff - seconds <= 0
       and colony.workers[id].task is none {
-    every call in calls { not is_moved_by(call.site, ant, worker.habits, old colony) }
+    every site in calls { not is_moved_by(site, ant, worker.habits, old colony) }
   }
 
   // A task is finished just when its work is done, and until then she has no other.
@@ -170,15 +158,15 @@ pub fn startle(edit ant: Ant) {
 
 // She turns to the need that's strongest for her, and the ledger decides whether it's strong
 // enough.
-fn sniff(edit ant: Ant, id: Size, edit colony: Colony, calls: [Call], edit rng: Rng, seconds: F32) {
+fn sniff(edit ant: Ant, id: Size, edit colony: Colony, calls: [Site], edit rng: Rng, seconds: F32) {
   ant.next_sniff -= seconds
   if ant.next_sniff > 0 { return }
 
   // The longer she has had nothing to do, the more she dozes.
   ant.next_sniff = between(edit rng, 0.5, 1.5) * min(1 + ant.seconds_off_work / 5, 4)
 
-  call = calls.max_by(call => pull_of(ant, call, id, colony)) else return
-  if colony.offer(id, call.site, call.distance(ant.body.at))
+  site = calls.max_by(called => pull_of(ant, called, id, colony)) else return
+  if colony.offer(id, site, colony.distance(site, ant.body.at))
       and colony.workers[id].task is some(task) {
     (ant.doing, ant.goal) = (:approaching, task.chore.spot)
     ant.take_up(task.site.job)
@@ -186,9 +174,9 @@ fn sniff(edit ant: Ant, id: Size, edit colony: Colony, calls: [Call], edit rng: 
 }
 
 // How far a need is over her threshold for it.
-fn pull_of(ant: Ant, call: Call, id: Size, colony: Colony) -> Int {
-  need = colony.need(call.site, call.distance(ant.body.at))
-  need - colony.workers[id].habits.threshold(call.site.job)
+fn pull_of(ant: Ant, site: Site, id: Size, colony: Colony) -> Int {
+  need = colony.need(site, colony.distance(site, ant.body.at))
+  need - colony.workers[id].habits.threshold(site.job)
 }
 
 // ## At work

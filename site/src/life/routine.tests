@@ -23,7 +23,7 @@ fn colony_with(sites: [Site]) -> Colony {
 fn choice(at: Vec2, sites: [Site], age: F32 = 20) -> Site? {
   var rng = random.new(1), colony = colony_with(sites)
   var ant = Ant.new(edit rng, 1, at, age)
-  _ = act(edit ant, 0, edit colony, sites.map(site => Call(site)), edit rng, 0.1)
+  _ = act(edit ant, 0, edit colony, sites, edit rng, 0.1)
   colony.workers[0].task?.site
 }
 
@@ -53,7 +53,7 @@ fn run_errand(site: Site, kind: Kind, seed: u8) -> Errand {
   var ant = Ant.new(edit rng, 1, nest.room_center(site.room), 20)
   for _ in 0..600 {
     from = ant.body.at
-    if act(edit ant, 0, edit colony, [Call(site)], edit rng, 0.1) is some(deed) {
+    if act(edit ant, 0, edit colony, [site], edit rng, 0.1) is some(deed) {
       expect (deed.at - ant.body.at).length() < 1.1 and colony.backlog(site).size == 7
       return Errand { seconds_still, ant, deed }
     }

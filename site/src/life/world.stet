@@ -10,7 +10,7 @@ import ./crowd
 import ./dish { Captive }
 import ./chance { between, scatter, times }
 import ./nest { Ring }
-import ./routine { Call, Deed }
+import ./routine { Deed }
 import ./traces { Trace }
 
 // No step is longer than this many seconds, so that no ant can stride through a wall.
@@ -142,7 +142,7 @@ spec fn finished_site(ant: Ant, held: Task?, seconds: F32) -> Site? {
 }
 
 // Returns whether she has finished a task.
-fn World.move_ant(edit self, id: Size, calls: [Call], seconds: F32) -> Bool {
+fn World.move_ant(edit self, id: Size, calls: [Site], seconds: F32) -> Bool {
   require id < @ants.size
   proved require @calls_are(calls)
 
@@ -208,24 +208,22 @@ fn World.jostle(edit self, seconds: F32) {
 }
 
 // These have every site that has work waiting, apart from what's under rubble.
-spec fn World.calls_are(self, calls: [Call]) -> Bool {
-  (every call in calls { is_open(call.site, @rubble) }) and every site: Site {
-    if is_open(site, @rubble) and @colony.backlog(site).waiting.size > 0 {
-      calls.any(call => call.site == site)
-    }
+spec fn World.calls_are(self, calls: [Site]) -> Bool {
+  (every site in calls { is_open(site, @rubble) }) and every site: Site {
+    if is_open(site, @rubble) and @colony.backlog(site).waiting.size > 0 { calls.has(site) }
   }
 }
 
-pub fn World.calls(self) -> List<Call> {
+pub fn World.calls(self) -> List<Site> {
   claim @calls_are(result)
 
-  var calls = List<Call>()
+  var calls = List<Site>()
   for room in 0..colony.room_count {
     is_buried = @is_buried(room)
     for job in Job.all {
       site = Site { room, job }
       if @colony.backlog(site).waiting.is_empty() or (is_buried and job != :building) { continue }
-      calls.push(Call(site))
+      calls.push(site)
     }
   }
 

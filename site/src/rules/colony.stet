@@ -36,7 +36,24 @@ pub type Worker { pub readonly habits: Habits, pub readonly task: Task? = none }
 fn Worker.works_at(self, index: Int) -> Bool { @task is some(task) and task.site.index() == index }
 
 // `size` counts the units that aren't finished, whether they're waiting or in a worker's hands.
-pub type Backlog { pub readonly waiting: List<Chore> = [], pub readonly size: Size = 0 }
+// Its need spreads from `source`.
+pub type Backlog {
+  pub readonly waiting: List<Chore> = [],
+  pub readonly size: Size = 0,
+  pub readonly source: Vec2 = average_spot([]),
+}
+  claim identical(@source, average_spot(@waiting))
+
+fn Backlog.queue(edit self, chore: Chore) {
+  @waiting.push(chore)
+  @source = average_spot(@waiting)
+}
+
+fn Backlog.take_oldest(edit self) -> Chore {
+  chore = @waiting.remove(0)
+  @source = average_spot(@waiting)
+  chore
+}
 
 pub type Colony { backlogs: List<Backlog>, pub readonly workers: List<Worker> = [] }
   where backlogs.size == site_count
@@ -49,6 +66,11 @@ pub type Colony { backlogs: List<Backlog>, pub readonly workers: List<Worker> = 
 pub fn Colony.new() -> Colony { Colony { backlogs: List.filled(site_count, Backlog {}) } }
 
 pub fn Colony.backlog(self, site: Site) -> read Backlog { @backlogs[site.index()] }
+
+// How far a place is from a site's waiting work.
+pub fn Colony.distance(self, site: Site, at: Vec2) -> Paces {
+  (at - @backlog(site).source).length().to_int_clamped(0, 10_000)
+}
 
 // The need that an ant feels at this distance from a site. Work that someone has taken makes none.
 pub fn Colony.need(self, site: Site, distance: Paces) -> Int {
@@ -136,7 +158,7 @@ pub fn Colony.add_chore(edit self, site: Site, chore: Chore) {
   claim identical(@workers, old @workers)
 
   edit backlog = @backlogs[site.index()]
-  backlog.waiting.push(chore)
+  backlog.queue(chore)
   backlog.size += 1
 }
 
@@ -162,7 +184,7 @@ pub fn Colony.offer(edit self, id: Size, site: Site, distance: Paces) -> Bool {
 
   if @workers[id].task is not none { return false }
   if @need(site, distance) <= @workers[id].habits.threshold(site.job) { return false }
-  chore = @backlogs[site.index()].waiting.remove(0)
+  chore = @backlogs[site.index()].take_oldest()
   @workers[id].task = Task { site, chore }
   true
 }
@@ -196,7 +218,7 @@ pub fn Colony.abandon(edit self, id: Size) {
   claim @has_same_backlogs(old self)
 
   task = @workers[id].task else return
-  @backlogs[task.site.index()].waiting.push(task.chore)
+  @backlogs[task.site.index()].queue(task.chore)
   @workers[id].task = none
 }
 
