@@ -18,7 +18,6 @@ The wheel or a pinch zooms, and `?` lists the keys. The page starts paused for s
 The brief doesn't settle these. Each says what happens today, and then the alternative.
 
 1. **Should rubble keep ants out?** It only stops the room's own work. Ants walk through it, brood hatch under it, and foragers store seeds under it, well over 100 if there's a spill nearby. They could use another granary, but would need a rule for when all are buried.
-2. **Should a need come from where the work lies?** It spreads from the middle of the room, through walls. So seeds spilled far out in the meadow are felt, and ripple, from up to 50 paces away, and barely by an ant who stands on them. Each heap could make its own need.
 3. **Should distance be exact?** It's rounded down to whole paces. About 3 in 100 jobs are taken for a need that wouldn't be enough at the exact distance. Rounding up would err the other way.
 4. **Should a feed be canceled when its cradle empties?** It's still brought, and an egg that's laid there first inherits the hunger. About 4 in 100 unfinished feeds are for empty cradles. Canceling would take a unit from a backlog without any work being done.
 5. **Should the last scraps be cleared?** A collapse or a spill indoors leaves a handful of clods or seeds in the room for ever, since they make too small a need to move anyone. They could rot away, which would also remove work that nobody did.
@@ -32,7 +31,7 @@ Each room has a backlog for each job. The backlogs, and every ant's task and thr
 
 **Proved,** about taking a job:
 
-- An ant takes a job only when she has none, and the need where she stands is over her own threshold for it. She can hold only one. When she looks for work, she takes some if any backlog's need is over her threshold, apart from the work that's under rubble.
+- An ant takes a job only when she has none, and the need where she stands, spreading from the average position of the waiting units, is over her own threshold for it. She can hold only one. When she looks for work, she takes some if any backlog's need is over her threshold, apart from the work that's under rubble.
 - There's no need where no work is waiting. More work, or nearer work, is never felt less.
 - A need is local. It's weaker from the first pace on, and is at half strength at its job's reach. At 40 paces it's a tenth at most, except for the brood's, which is still at half at 60.
 
@@ -53,13 +52,14 @@ About meddling:
 - A room is buried just when more than 60 clods of rubble have yet to be carried out, and then none of its work is in hand but building. Ants still walk through it, and bring seeds to it. A collapse buries any room but the meadow's, adds only rubble, and changes nobody's habits.
 - Scooping and pouring make and lose no ant and no work, and each ant keeps her own habits. A scoop takes every ant within its reach, and no others.
 
-The claims about what an ant does are about one turn of hers, and take her position as they find it. They rely on the nest's plan for where a room's middle is and which room a place is in, and that's only tested. They cover calls that return: the code isn't proved free of panics, and indexes and ranges that aren't proved are checked at run time.
+The claims about what an ant does are about one turn of hers, and take her position as they find it. They rely on the arithmetic of an average, and on the nest's plan for which room a place is in, and those are only tested. They cover calls that return: the code isn't proved free of panics, and indexes and ranges that aren't proved are checked at run time.
 
 **Only tested:**
 
 - That whole steps add up. life/audit.tests watches a running nest, and checks that each ant has one turn, moves no more than a stride and dies only of old age, that thresholds move by the right amounts, and that every finished unit, stored seed and loaf is accounted for. Other tests check that captives age and forget as the world runs.
 - How often she looks for work, and which of several strong needs she answers.
 - Where each kind of load is put down, and about how long each chore takes.
+- A far heap is gathered, while ordinary seeds go on falling in its room and being fetched.
 - An ant can walk between any two places, and never enters a wall or gets stuck.
 - Left alone for generations, the young nurse and the old forage. Without nurses, old foragers go back to the nursery, and later leave it.
 - A nest that loses every worker comes back. How long an ant lives, what she starts keen on, and how the brood grow and the queen lays.
@@ -70,7 +70,9 @@ It has only been run on Chromium's software GPU.
 
 ## Where the brief is silent
 
-- A need comes from the work that nobody has taken yet, and weakens with distance from the middle of its room. The brood are felt much farther away than anything else.
+- A need comes from the work that nobody has taken yet, and spreads through walls from the average position of that work. The brood are felt much farther away than anything else.
+- A room has one need for each job. So two heaps in one room make one need between them, and a heap that lies across two rooms makes two.
+- Seeds and clods stop falling in a room that has 25 waiting within 12 paces of its middle. A seed that lies farther out doesn't count, and makes room for one more. So seeds go on falling beside a far heap, and draw its need in toward the foragers. The oldest are fetched first, so they wait for a minute or so until the heap has been taken.
 - Age picks no job. It only moves where an ant waits. She hatches keen on nursing, and the first ants start keen on the job of their ring.
 - An ant keeps a job's color for seven seconds after her last task, and the legend counts her by that color. So the ants in the dish soon turn gray. The longer an ant has been idle, the less often she looks for work, down to once in about four seconds.
 - A room holds at most 500 spilled seeds, and a spill there then adds none. Seeds and poured ants land at most about 100 paces from the queen, even if the pointer is farther out.

@@ -134,11 +134,14 @@ pub fn room_center(room: RoomId) -> Vec2 {
   direction(ring.room_spokes().angle_of(F32(room - ring.first_room))) * ring.middle
 }
 
+// A random spot is within this distance of its room's middle.
+pub const room_radius: F32 = 12
+
 // A place on a room's floor, where an ant has space to stand.
 pub fn random_spot(edit rng: Rng, room: RoomId) -> Vec2 {
   center = room_center(room)
   loop {
-    spot = scatter(edit rng, center, 12)
+    spot = scatter(edit rng, center, room_radius)
     if room_at(spot) == room and polar(spot).clearance() > 0.6 { return spot }
   }
 }

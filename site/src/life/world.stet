@@ -27,7 +27,7 @@ const settling_seconds: F32 = 15
 const clods_a_second = 19.0
 const seeds_a_second = 9.0
 
-// The weather adds nothing to a site that has this much waiting.
+// The weather adds nothing to a site that has this much waiting near its middle.
 const most_neglect = 25
 
 // The viewer can spill no more seeds in a room that has this many waiting.
@@ -289,8 +289,17 @@ fn World.litter(edit self, ring: Ring, job: Job) {
   proved require job != :nursing
 
   room = ring.random_room(edit @rng)
-  if @colony.backlog(Site { room, job }).waiting.size >= most_neglect { return }
+  if @is_neglected(Site { room, job }) { return }
   @add_chore(job, nest.random_spot(edit @rng, room))
+}
+
+// A far heap isn't neglect. It needs seeds to fall nearer home, which draw its need in to where the
+// foragers are. And since those have to wait behind it, each far seed makes room for one more.
+fn World.is_neglected(self, site: Site) -> Bool {
+  (waiting, center) = (@colony.backlog(site).waiting, nest.room_center(site.room))
+  far = waiting.count(chore => (chore.spot - center).length() > nest.room_radius)
+  near = waiting.size - far
+  near >= most_neglect + far
 }
 
 // ## Meddling
