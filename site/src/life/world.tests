@@ -281,6 +281,28 @@ test "a collapsed chamber is out of use until builders have dug it out" {
   expect not world.is_buried(room)
 }
 
+fn stored_in(world: World, room: RoomId) -> Int {
+  world.colony.backlog(Site { room, job: :milling }).size
+}
+
+test "no seed is stored in a granary while it's buried, even by those who were on their way" {
+  var world = World.new(1)
+  room = nest.room_at(vec2(36.7, 6.5))
+  world.spill(vec2(49.3, 8.5), 360)
+  world.run(F32(each(0, 7)))
+  world.collapse(room)
+  stored = stored_in(world, room)
+  while world.is_buried(room) {
+    expect stored_in(world, room) == stored and world.time < 120
+    world.run(longest_step)
+  }
+
+  // Once it's dug out, it's used again.
+  (site, opened) = (Site { room, job: :milling }, world.time)
+  world.run(30)
+  expect world.colony.backlog(site).waiting.any(chore => chore.since > opened)
+}
+
 test "the meadow has no roof to collapse" {
   var world = World.new(1)
   clods = backlog_of(world, :building)
