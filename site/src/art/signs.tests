@@ -25,8 +25,7 @@ test "a spill sends out blue ripples" with test_tabs {
   var world = World.new(1)
   heap = nest.room_center(40)
   Tool.spill.apply(edit world, heap, :tap)
-  call =
-    world.calls().first_where(site => site.room == 40) else panic("the spill makes no call")
+  call = world.calls().first_where(site => site.room == 40) else panic("the spill makes no call")
 
   // The wider ripple is clear of the seeds themselves.
   ripple = ripples(world, call).max_by(halo => halo.outer) else panic("it has no ripples")

@@ -108,8 +108,27 @@ fn World.remove_ant(edit self, id: Size) -> Ant {
 
 // ## Time passing
 
+spec fn World.has_a_standing_granary(self) -> Bool {
+  any room: RoomId {
+    nest.ring_of(room) == :granary and @rubble[room] <= passable_rubble
+  }
+}
+
+// If a granary stood, then each room that's still buried has just the stored seeds that it had.
+spec fn World.has_stored_nothing_in_rubble(self, before: World) -> Bool {
+  every room: RoomId {
+    spec store = Site { room, job: :milling }
+    @rubble[room] <= before.rubble[room]
+      and if before.has_a_standing_granary() and not is_open(store, @rubble) {
+        @colony.backlog(store).size == before.colony.backlog(store).size
+      }
+  }
+}
+
 // Lets any length of time pass.
 pub fn World.run(edit self, seconds: F32) {
+  claim @has_stored_nothing_in_rubble(old self)
+
   steps = (seconds / longest_step).ceil()
   for _ in 0..steps.to_int_clamped() { @step(seconds / steps) }
 }
@@ -175,7 +194,7 @@ fn World.move_ant(edit self, id: Size, calls: [Site], seconds: F32) -> Bool {
   }
 
   claim @loaves() == (old self).loaves() + Int(finished?.job == :milling)
-  claim every room: RoomId { @rubble[room] <= old @rubble[room] }
+  claim @has_stored_nothing_in_rubble(old self)
 
   // Apart from practice, her thresholds change once a day, when they fade.
   claim if finished is none {
