@@ -17,7 +17,6 @@ The wheel or a pinch zooms, and `?` lists the keys. The page starts paused for s
 
 The brief doesn't settle these. Each says what happens today, and then the alternative.
 
-1. **Should rubble keep ants out?** It only stops the room's own work. Ants walk through it, brood hatch under it, and foragers store seeds under it, well over 100 if there's a spill nearby. They could use another granary, but would need a rule for when all are buried.
 3. **Should distance be exact?** It's rounded down to whole paces. About 3 in 100 jobs are taken for a need that wouldn't be enough at the exact distance. Rounding up would err the other way.
 4. **Should a feed be canceled when its cradle empties?** It's still brought, and an egg that's laid there first inherits the hunger. About 4 in 100 unfinished feeds are for empty cradles. Canceling would take a unit from a backlog without any work being done.
 5. **Should the last scraps be cleared?** A collapse or a spill indoors leaves a handful of clods or seeds in the room for ever, since they make too small a need to move anyone. They could rot away, which would also remove work that nobody did.
@@ -49,7 +48,8 @@ About habits:
 
 About meddling:
 
-- A room is buried just when more than 60 clods of rubble have yet to be carried out, and then none of its work is in hand but building. Ants still walk through it, and bring seeds to it. A collapse buries any room but the meadow's, adds only rubble, and changes nobody's habits.
+- A room is buried just when more than 60 clods of rubble have yet to be carried out, and then none of its work is in hand but building. A collapse buries any room but the meadow's, adds only rubble, and changes nobody's habits.
+- While any granary stands, no seed is stored in a buried room, and those that were stored there stay. A forager who's turned aside from one keeps her seed and her task.
 - Scooping and pouring make and lose no ant and no work, and each ant keeps her own habits. A scoop takes every ant within its reach, and no others.
 
 The claims about what an ant does are about one turn of hers, and take her position as they find it. They rely on the arithmetic of an average, and on the nest's plan for which room a place is in, and those are only tested. They cover calls that return: the code isn't proved free of panics, and indexes and ranges that aren't proved are checked at run time.
@@ -59,6 +59,7 @@ The claims about what an ant does are about one turn of hers, and take her posit
 - That whole steps add up. life/audit.tests watches a running nest, and checks that each ant has one turn, moves no more than a stride and dies only of old age, that thresholds move by the right amounts, and that every finished unit, stored seed and loaf is accounted for. Other tests check that captives age and forget as the world runs.
 - How often she looks for work, and which of several strong needs she answers.
 - Where each kind of load is put down, and about how long each chore takes.
+- A forager whose granary is buried goes to the nearest that stands, or to her own if none does, and gets there.
 - A far heap is gathered, while ordinary seeds go on falling in its room and being fetched.
 - An ant can walk between any two places, and never enters a wall or gets stuck.
 - Left alone for generations, the young nurse and the old forage. Without nurses, old foragers go back to the nursery, and later leave it.
@@ -73,6 +74,7 @@ It has only been run on Chromium's software GPU.
 - A need comes from the work that nobody has taken yet, and spreads through walls from the average position of that work. The brood are felt much farther away than anything else.
 - A room has one need for each job. So two heaps in one room make one need between them, and a heap that lies across two rooms makes two.
 - Seeds and clods stop falling in a room that has 25 waiting within 12 paces of its middle. A seed that lies farther out doesn't count, and makes room for one more. So seeds go on falling beside a far heap, and draw its need in toward the foragers. The oldest are fetched first, so they wait for a minute or so until the heap has been taken.
+- Ants clamber over rubble, brood hatch under it, and the viewer may spill there. A forager whose granary is buried goes to the standing one whose middle is nearest to her, in a straight line. But a collapse startles everyone whose task came from that room, so she drops a seed that she found there.
 - Age picks no job. It only moves where an ant waits. She hatches keen on nursing, and the first ants start keen on the job of their ring.
 - An ant keeps a job's color for seven seconds after her last task, and the legend counts her by that color. So the ants in the dish soon turn gray. The longer an ant has been idle, the less often she looks for work, down to once in about four seconds.
 - A room holds at most 500 spilled seeds, and a spill there then adds none. Seeds and poured ants land at most about 100 paces from the queen, even if the pointer is farther out.

@@ -5,6 +5,7 @@ import ../rules/colony { Site, Task }
 import ../rules/habits { Habits }
 import ../rules/jobs { Job }
 import ./ant { Ant }
+import ./nest
 import ./world { World, longest_step }
 
 // A unit of work is told from the others by where and when it turned up.
@@ -103,6 +104,7 @@ fn audit_step(before: Snapshot, after: Snapshot, world: World) -> List<Task> {
 
   expect finished.size == finishers
   expect fresh.all(task => task.site.job != :milling or 32.3 < task.chore.spot.length() < 42.5)
+  expect fresh.all(task => task.site.job != :milling or not world.is_buried(task.site.room))
   expect fresh.count(task => task.site.job == :milling)
     == finished.count(task => task.site.job == :foraging)
   expect world.traces.count(trace => trace.kind == :loaf and trace.left == 1)
@@ -114,13 +116,14 @@ test "every step's work, bread, habits, births and deaths add up, in a nest that
   set_time_limit(2m)
   var world = World.new(6), finished = List<Task>()
   world.collapse(3)
+  world.collapse(nest.room_at(direction(1) * 37))
   world.spill(direction(1) * 55, 200)
   world.scoop(ant => ant.serial % 5 == 0)
   world.run(2)
   world.pour(direction(4) * 37, 1000)
 
   var before = snapshot(world)
-  for _ in 0..400 {
+  for _ in 0..450 {
     world.run(longest_step)
     after = snapshot(world)
     finished.append(audit_step(before, after, world))

@@ -130,10 +130,16 @@ pub fn World.run(edit self, seconds: F32) {
   claim @has_stored_nothing_in_rubble(old self)
 
   steps = (seconds / longest_step).ceil()
-  for _ in 0..steps.to_int_clamped() { @step(seconds / steps) }
+  for _ in 0..steps.to_int_clamped() {
+    invariant @has_stored_nothing_in_rubble(old self)
+
+    @step(seconds / steps)
+  }
 }
 
 fn World.step(edit self, seconds: F32) {
+  claim @has_stored_nothing_in_rubble(old self)
+
   @time += seconds
   traces.wear_away(edit @traces, seconds)
   @weather(seconds)
@@ -145,13 +151,41 @@ fn World.step(edit self, seconds: F32) {
 }
 
 fn World.move_ants(edit self, seconds: F32) {
+  claim @has_stored_nothing_in_rubble(old self)
+
   var calls = @calls()
   for id in 0..@ants.size {
-    invariant @calls_are(calls)
+    invariant @calls_are(calls) and @has_stored_nothing_in_rubble(old self)
+
+    @divert_from_rubble(id)
 
     // Finished work can make a new call, by storing a seed or opening a room.
     if @move_ant(id, calls, seconds) { calls = @calls() }
   }
+}
+
+// She's carrying a seed to a buried room.
+fn World.is_bound_for_rubble(self, id: Size) -> Bool {
+  ant = @ants[id]
+  ant.doing == :carrying and ant.occupation == :foraging and @is_buried(nest.room_at(ant.goal))
+}
+
+// A forager whose granary is buried heads for the nearest that stands, if any does.
+fn World.divert_from_rubble(edit self, id: Size) {
+  require id < @ants.size
+
+  claim not (@is_bound_for_rubble(id) and @has_a_standing_granary())
+
+  // She keeps her seed and her task.
+  claim identical(@colony, old @colony) and identical(@rubble, old @rubble)
+  claim identical(@ants[id], Ant { ..old @ants[id], goal: @ants[id].goal })
+  claim (old self).is_bound_for_rubble(id) or identical(self, old self)
+
+  if not @is_bound_for_rubble(id) { return }
+  standing = Ring.granary.room_ids().filter(room => not @is_buried(room))
+  at = @ants[id].body.at
+  nearest = standing.min_by(room => (nest.room_center(room) - at).length()) else return
+  @ants[id].goal = nest.random_spot(edit @rng, nearest)
 }
 
 // The site whose chore she finishes in this step, if she does.
@@ -164,6 +198,7 @@ spec fn finished_site(ant: Ant, held: Task?, seconds: F32) -> Site? {
 fn World.move_ant(edit self, id: Size, calls: [Site], seconds: F32) -> Bool {
   require id < @ants.size
   proved require @calls_are(calls)
+  proved require not (@is_bound_for_rubble(id) and @has_a_standing_granary())
 
   spec was = old @ants[id]
   spec before = old @colony.workers[id]

@@ -160,6 +160,85 @@ test "a room calls an ant from the moment that it's dug out" {
   expect world.colony.workers[1].task?.site == site
 }
 
+// Its one ant has just picked up a seed from this spot, and picked a granary for it.
+fn lone_forager(spot: Vec2) -> World {
+  var world = lone_ant(spot, 27)
+  for _ in 0..3 { world.add_chore(:foraging, spot) }
+  while world.ants[0].doing != :carrying { world.move_ants(longest_step) }
+  world
+}
+
+// Returns the room where she stores her seed. Until then, she has to keep it and her task.
+fn bring_home(edit world: World) -> RoomId {
+  (task, seeds) = (copy world.colony.workers[0].task, backlog_of(world, :foraging))
+  for _ in 0..900 {
+    world.move_ants(longest_step)
+    if world.colony.workers[0].task is none {
+      expect backlog_of(world, :foraging) == seeds - 1 and backlog_of(world, :milling) == 1
+      room = Ring.granary.room_ids().first_where(room => stored_in(world, room) == 1)
+      return room else panic("it isn't in a granary")
+    }
+
+    expect world.colony.workers[0].task == task and world.ants[0].doing == :carrying
+  }
+
+  panic("she hasn't come home")
+}
+
+type Granary = Int where 19 <= it <= 36
+
+test "a forager whose granary falls at any point on her way goes to the nearest that stands" (
+  angle: u8,
+  steps: u8,
+  spared: List<Granary>,
+) {
+  var world = lone_forager(direction(F32(angle)) * 60)
+  for _ in 0..steps {
+    if (world.ants[0].goal - world.ants[0].body.at).length() >= 1.1 {
+      world.move_ants(longest_step)
+    }
+  }
+
+  (at, picked) = (world.ants[0].body.at, nest.room_at(world.ants[0].goal))
+  for room in Ring.granary.room_ids() {
+    if not spared.has(room) { world.collapse(room) }
+  }
+
+  store = bring_home(edit world)
+  if spared.is_empty() or spared.has(picked) {
+    expect store == picked
+  } else {
+    expect spared.has(store)
+    for room in spared {
+      expect (nest.room_center(store) - at).length() <= (nest.room_center(room) - at).length()
+    }
+  }
+}
+
+test "a forager stores her seed under rubble if every granary is buried, unless one opens in time" {
+  var world = lone_ant(vec2(60, 0), 27)
+  for room in Ring.granary.room_ids() { world.collapse(room) }
+  for _ in 0..100 { world.add_chore(:foraging, vec2(60, 0)) }
+  while world.ants[0].doing != :carrying { world.move_ants(longest_step) }
+  world.move_ants(longest_step)
+
+  if each(false, true) {
+    world.rubble[28] = passable_rubble
+    expect bring_home(edit world) == 28
+  } else {
+    store = bring_home(edit world)
+    expect world.is_buried(store)
+  }
+}
+
+test "a seed that was found in a granary goes back to its spot if that granary falls" {
+  spot = nest.room_center(19)
+  var world = lone_forager(spot)
+  world.collapse(19)
+  expect world.colony.workers[0].task is none and backlog_of(world, :milling) == 0
+  expect world.colony.backlog(Site { room: 19, job: :foraging }).waiting.size == 3
+}
+
 // What her card would show, if she stood here with no task.
 fn need_at(world: World, at: Vec2, job: Job) -> Int {
   var probed = copy world
