@@ -260,6 +260,41 @@ test "two heaps in a room make one need, which spreads from halfway between them
   expect world.colony.workers[0].task?.chore.spot == if is_taken { vec2(60, 0) } else { none }
 }
 
+fn meters(world: World) -> List<(Int, Int)> {
+  seen = portrait.of(world, 1) else panic("she's missing")
+  seen.readings.map(reading => (reading.need, reading.threshold))
+}
+
+test "her job's meter shows what moved her until her task ends, and the others show the present" {
+  (site, heap) = (Site { room: 7, job: :building }, vec2(27, -4))
+  var world = lone_ant(heap + vec2(0, 8.5), 40)
+  heap_up(edit world, site, heap, 11)
+  expect meters(world) == [(0, 40), (55, 40), (0, 40), (0, 40)]
+  while world.ants[0].doing != :carrying { world.move_ants(longest_step) }
+
+  // At 24 paces, the ten clods that are left make a need of 10.
+  world.ants[0].body.at = heap + vec2(24.5, 0)
+  world.colony.fade_habits(0)
+  heap_up(edit world, Site { room: 37, job: :foraging }, world.ants[0].body.at, 2)
+  expect meters(world) == [(0, 53), (55, 40), (0, 53), (20, 53)]
+
+  match each("finishes", "drops it", "is scooped") {
+    "finishes" => {
+      world.ants[0].goal = world.ants[0].body.at
+      world.move_ants(longest_step)
+      expect meters(world)[1] == (10, 27)
+    }
+    "drops it" => {
+      world.evacuate(site.room)
+      expect meters(world)[1] == (11, 53)
+    }
+    else => {
+      world.scoop(_ => true)
+      expect meters(world)[1] == (0, 53)
+    }
+  }
+}
+
 // ## Meddling
 
 fn working_at(world: World, job: Job) -> Int { world.ants.count(ant => ant.occupation == job) }
