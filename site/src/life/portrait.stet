@@ -11,6 +11,13 @@ pub data Portrait { ant: Ant, is_captive: Bool, readings: List<Reading> }
 
 // It's none once she has died.
 pub fn of(world: World, serial: Int) -> Portrait? {
+  // The card never shows her at a job whose bar doesn't pass her mark.
+  claim if result is some(seen) and not seen.is_captive and seen.ant.doing != :idling {
+    every reading in seen.readings {
+      reading.job != seen.ant.occupation or reading.need > reading.threshold
+    }
+  }
+
   if world.ants.find_where(ant => ant.serial == serial) is some(id) {
     ant = world.ants[id]
     readings = readings_of(world.colony.workers[id].habits, job => strongest_need(world, ant, job))
