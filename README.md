@@ -5,7 +5,7 @@ An ant nest seen from above, written in Stet and drawn by WebGPU. Nobody assigns
 - **Scoop** ants into a dish, and **pour** them back anywhere. Take the nurses, and the reserves step in, and then old foragers, who wear a blue ring while they nurse.
 - **Spill** seeds, and a wave of work runs from the foragers to the millers.
 - **Collapse** a chamber, and builders stream through the other rings to carry it out.
-- **Watch** one ant, to see the needs that reach her, her thresholds and the jobs that she has had.
+- **Watch** one ant, to see the needs that reach her, her thresholds and the jobs that she has had. While she has a task, that job's meter shows the need and the threshold that she took it at.
 
 The wheel or a pinch zooms, and `?` lists the keys. The page starts paused for someone who prefers reduced motion.
 
@@ -31,6 +31,7 @@ Each room has a backlog for each job. The backlogs, and every ant's task and thr
 **Proved,** about taking a job:
 
 - An ant takes a job only when she has none, and the need where she stands, spreading from the average position of the waiting units, is over her own threshold for it. She can hold only one. When she looks for work, she takes some if any backlog's need is over her threshold, apart from the work that's under rubble.
+- A task records the need that moved her and her threshold at that moment, and a turn doesn't change them. The figures for her card never have her at a job whose need isn't over its threshold.
 - There's no need where no work is waiting. More work, or nearer work, is never felt less.
 - A need is local. It's weaker from the first pace on, and is at half strength at its job's reach. At 40 paces it's a tenth at most, except for the brood's, which is still at half at 60.
 
@@ -64,6 +65,7 @@ The claims about what an ant does are about one turn of hers, and take her posit
 - An ant can walk between any two places, and never enters a wall or gets stuck.
 - Left alone for generations, the young nurse and the old forage. Without nurses, old foragers go back to the nursery, and later leave it.
 - A nest that loses every worker comes back. How long an ant lives, what she starts keen on, and how the brood grow and the queen lays.
+- That the card shows the figures which her task recorded, and the present ones otherwise.
 - The keys, the pointer and the zoom.
 - The picture. Tests look in it for the walls, plants, queen, the color of each occupation, the stain that ants leave, larvae, hatchings, the dead, seeds, clods, bread, rubble, dust, ripples, rings and the dish, and they read the panels.
 

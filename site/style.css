@@ -113,12 +113,14 @@ h2 { margin-bottom: 0.3rem; font: 600 0.8rem var(--font-sans); }
 .portrait .title { display: flex; align-items: center; justify-content: space-between; }
 .portrait h2 { margin: 0; font: italic 1.15rem var(--font-heading); }
 .portrait .caption { min-height: 2lh; font-size: 0.85rem; }
+.portrait .meter-key { min-height: 2lh; }
 
 .meter { display: grid; grid-template-columns: 3.6rem 1fr; align-items: center; font-size: 0.75rem; color: var(--job); }
 .meter div, .career { position: relative; height: 0.55rem; background: rgb(255 255 255 / 0.1); }
 .meter i, .meter b, .career i { position: absolute; inset-block: 0; background: var(--job); }
 .meter i, .meter b { transition: width 0.3s, left 0.3s; }
-.meter b { inset-block: -3px; width: 2px; background: white; }
+/* The mark ends at her threshold, so that it can't hide a bar that only just passes. */
+.meter b { inset-block: -3px; width: 2px; margin-left: -2px; background: white; }
 .career { height: 0.8rem; margin-top: 0.3rem; }
 
 /* A short window has no room for the charts. */

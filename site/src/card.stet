@@ -27,6 +27,12 @@ fn caption(portrait: Portrait) -> Str {
   activity(job, portrait.ant.doing)
 }
 
+fn key_to_meters(portrait: Portrait) -> Text {
+  taken = portrait.readings.first_where(reading => reading.is_motive)
+    else return "She takes a job only if its bar passes her mark."
+  "Her {taken.job.name} bar and mark are from when she took the job: {taken.need} over {taken.threshold}."
+}
+
 pub view Card(serial: Int) {
   live found = portrait.of(session.world, serial)
 
@@ -46,7 +52,7 @@ pub view Card(serial: Int) {
         "{seen.ant.age.to_int_clamped().with_noun("day", "days")} old. {caption(seen)}."
       </p>
       for reading in seen.readings { <Meter reading={reading}/> }
-      <p class="axis">"She takes a job only if its bar passes her mark."</p>
+      <p class="axis meter-key">{key_to_meters(seen)}</p>
       <Career seen={seen}/>
     } else {
       <p class="caption">"She has died of old age."</p>

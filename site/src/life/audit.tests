@@ -1,7 +1,7 @@
 // Audits the running world from outside, a step at a time. The proofs are about one ant's turn, and
 // this checks that a whole step adds up. It calls none of the rules that it checks.
 import shading { Vec2, direction }
-import ../rules/colony { Site, Task }
+import ../rules/colony { Chore, Site, Task }
 import ../rules/habits { Habits }
 import ../rules/jobs { Job }
 import ./ant { Ant }
@@ -11,23 +11,25 @@ import ./world { World, longest_step }
 // A unit of work is told from the others by where and when it turned up.
 type UnitId = (u32, u32, u64)
 
-fn id_of(task: Task) -> UnitId {
-  (task.chore.spot.x.bits(), task.chore.spot.y.bits(), task.chore.since.bits())
+fn id_of(chore: Chore) -> UnitId {
+  (chore.spot.x.bits(), chore.spot.y.bits(), chore.since.bits())
 }
 
+data Unit { site: Site, chore: Chore }
 data Seen { ant: Ant, habits: Habits, task: Task? }
-data Snapshot { units: Map<UnitId, Task>, ants: Map<Int, Seen> }
+data Snapshot { units: Map<UnitId, Unit>, ants: Map<Int, Seen> }
 
 fn snapshot(world: World) -> Snapshot {
-  var units = Map<UnitId, Task>(), ants = Map<Int, Seen>()
+  var units = Map<UnitId, Unit>(), ants = Map<Int, Seen>()
   for site in every_site() {
-    for chore in world.colony.backlog(site).waiting {
-      units[id_of(Task { site, chore })] = Task { site, chore }
-    }
+    for chore in world.colony.backlog(site).waiting { units[id_of(chore)] = Unit { site, chore } }
   }
 
   for id, worker in world.colony.workers {
-    if worker.task is some(task) { units[id_of(task)] = task }
+    if worker.task is some(task) {
+      units[id_of(task.chore)] = Unit { site: task.site, chore: task.chore }
+    }
+
     ants[world.ants[id].serial] = Seen {
       ant: world.ants[id],
       habits: worker.habits,
@@ -45,8 +47,8 @@ fn every_site() -> List<Site> {
   List.filled_by(colony.room_count * 4, k => Site { room: k / 4, job: Job.all[k % 4] })
 }
 
-fn units_only_in(these: Snapshot, those: Snapshot) -> List<Task> {
-  these.units.values().filter(task => not those.units.has(id_of(task)))
+fn units_only_in(these: Snapshot, those: Snapshot) -> List<Unit> {
+  these.units.values().filter(unit => not those.units.has(id_of(unit.chore)))
 }
 
 // Whether she stands within reach, which is 1.1 paces, of where a finished chore's load belongs.
@@ -76,11 +78,16 @@ fn audit_ant(was: Seen, now: Seen, finished: Job?) {
 }
 
 // Returns the units that were finished.
-fn audit_step(before: Snapshot, after: Snapshot, world: World) -> List<Task> {
+fn audit_step(before: Snapshot, after: Snapshot, world: World) -> List<Unit> {
   (finished, fresh) = (units_only_in(before, after), units_only_in(after, before))
   var finishers = 0
   for serial, was in before.ants {
-    done = if was.task is some(task) and not after.units.has(id_of(task)) { was.task } else { none }
+    done = if was.task is some(task) and not after.units.has(id_of(task.chore)) {
+      was.task
+    } else {
+      none
+    }
+
     if done is some(task) {
       expect is_delivered(task, was.ant.body.at)
       finishers += 1
@@ -103,18 +110,18 @@ fn audit_step(before: Snapshot, after: Snapshot, world: World) -> List<Task> {
   }
 
   expect finished.size == finishers
-  expect fresh.all(task => task.site.job != :milling or 32.3 < task.chore.spot.length() < 42.5)
-  expect fresh.all(task => task.site.job != :milling or not world.is_buried(task.site.room))
-  expect fresh.count(task => task.site.job == :milling)
-    == finished.count(task => task.site.job == :foraging)
+  expect fresh.all(unit => unit.site.job != :milling or 32.3 < unit.chore.spot.length() < 42.5)
+  expect fresh.all(unit => unit.site.job != :milling or not world.is_buried(unit.site.room))
+  expect fresh.count(unit => unit.site.job == :milling)
+    == finished.count(unit => unit.site.job == :foraging)
   expect world.traces.count(trace => trace.kind == :loaf and trace.left == 1)
-    == finished.count(task => task.site.job == :milling)
+    == finished.count(unit => unit.site.job == :milling)
   finished
 }
 
 test "every step's work, bread, habits, births and deaths add up, in a nest that's meddled with" {
   set_time_limit(2m)
-  var world = World.new(6), finished = List<Task>()
+  var world = World.new(6), finished = List<Unit>()
   world.collapse(3)
   world.collapse(nest.room_at(direction(1) * 37))
   world.spill(direction(1) * 55, 200)
@@ -131,6 +138,6 @@ test "every step's work, bread, habits, births and deaths add up, in a nest that
   }
 
   // The audit has seen plenty of each kind of work.
-  for job in Job.all { expect finished.count(task => task.site.job == job) > 200 }
-  expect finished.count(task => task.chore.kind == :rubble) > 200
+  for job in Job.all { expect finished.count(unit => unit.site.job == job) > 200 }
+  expect finished.count(unit => unit.chore.kind == :rubble) > 200
 }

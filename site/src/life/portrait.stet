@@ -4,8 +4,9 @@ import ../rules/jobs { Job }
 import ./ant { Ant }
 import ./world { World }
 
-// The strongest need for a job that reaches her, and her threshold for it.
-pub data Reading { key job: Job, need: Int, threshold: Int }
+// The strongest need for a job that reaches her, and her threshold for it. If she has a task of
+// that job, they're the ones that she took it at.
+pub data Reading { key job: Job, need: Int, threshold: Int, is_motive: Bool = false }
 
 pub data Portrait { ant: Ant, is_captive: Bool, readings: List<Reading> }
 
@@ -20,7 +21,18 @@ pub fn of(world: World, serial: Int) -> Portrait? {
 
   if world.ants.find_where(ant => ant.serial == serial) is some(id) {
     ant = world.ants[id]
-    readings = readings_of(world.colony.workers[id].habits, job => strongest_need(world, ant, job))
+    worker = world.colony.workers[id]
+    var readings = readings_of(worker.habits, job => strongest_need(world, ant, job))
+    if worker.task is some(task) {
+      (job, motive) = (task.site.job, task.motive)
+      readings[Int(job)] = Reading {
+        job,
+        need: motive.need,
+        threshold: motive.threshold,
+        is_motive: true,
+      }
+    }
+
     return Portrait { ant, is_captive: false, readings }
   }
 

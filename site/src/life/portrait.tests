@@ -18,16 +18,18 @@ fn expected_need(world: World, ant: Ant, job: Job, buried: Int) -> Int {
   strongest
 }
 
-test "a portrait has the strongest need for each job where she stands, and her own thresholds" {
+test "but for her own job, a portrait has the strongest needs where she stands, and her thresholds" {
   var world = World.new(1)
   world.collapse(2)
   for id in 0..world.ants.size by 20 {
     (ant, habits) = (world.ants[id], world.colony.workers[id].habits)
     seen = of(world, ant.serial) else panic("she's missing")
-    expect seen.readings == Job.all.map(job => Reading {
-      job,
-      need: expected_need(world, ant, job, 2),
-      threshold: habits.threshold(job),
+    expect seen.readings == Job.all.map(job => {
+      if world.colony.workers[id].task is some(task) and task.site.job == job {
+        Reading { job, need: task.motive.need, threshold: task.motive.threshold, is_motive: true }
+      } else {
+        Reading { job, need: expected_need(world, ant, job, 2), threshold: habits.threshold(job) }
+      }
     })
   }
 }

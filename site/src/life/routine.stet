@@ -11,12 +11,22 @@ import ./nest { Ring, polar }
 
 const speed: F32 = 5.5
 
-// The brief's first rule: the need where she stands is over her own threshold. The distance is in
-// whole paces to where the work is waiting, and is worked out here without the code's help.
-pub spec fn is_moved_by(site: Site, ant: Ant, habits: Habits, colony: Colony) -> Bool {
+// The need where she stands. The distance is in whole paces to where the work is waiting, and is
+// worked out here without the code's help.
+spec fn need_felt(site: Site, ant: Ant, colony: Colony) -> Int {
   spec from = average_spot(colony.backlog(site).waiting)
-  spec paces = (ant.body.at - from).length().to_int_clamped(0, 10_000)
-  colony.need(site, paces) > habits.threshold(site.job)
+  colony.need(site, (ant.body.at - from).length().to_int_clamped(0, 10_000))
+}
+
+// The brief's first rule: the need where she stands is over her own threshold.
+pub spec fn is_moved_by(site: Site, ant: Ant, habits: Habits, colony: Colony) -> Bool {
+  need_felt(site, ant, colony) > habits.threshold(site.job)
+}
+
+// Her task records that need and that threshold.
+pub spec fn has_true_motive(task: Task, ant: Ant, habits: Habits, colony: Colony) -> Bool {
+  task.motive.need == need_felt(task.site, ant, colony)
+    and task.motive.threshold == habits.threshold(task.site.job)
 }
 
 // A task that has been finished, and where its load was put down.
@@ -78,7 +88,9 @@ pub fn act(
   claim is_in_step(ant, colony.workers[id].task)
 
   claim if worker.task is none and colony.workers[id].task is some(task) {
-    is_moved_by(task.site, ant, worker.habits, old colony) and calls.has(task.site)
+    is_moved_by(task.site, ant, worker.habits, old colony)
+      and has_true_motive(task, ant, worker.habits, old colony)
+      and calls.has(task.site)
   }
 
   // When it's time for her to look, she passes over no need that's strong enough.

@@ -207,6 +207,11 @@ fn World.move_ant(edit self, id: Size, calls: [Site], seconds: F32) -> Bool {
 
   claim if before.task is none and @colony.workers[id].task is some(task) {
     routine.is_moved_by(task.site, @ants[id], @colony.workers[id].habits, old @colony)
+      and routine.has_true_motive(task, @ants[id], @colony.workers[id].habits, old @colony)
+  }
+
+  claim if before.task is not none and finished is none {
+    identical(@colony.workers[id].task, before.task)
   }
 
   // When it's time for her to look, she passes over no open backlog whose need is strong enough.

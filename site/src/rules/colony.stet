@@ -28,7 +28,11 @@ pub fn average_spot(chores: [Chore]) -> Vec2 {
   if chores.is_empty() { total } else { total / F32(chores.size) }
 }
 
-pub data Task { site: Site, chore: Chore }
+// The need that moved a worker to take a task, and her threshold at that moment.
+pub type Motive { pub readonly need: Int, pub readonly threshold: Int }
+  claim @need > @threshold
+
+pub data Task { site: Site, chore: Chore, motive: Motive }
 
 // A worker has room for just one task, so she can't do two jobs at once.
 pub type Worker { pub readonly habits: Habits, pub readonly task: Task? = none }
@@ -146,15 +150,15 @@ pub spec fn Colony.has_same_workers_but(self, before: Colony, id: Int) -> Bool {
   }
 }
 
-// The task's chore, just as it was found, has joined the back of its own site's line.
-spec fn Colony.has_queued(self, before: Colony, task: Task) -> Bool {
-  identical(@backlog(task.site).waiting, before.backlog(task.site).waiting + [task.chore])
+// The chore, just as it was found, has joined the back of its own site's line.
+spec fn Colony.has_queued(self, before: Colony, site: Site, chore: Chore) -> Bool {
+  identical(@backlog(site).waiting, before.backlog(site).waiting + [chore])
 }
 
 // ## Work
 
 pub fn Colony.add_chore(edit self, site: Site, chore: Chore) {
-  claim @differs_by(old self, site, chore.kind, 1) and @has_queued(old self, Task { site, chore })
+  claim @differs_by(old self, site, chore.kind, 1) and @has_queued(old self, site, chore)
   claim identical(@workers, old @workers)
 
   edit backlog = @backlogs[site.index()]
@@ -173,6 +177,10 @@ pub fn Colony.offer(edit self, id: Size, site: Site, distance: Paces) -> Bool {
   claim if result { @workers[id].task?.site == site } else { identical(self, old self) }
 
   claim identical(@workers[id].habits, worker.habits)
+  claim if result and @workers[id].task is some(task) {
+    task.motive.need == (old self).need(site, distance)
+      and task.motive.threshold == worker.habits.threshold(site.job)
+  }
 
   // She never sets out for work that isn't there, and what she takes waits for nobody else.
   claim if result { (old self).backlog(site).waiting.size > 0 }
@@ -183,9 +191,10 @@ pub fn Colony.offer(edit self, id: Size, site: Site, distance: Paces) -> Bool {
   claim @has_same_backlogs(old self) and @has_same_workers_but(old self, id)
 
   if @workers[id].task is not none { return false }
-  if @need(site, distance) <= @workers[id].habits.threshold(site.job) { return false }
+  (need, threshold) = (@need(site, distance), @workers[id].habits.threshold(site.job))
+  if need <= threshold { return false }
   chore = @backlogs[site.index()].take_oldest()
-  @workers[id].task = Task { site, chore }
+  @workers[id].task = Task { site, chore, motive: Motive { need, threshold } }
   true
 }
 
@@ -214,7 +223,7 @@ pub fn Colony.abandon(edit self, id: Size) {
 
   claim @workers[id].task is none and @has_same_workers_but(old self, id)
   claim identical(@workers[id].habits, old @workers[id].habits)
-  claim if old @workers[id].task is some(task) { @has_queued(old self, task) }
+  claim if old @workers[id].task is some(task) { @has_queued(old self, task.site, task.chore) }
   claim @has_same_backlogs(old self)
 
   task = @workers[id].task else return
@@ -240,7 +249,7 @@ pub fn Colony.remove_worker(edit self, id: Size) {
     identical(@workers[other], (old @workers)[if other == id { @workers.size } else { other }])
   }
 
-  claim if old @workers[id].task is some(task) { @has_queued(old self, task) }
+  claim if old @workers[id].task is some(task) { @has_queued(old self, task.site, task.chore) }
   claim @has_same_backlogs(old self)
 
   @abandon(id)
