@@ -13,17 +13,6 @@ The wheel or a pinch zooms, and `?` lists the keys. The page starts paused for s
     stet prove   # proves the rules
     stet test    # runs the tests, some of them in Chromium
 
-## Questions for the owner
-
-The brief doesn't settle these. Each says what happens today, and then the alternative.
-
-3. **Should distance be exact?** It's rounded down to whole paces. About 3 in 100 jobs are taken for a need that wouldn't be enough at the exact distance. Rounding up would err the other way.
-4. **Should a feed be canceled when its cradle empties?** It's still brought, and an egg that's laid there first inherits the hunger. About 4 in 100 unfinished feeds are for empty cradles. Canceling would take a unit from a backlog without any work being done.
-5. **Should the last scraps be cleared?** A collapse or a spill indoors leaves a handful of clods or seeds in the room for ever, since they make too small a need to move anyone. They could rot away, which would also remove work that nobody did.
-6. **Should a dropped load stay where it falls?** If its carrier is scooped, dies or is startled by a collapse, it jumps back to where it was found. It could join the backlog of the room that she was in.
-7. **Should the keyboard be able to aim?** Its keys scoop the nurses, and pour, spill, collapse and watch at random. Only a pointer can pan, pick a place or an ant, scoop other ants, pour or spill indoors, or collapse a nursery or the queen's chamber. The arrows could move a cursor.
-8. **Do very small windows matter?** In one that's wider than it's tall and under about 500 pixels across, the panels cover nearly all of the nest. They could fold away.
-
 ## The rules
 
 Each room has a backlog for each job. The backlogs, and every ant's task and thresholds, are in a ledger that only the code in site/src/rules can write. Only life/routine.stet may offer a task or finish one, which package.stet enforces.
@@ -74,6 +63,7 @@ It has only been run on Chromium's software GPU.
 ## Where the brief is silent
 
 - A need comes from the work that nobody has taken yet, and spreads through walls from the average position of that work. The brood are felt much farther away than anything else.
+- Distance is in whole paces, rounded down.
 - A room has one need for each job. So two heaps in one room make one need between them, and a heap that lies across two rooms makes two.
 - Seeds and clods stop falling in a room that has 25 waiting within 12 paces of its middle. A seed that lies farther out doesn't count, and makes room for one more. So seeds go on falling beside a far heap, and draw its need in toward the foragers. The oldest are fetched first, so they wait for a minute or so until the heap has been taken.
 - Ants clamber over rubble, brood hatch under it, and the viewer may spill there. A forager whose granary is buried goes to the standing one whose middle is nearest to her, in a straight line. But a collapse startles everyone whose task came from that room, so she drops a seed that she found there.
@@ -81,6 +71,11 @@ It has only been run on Chromium's software GPU.
 - An ant keeps a job's color for seven seconds after her last task, and the legend counts her by that color. So the ants in the dish soon turn gray. The longer an ant has been idle, the less often she looks for work, down to once in about four seconds.
 - A room holds at most 500 spilled seeds, and a spill there then adds none. Seeds and poured ants land at most about 100 paces from the queen, even if the pointer is farther out.
 - "Follow one" and the W key pick a veteran who has grown young again, if there is one. The view follows her until it's dragged or pinched, and waits while she's in the dish.
+- A feed isn't canceled when its cradle empties, and an egg that's laid there inherits the hunger.
+- Scraps don't rot. The last few clods or seeds in a room may make too small a need to move anyone, and then stay for ever.
+- A dropped load returns to where it was found.
+- The keys don't aim. They pour, spill, collapse and watch at random, and only a pointer can pan or pick a place or an ant.
+- The panels don't fold, so they cover most of the nest in a window that's wider than it's tall and under about 500 pixels across.
 - Neglected brood grow slowly but never die. The queen can't be scooped. Bread makes her lay faster.
 
 ## The code
