@@ -26,7 +26,7 @@ Each room has a backlog for each job. The backlogs, and every ant's task and thr
 
 About doing it:
 
-- A task is finished just when she has reached the chore, handled it for over a second and, unless it's a feed, carried its load to the place that she picked. She's busy just when the ledger gives her a task, and her occupation is then that task's job. Without a task, in the nest or the dish, she keeps that occupation for just seven seconds.
+- A task is finished just when she has reached the chore, handled it for over a second and, unless it's a feed, carried its load to the place that she last picked. She's busy just when the ledger gives her a task, and her occupation is then that task's job. Without a task, in the nest or the dish, she keeps that occupation for just seven seconds.
 - Finishing takes exactly one unit from the task's own backlog, and none from any other. A seed that's brought home becomes one unit of milling, and one that's milled becomes one loaf.
 - Every unfinished unit is either waiting or in the hands of one ant. Taking a task, dropping it or dying changes no backlog's size, and a dropped chore waits again just as it was found.
 - The nursing backlogs are exactly what the brood have asked for, cradle by cradle.

@@ -278,6 +278,11 @@ pub fn World.calls(self) -> List<Site> {
 
   var calls = List<Site>()
   for room in 0..colony.room_count {
+    invariant every site: Site {
+      calls.has(site)
+        == (site.room < room and is_open(site, @rubble) and @colony.backlog(site).waiting.size > 0)
+    }
+
     is_buried = @is_buried(room)
     for job in Job.all {
       site = Site { room, job }
@@ -290,6 +295,13 @@ pub fn World.calls(self) -> List<Site> {
 }
 
 fn World.take_effect(edit self, deed: Deed) {
+  spec store = Site { room: nest.room_at(deed.at), job: :milling }
+  claim @colony.differs_by(old @colony, store, :ordinary, Int(deed.task.site.job == :foraging))
+  claim @loaves() == (old self).loaves() + Int(deed.task.site.job == :milling)
+  claim identical(@rubble, old @rubble)
+    and identical(@ants, old @ants)
+    and identical(@colony.workers, old @colony.workers)
+
   match deed.task.site.job {
     :nursing => {}
     :building => @traces.push(Trace { kind: :patch, at: deed.at })
@@ -306,6 +318,8 @@ fn World.loaves_for_queen(self) -> Int {
 }
 
 fn World.raise_brood(edit self, seconds: F32) {
+  claim @has_stored_nothing_in_rubble(old self)
+
   laying_rate = brood.laying_rate(@loaves_for_queen())
   for cradle in 0..@cradles.size {
     spot = @cradles[cradle].at
@@ -325,6 +339,8 @@ fn World.raise_brood(edit self, seconds: F32) {
 }
 
 fn World.bury_the_old(edit self) {
+  claim @has_stored_nothing_in_rubble(old self)
+
   for id in reverse 0..@ants.size {
     if @ants[id].age < @ants[id].lifespan { continue }
     dead = @remove_ant(id)
@@ -340,6 +356,8 @@ fn World.add_chore(edit self, job: Job, spot: Vec2) {
 
 // The galleries crumble, and seeds fall in the meadow.
 fn World.weather(edit self, seconds: F32) {
+  claim @has_stored_nothing_in_rubble(old self)
+
   for _ in 0..times(edit @rng, clods_a_second * seconds) { @litter(:galleries, :building) }
   for _ in 0..times(edit @rng, seeds_a_second * seconds) { @litter(:meadow, :foraging) }
 }
