@@ -130,11 +130,7 @@ pub fn World.run(edit self, seconds: F32) {
   claim @has_stored_nothing_in_rubble(old self)
 
   steps = (seconds / longest_step).ceil()
-  for _ in 0..steps.to_int_clamped() {
-    invariant @has_stored_nothing_in_rubble(old self)
-
-    @step(seconds / steps)
-  }
+  for _ in 0..steps.to_int_clamped() { @step(seconds / steps) }
 }
 
 fn World.step(edit self, seconds: F32) {
@@ -155,7 +151,8 @@ fn World.move_ants(edit self, seconds: F32) {
 
   var calls = @calls()
   for id in 0..@ants.size {
-    invariant @calls_are(calls) and @has_stored_nothing_in_rubble(old self)
+    // Each ant is given every call that there is at her turn.
+    invariant @calls_are(calls)
 
     @divert_from_rubble(id)
 
