@@ -20,7 +20,7 @@ Each room has a backlog for each job. The backlogs, and every ant's task and thr
 **Proved,** about taking a job:
 
 - An ant takes a job only when she has none, and the need where she stands, spreading from the average position of the waiting units, is over her own threshold for it. She can hold only one. When she looks for work, she takes some if any backlog's need is over her threshold, apart from the work that's under rubble.
-- A task records the need that moved her and her threshold at that moment, and a turn doesn't change them. The figures for her card never have her at a job whose need isn't over its threshold.
+- A task records the need that moved her and her threshold at that moment, and a turn doesn't change them. While she has a task, her card's figures for that job have the need over the threshold.
 - There's no need where no work is waiting. More work, or nearer work, is never felt less.
 - A need is local. It's weaker from the first pace on, and is at half strength at its job's reach. At 40 paces it's a tenth at most, except for the brood's, which is still at half at 60.
 
