@@ -13,6 +13,15 @@ The wheel or a pinch zooms, and `?` lists the keys. The page starts paused for s
     stet prove   # proves the rules
     stet test    # runs the tests, some of them in Chromium
 
+## Trials
+
+"Start a trial" makes a twin, an exact copy of the nest that runs in step with it and is left alone. The legend counts both, and "Show the twin" swaps the picture, dish, census and card. Nothing can be scooped, poured, spilled or collapsed while it's shown.
+
+- **Two switches** act on the viewer's nest and its dish, for as long as the trial lasts. With Practice off, finishing a task lowers no threshold. With Drift off, age doesn't move where an ant waits.
+- **The record** samples both nests four times a day. A nest's *order* is the share of its ants with an occupation who stand in that job's ring. The rings are *broken* if that's under 75%, or any job has fewer than 30 ants, and then the news never calls them whole. A chart shows the order, and marks each act that changed something.
+- **A result** is "Never broke", "Healed in N days" once the latest eight samples are whole, or "Not healed yet". N runs from the first broken sample to the one after the last.
+- **"Try again"** puts both nests back as they were at the start, and keeps the last try's curve and result. **"End the trial"** leaves the viewer's nest as it is.
+
 ## The rules
 
 Each room has a backlog for each job. The backlogs, and every ant's task and thresholds, are in a ledger that only the code in site/src/rules can write. Only life/routine.stet may offer a task or finish one, which package.stet enforces.
