@@ -35,6 +35,7 @@ view Bulletin() {
       :harvest => "Seeds lie thick, and draw ants out of the nest."
       :glut => "The granary is heaped, and needs more millers."
       :stretched => "The reserves are spent. Nearly everyone is at work."
+      :broken => "The rings are broken. Too few ants are at work in their own."
       :settled => "The rings are whole. See what happens when they aren't."
     }
   </p>

@@ -2,6 +2,7 @@
 import ../rules/colony { Site }
 import ../rules/jobs { Job }
 import ./ant { Ant }
+import ./rings { Rings }
 import ./world { World }
 
 pub const band_days = 4
@@ -25,9 +26,12 @@ pub type Census {
   backlogs: List<Int>,
   pub readonly young_again: Int,
   buried_rooms: Int,
+  pub readonly rings: Rings,
 }
 
 pub fn Census.of(world: World) -> Census {
+  claim result.rings == Rings.of(world.ants)
+
   var everyone = Tally {}, by_age = List.filled(band_count, Tally {})
   for ant in world.ants {
     everyone.add(ant)
@@ -43,15 +47,27 @@ pub fn Census.of(world: World) -> Census {
     ),
     young_again: world.ants.count(ant => ant.is_young_again()),
     buried_rooms: rooms.count(room => world.is_buried(room)),
+    rings: Rings.of(world.ants),
   }
 }
 
 pub fn Census.backlog(self, job: Job) -> Int { @backlogs[Int(job)] }
 
 // The most notable thing that's going on.
-pub type News = deserted | young_again | hungry | buried | harvest | glut | stretched | settled
+pub type News =
+  | deserted
+  | young_again
+  | hungry
+  | buried
+  | harvest
+  | glut
+  | stretched
+  | broken
+  | settled
 
 pub fn Census.news(self) -> News {
+  claim if @rings.are_broken() { result != :settled }
+
   if @everyone.total() < 10 { return :deserted }
   if @young_again >= 3 { return :young_again }
   if @backlog(:nursing) > @everyone.at(:nursing) + 50 or @everyone.at(:nursing) < 50 {
@@ -61,5 +77,6 @@ pub fn Census.news(self) -> News {
   if @buried_rooms > 0 { return :buried }
   if @backlog(:foraging) > 330 { return :harvest }
   if @backlog(:milling) > 330 { return :glut }
-  if @everyone.idle < 40 { :stretched } else { :settled }
+  if @everyone.idle < 40 { return :stretched }
+  if @rings.are_broken() { :broken } else { :settled }
 }

@@ -37,3 +37,13 @@ test "the news follows the viewer's meddling" {
   world.scoop(_ => true)
   expect Census.of(world).news() == :deserted
 }
+
+test "the news doesn't call the rings whole when a job has no workers, or they're out of place" {
+  var world = World.new(1)
+  world.scoop(ant => ant.occupation == :milling)
+  expect Census.of(world).news() == :broken
+
+  world.scoop(ant => ant.occupation == :building)
+  world.pour(vec2(60, 0), 1000)
+  expect Census.of(world).everyone.at(:milling) > 100 and Census.of(world).news() == :broken
+}
