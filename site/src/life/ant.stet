@@ -92,13 +92,22 @@ pub fn Ant.invent_past(edit self) {
 
 pub spec fn Ant.is_on_a_later_day(self, before: Ant) -> Bool { @age.floor() > before.age.floor() }
 
+// She's older by these seconds, which have moved her haunt toward her age's just if she `drifts`.
+pub spec fn Ant.has_aged(self, before: Ant, seconds: F32, drifts: Bool) -> Bool {
+  identical(@age, before.age + seconds / 6) and identical(
+    @haunt,
+    if drifts { mix(before.haunt, haunt_at(@age), seconds / 20) } else { before.haunt },
+  )
+}
+
 // Returns whether she has begun a new day.
-pub fn Ant.grow_older(edit self, seconds: F32) -> Bool {
+pub fn Ant.grow_older(edit self, seconds: F32, drifts: Bool) -> Bool {
   claim result == @is_on_a_later_day(old self)
+  claim @has_aged(old self, seconds, drifts)
 
   day = @age.floor()
   @age += seconds / day_seconds
-  @haunt = mix(@haunt, haunt_at(@age), seconds / 20)
+  if drifts { @haunt = mix(@haunt, haunt_at(@age), seconds / 20) }
   @age.floor() > day
 }
 

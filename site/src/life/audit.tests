@@ -4,6 +4,7 @@ import shading { Vec2, direction }
 import ../rules/colony { Chore, Site, Task }
 import ../rules/habits { Habits }
 import ../rules/jobs { Job }
+import ../rules/switches { Switches }
 import ./ant { Ant }
 import ./nest
 import ./world { World, longest_step }
@@ -63,22 +64,23 @@ fn is_delivered(task: Task, at: Vec2) -> Bool {
 }
 
 // She has had one turn, and her thresholds have moved as they should.
-fn audit_ant(was: Seen, now: Seen, finished: Job?) {
+fn audit_ant(was: Seen, now: Seen, finished: Job?, switches: Switches) {
   expect ((now.ant.age - was.ant.age) * 6 - longest_step).abs() < 0.001
   expect (now.ant.body.at - was.ant.body.at).length() < 1.2 and now.ant.age < now.ant.lifespan
+  if finished is none and not switches.drift { expect now.ant.haunt == was.ant.haunt }
   for job in Job.all {
     var threshold = Int(was.habits.threshold(job))
     if now.ant.age.floor() > was.ant.age.floor() {
       threshold = min(threshold * 4 / 3, was.habits.ceiling(job))
     }
 
-    if finished == job { threshold = max(threshold / 2, 27) }
+    if finished == job and switches.practice { threshold = max(threshold / 2, 27) }
     expect now.habits.threshold(job) == threshold
   }
 }
 
 // Returns the units that were finished.
-fn audit_step(before: Snapshot, after: Snapshot, world: World) -> List<Unit> {
+fn audit_step(before: Snapshot, after: Snapshot, world: World, switches: Switches) -> List<Unit> {
   (finished, fresh) = (units_only_in(before, after), units_only_in(after, before))
   var finishers = 0
   for serial, was in before.ants {
@@ -94,7 +96,7 @@ fn audit_step(before: Snapshot, after: Snapshot, world: World) -> List<Unit> {
     }
 
     if after.ants.get(serial) is some(now) {
-      audit_ant(was, now, done?.site.job)
+      audit_ant(was, now, done?.site.job, switches)
       if was.task is not none {
         expect now.task == if done is none { was.task } else { none }
       }
@@ -121,6 +123,7 @@ fn audit_step(before: Snapshot, after: Snapshot, world: World) -> List<Unit> {
 
 test "every step's work, bread, habits, births and deaths add up, in a nest that's meddled with" {
   set_time_limit(2m)
+  switches = each(Switches {}, Switches { practice: false }, Switches { drift: false })
   var world = World.new(6), finished = List<Unit>()
   world.collapse(3)
   world.collapse(nest.room_at(direction(1) * 37))
@@ -130,10 +133,10 @@ test "every step's work, bread, habits, births and deaths add up, in a nest that
   world.pour(direction(4) * 37, 1000)
 
   var before = snapshot(world)
-  for _ in 0..450 {
-    world.run(longest_step)
+  for _ in 0..550 {
+    world.run(longest_step, switches: switches)
     after = snapshot(world)
-    finished.append(audit_step(before, after, world))
+    finished.append(audit_step(before, after, world, switches))
     before = after
   }
 

@@ -22,12 +22,13 @@ pub fn capture(edit rng: Rng, take ant: Ant, habits: Habits) -> Captive {
 }
 
 // Captives mill about, grow older and die, as idle ants would anywhere.
-pub fn step(edit captives: List<Captive>, edit rng: Rng, seconds: F32) {
-  for edit captive in captives { captive.step(edit rng, seconds) }
+pub fn step(edit captives: List<Captive>, edit rng: Rng, seconds: F32, drifts: Bool) {
+  for edit captive in captives { captive.step(edit rng, seconds, drifts) }
   captives.retain(captive => captive.ant.age < captive.ant.lifespan)
 }
 
-fn Captive.step(edit self, edit rng: Rng, seconds: F32) {
+fn Captive.step(edit self, edit rng: Rng, seconds: F32, drifts: Bool) {
+  claim @ant.has_aged(old @ant, seconds, drifts)
   claim @ant.has_rested(old @ant, seconds)
   claim if @ant.is_on_a_later_day(old @ant) {
     @habits.are_faded(old @habits)
@@ -36,7 +37,7 @@ fn Captive.step(edit self, edit rng: Rng, seconds: F32) {
   }
 
   edit ant = @ant
-  if ant.grow_older(seconds) { @habits.fade() }
+  if ant.grow_older(seconds, drifts) { @habits.fade() }
   ant.spend_idle(seconds)
   if (ant.goal - ant.body.at).length() < 1.1 {
     nearby = scatter(edit rng, ant.body.at, 6)

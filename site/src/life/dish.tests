@@ -8,7 +8,7 @@ fn captive(edit rng: Rng, serial: Int, lifespan: F32) -> Captive {
 }
 
 fn wait(edit captives: List<Captive>, edit rng: Rng, seconds: Int) {
-  for _ in 0..seconds * 10 { step(edit captives, edit rng, 0.1) }
+  for _ in 0..seconds * 10 { step(edit captives, edit rng, 0.1, true) }
 }
 
 test "every captive's habits fade once a day" {

@@ -80,6 +80,7 @@ pub fn act(
   calls: [Site],
   edit rng: Rng,
   seconds: F32,
+  is_practice: Bool,
 ) -> Deed? {
   require id < colony.workers.size
   proved require is_in_step(ant, colony.workers[id].task)
@@ -106,19 +107,20 @@ pub fn act(
     has_worked_on(ant, old ant, task, seconds) and identical(colony, old colony)
   }
 
+  claim result is not none or identical(ant.haunt, old ant.haunt)
   claim if worker.task is none { ant.doing is :idling | :approaching }
   claim if worker.task is none and colony.workers[id].task is none {
     ant.has_rested(old ant, seconds)
   }
 
-  // Finishing takes her own unit from the ledger, and is practice. Nothing else is either.
+  // Finishing takes her own unit from the ledger, and may be practice. Nothing else is either.
   claim colony.has_same_workers_but(old colony, id)
   claim if result is some(deed) {
     identical(worker.task, some(deed.task))
       and identical(deed.at, old ant.goal)
       and colony.workers[id].task is none
       and colony.differs_by(old colony, deed.task.site, deed.task.chore.kind, -1)
-      and colony.workers[id].habits.are_practiced(worker.habits, deed.task.site.job)
+      and colony.workers[id].habits.have_finished(worker.habits, deed.task.site.job, is_practice)
   } else {
     colony.has_same_backlogs(old colony) and identical(colony.workers[id].habits, worker.habits)
   }
@@ -130,7 +132,7 @@ pub fn act(
   }
 
   if not work(edit ant, task, edit rng, seconds) { return none }
-  colony.finish(id)
+  colony.finish(id, is_practice)
   deed = Deed { task, at: ant.goal }
   knock_off(edit ant, task, colony.backlog(task.site).waiting.size, edit rng)
   deed

@@ -23,7 +23,7 @@ fn colony_with(sites: [Site]) -> Colony {
 fn choice(at: Vec2, sites: [Site], age: F32 = 20) -> Site? {
   var rng = random.new(1), colony = colony_with(sites)
   var ant = Ant.new(edit rng, 1, at, age)
-  _ = act(edit ant, 0, edit colony, sites, edit rng, 0.1)
+  _ = act(edit ant, 0, edit colony, sites, edit rng, 0.1, true)
   colony.workers[0].task?.site
 }
 
@@ -53,7 +53,7 @@ fn run_errand(site: Site, kind: Kind, seed: u8) -> Errand {
   var ant = Ant.new(edit rng, 1, nest.room_center(site.room), 20)
   for _ in 0..600 {
     from = ant.body.at
-    if act(edit ant, 0, edit colony, [site], edit rng, 0.1) is some(deed) {
+    if act(edit ant, 0, edit colony, [site], edit rng, 0.1, true) is some(deed) {
       expect (deed.at - ant.body.at).length() < 1.1 and colony.backlog(site).size == 7
       return Errand { seconds_still, ant, deed }
     }
@@ -98,7 +98,7 @@ test "a seed that's found anywhere is brought to the granary" (room: RoomId, see
 test "she keeps a job's color for seven seconds after finishing" {
   var rng = random.new(1), colony = colony_with([]), ant = run_errand(gallery, :ordinary, 1).ant
   for tenths in 1..=80 {
-    _ = act(edit ant, 0, edit colony, [], edit rng, 0.1)
+    _ = act(edit ant, 0, edit colony, [], edit rng, 0.1, true)
     if tenths != 70 { expect (ant.occupation == :building) == (tenths < 70) }
   }
 }
@@ -108,7 +108,7 @@ test "the longer she has had nothing to do, the less often she looks for work" (
   var ant = Ant.new(edit rng, 1, nest.room_center(gallery.room), 20)
   while idle_for < 60 {
     is_looking = ant.next_sniff <= 0.1
-    _ = act(edit ant, 0, edit colony, [], edit rng, 0.1)
+    _ = act(edit ant, 0, edit colony, [], edit rng, 0.1, true)
     idle_for += 0.1
     if is_looking and idle_for < 2 { expect 0.5 <= ant.next_sniff <= 2.1 }
     if is_looking and idle_for > 15.1 { expect 2 <= ant.next_sniff <= 6 }

@@ -4,6 +4,7 @@ import shading { Vec2 }
 import ../rules/colony { Chore, Colony, RoomId, Site, Task }
 import ../rules/habits { Habits }
 import ../rules/jobs { Job }
+import ../rules/switches { Switches }
 import ./ant { Ant }
 import ./brood { Cradle }
 import ./crowd
@@ -126,27 +127,27 @@ spec fn World.has_stored_nothing_in_rubble(self, before: World) -> Bool {
 }
 
 // Lets any length of time pass.
-pub fn World.run(edit self, seconds: F32) {
+pub fn World.run(edit self, seconds: F32, switches: Switches = Switches {}) {
   claim @has_stored_nothing_in_rubble(old self)
 
   steps = (seconds / longest_step).ceil()
-  for _ in 0..steps.to_int_clamped() { @step(seconds / steps) }
+  for _ in 0..steps.to_int_clamped() { @step(seconds / steps, switches) }
 }
 
-fn World.step(edit self, seconds: F32) {
+fn World.step(edit self, seconds: F32, switches: Switches) {
   claim @has_stored_nothing_in_rubble(old self)
 
   @time += seconds
   traces.wear_away(edit @traces, seconds)
   @weather(seconds)
   @raise_brood(seconds)
-  @move_ants(seconds)
+  @move_ants(seconds, switches)
   @jostle(seconds)
   @bury_the_old()
-  dish.step(edit @captives, edit @rng, seconds)
+  dish.step(edit @captives, edit @rng, seconds, switches.drift)
 }
 
-fn World.move_ants(edit self, seconds: F32) {
+fn World.move_ants(edit self, seconds: F32, switches: Switches) {
   claim @has_stored_nothing_in_rubble(old self)
 
   var calls = @calls()
@@ -157,7 +158,7 @@ fn World.move_ants(edit self, seconds: F32) {
     @divert_from_rubble(id)
 
     // Finished work can make a new call, by storing a seed or opening a room.
-    if @move_ant(id, calls, seconds) { calls = @calls() }
+    if @move_ant(id, calls, seconds, switches) { calls = @calls() }
   }
 }
 
@@ -192,7 +193,7 @@ spec fn finished_site(ant: Ant, held: Task?, seconds: F32) -> Site? {
 }
 
 // Returns whether she has finished a task.
-fn World.move_ant(edit self, id: Size, calls: [Site], seconds: F32) -> Bool {
+fn World.move_ant(edit self, id: Size, calls: [Site], seconds: F32, switches: Switches) -> Bool {
   require id < @ants.size
   proved require @calls_are(calls)
   proved require not (@is_bound_for_rubble(id) and @has_a_standing_granary())
@@ -234,7 +235,7 @@ fn World.move_ant(edit self, id: Size, calls: [Site], seconds: F32) -> Bool {
   claim @has_stored_nothing_in_rubble(old self)
 
   // Apart from practice, her thresholds change once a day, when they fade.
-  claim if finished is none {
+  claim if finished is none or not switches.practice {
     if @ants[id].is_on_a_later_day(was) {
       @colony.workers[id].habits.are_faded(before.habits)
     } else {
@@ -242,8 +243,16 @@ fn World.move_ant(edit self, id: Size, calls: [Site], seconds: F32) -> Bool {
     }
   }
 
-  if @ants[id].grow_older(seconds) { @colony.fade_habits(id) }
-  deed = routine.act(edit @ants[id], id, edit @colony, calls, edit @rng, seconds) else return false
+  claim if finished is some(site) and switches.practice and not @ants[id].is_on_a_later_day(was) {
+    @colony.workers[id].habits.are_practiced(before.habits, site.job)
+  }
+
+  // Apart from work, only drift moves the place where she waits.
+  claim if finished is none { @ants[id].has_aged(was, seconds, switches.drift) }
+
+  if @ants[id].grow_older(seconds, switches.drift) { @colony.fade_habits(id) }
+  deed = routine.act(edit @ants[id], id, edit @colony, calls, edit @rng, seconds, switches.practice)
+    else return false
   match deed.task.chore.kind {
     :feed(cradle) => @cradles[cradle].hunger -= 1
     :rubble => @rubble[deed.task.site.room] -= 1

@@ -198,22 +198,22 @@ pub fn Colony.offer(edit self, id: Size, site: Site, distance: Paces) -> Bool {
   true
 }
 
-// A worker completes her task, and is the readier for it.
-pub fn Colony.finish(edit self, id: Size) {
+// A worker completes her task, and is the readier for it if it counts as practice.
+pub fn Colony.finish(edit self, id: Size, is_practice: Bool) {
   require id < @workers.size
   spec worker = old @workers[id]
 
   claim @workers[id].task is none and @has_same_workers_but(old self, id)
   claim if worker.task is some(task) {
     @differs_by(old self, task.site, task.chore.kind, -1)
-      and @workers[id].habits.are_practiced(worker.habits, task.site.job)
+      and @workers[id].habits.have_finished(worker.habits, task.site.job, is_practice)
   } else {
     identical(self, old self)
   }
 
   task = @workers[id].task else return
   @backlogs[task.site.index()].size -= 1
-  @workers[id].habits.practice(task.site.job)
+  if is_practice { @workers[id].habits.practice(task.site.job) }
   @workers[id].task = none
 }
 

@@ -54,8 +54,8 @@ test "a backlog shrinks when the work is finished, and not when it's taken" {
   expect colony.offer(0, cradles, 0)
   expect colony.backlog(cradles).size == 9
 
-  colony.finish(0)
-  colony.finish(0)
+  colony.finish(0, true)
+  colony.finish(0, true)
   expect (colony.backlog(cradles).size, colony.backlog(rubble).size) == (8, 9)
   expect colony.workers[0].habits.threshold(:nursing) == habits.keenest
 }

@@ -39,6 +39,11 @@ pub spec fn Habits.are_practiced(self, before: Habits, practiced: Job) -> Bool {
   }
 }
 
+// She has finished a unit of this job, which changes nothing unless it counts as practice.
+pub spec fn Habits.have_finished(self, before: Habits, job: Job, is_practice: Bool) -> Bool {
+  if is_practice { @are_practiced(before, job) } else { identical(self, before) }
+}
+
 // Every threshold is higher, unless it was at its ceiling, and none has passed that.
 pub spec fn Habits.are_faded(self, before: Habits) -> Bool {
   every job: Job {
