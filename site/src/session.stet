@@ -5,7 +5,7 @@ import ./life/census { Census, Tally }
 import ./life/nest { Ring }
 import ./life/world { World }
 import ./rules/colony { RoomId }
-import ./tools { Tool, Touch }
+import ./tools { Meddling, Tool, Touch }
 
 // The timeline keeps the last 30 of the ants' days.
 pub const tallies_a_day = 4
@@ -49,13 +49,15 @@ fn keep_count(seconds: F32) {
 
 pub fn choose(chosen: Tool) { @tool = chosen }
 
-pub fn touch(place: Vec2, how: Touch) { @tool.apply(edit @world, place, how) }
+fn meddle(meddling: Meddling) { meddling.apply(edit @world) }
+
+pub fn touch(place: Vec2, how: Touch) { meddle(:touch(@tool, place, how)) }
 
 pub fn toggle_pause() { @is_paused = not @is_paused }
 
 pub fn toggle_speed() { @is_fast = not @is_fast }
 
-pub fn scoop_nurses() { @world.scoop(worker => worker.occupation == :nursing) }
+pub fn scoop_nurses() { meddle(:scoop_nurses) }
 
 // It's none if there are no rooms to pick from.
 fn middle_of_any(rooms: [RoomId]) -> Vec2? {
@@ -64,16 +66,16 @@ fn middle_of_any(rooms: [RoomId]) -> Vec2? {
 
 pub fn pour_all() {
   place = middle_of_any(Ring.meadow.room_ids()) else panic("the meadow has rooms")
-  @world.pour(place, @world.captives.size)
+  meddle(:pour_all(place))
 }
 
 pub fn spill_somewhere() {
   rooms = Ring.meadow.room_ids().filter(room => @world.has_space_for_seeds(room))
-  if middle_of_any(rooms) is some(place) { Tool.spill.apply(edit @world, place, :tap) }
+  if middle_of_any(rooms) is some(place) { meddle(:touch(:spill, place, :tap)) }
 }
 
 pub fn collapse_somewhere() {
   chambers = Ring.galleries.room_ids() + Ring.granary.room_ids()
   standing = chambers.filter(room => not @world.is_buried(room))
-  if middle_of_any(standing) is some(place) { Tool.collapse.apply(edit @world, place, :tap) }
+  if middle_of_any(standing) is some(place) { meddle(:touch(:collapse, place, :tap)) }
 }

@@ -18,7 +18,10 @@ const farthest: F32 = 100
 // A drag is passed on as a dab for each unit of its length.
 pub type Touch = tap | dab
 
-pub fn Tool.apply(self, edit world: World, place: Vec2, touch: Touch) {
+// Returns whether it changed anything.
+pub fn Tool.apply(self, edit world: World, place: Vec2, touch: Touch) -> ignorable Bool {
+  claim result == not identical(world, old world)
+
   // A scoop takes just the ants who are inside its ring.
   claim if self == :scoop {
     (every ant in world.ants { not ((ant.body.at - place).length() < @reach) })
@@ -32,7 +35,29 @@ pub fn Tool.apply(self, edit world: World, place: Vec2, touch: Touch) {
     :scoop => world.scoop(ant => (ant.body.at - place).length() < @reach)
     :pour => world.pour(landing, if touch == :tap { 40 } else { 3 })
     :spill => world.spill(landing, if touch == :tap { 120 } else { 6 })
-    :collapse => if touch == :tap { world.collapse(nest.room_at(place)) }
-    :watch => {}
+    :collapse => touch == :tap and world.collapse(nest.room_at(place))
+    :watch => false
+  }
+}
+
+// Everything that the viewer can do to a nest, by pointer, button or key.
+pub type Meddling = touch(Tool, Vec2, Touch) | scoop_nurses | pour_all(Vec2)
+
+pub fn Meddling.tool(self) -> Tool {
+  match self {
+    :touch(tool, _, _) => tool
+    :scoop_nurses => :scoop
+    :pour_all(_) => :pour
+  }
+}
+
+// Returns whether it changed anything.
+pub fn Meddling.apply(self, edit world: World) -> ignorable Bool {
+  claim result == not identical(world, old world)
+
+  match self {
+    :touch(tool, place, touch) => tool.apply(edit world, place, touch)
+    :scoop_nurses => world.scoop(ant => ant.occupation == :nursing)
+    :pour_all(place) => world.pour(place, world.captives.size)
   }
 }

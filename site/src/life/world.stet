@@ -387,6 +387,8 @@ fn World.is_neglected(self, site: Site) -> Bool {
 
 // ## Meddling
 
+// Each of the viewer's four acts returns whether it changed anything.
+
 // How many ants have this serial, in the nest and the dish together.
 spec fn World.copies_of(self, serial: Int) -> Int {
   @ants.count(ant => ant.serial == serial)
@@ -411,11 +413,13 @@ spec fn World.is_only_rearranged_from(self, before: World) -> Bool {
 }
 
 // Lifts each ant who's chosen into the dish. What she was doing is left for someone else.
-pub fn World.scoop(edit self, is_chosen: fn(Ant) -> Bool) {
+pub fn World.scoop(edit self, is_chosen: fn(Ant) -> Bool) -> ignorable Bool {
+  claim result == not identical(self, old self)
   claim @is_only_rearranged_from(old self)
   claim every ant in @ants { not is_chosen(ant) }
   claim @captives.size == old @captives.size + (old @ants).count(is_chosen)
 
+  if not @ants.any(is_chosen) { return false }
   for id in reverse 0..@ants.size {
     invariant @is_only_rearranged_from(old self)
     invariant @captives.size + @ants.count(is_chosen)
@@ -426,6 +430,8 @@ pub fn World.scoop(edit self, is_chosen: fn(Ant) -> Bool) {
     ant = @remove_ant(id)
     @captives.push(dish.capture(edit @rng, ant, habits))
   }
+
+  true
 }
 
 // The viewer's hand moves even while the world is paused, so these are the viewer's seconds.
@@ -436,27 +442,40 @@ pub fn World.lift_captives(edit self, seconds: F32) {
 }
 
 // Puts up to `count` captives back, around a place.
-pub fn World.pour(edit self, at: Vec2, count: Int) {
+pub fn World.pour(edit self, at: Vec2, count: Int) -> ignorable Bool {
+  claim result == not identical(self, old self)
   claim @is_only_rearranged_from(old self)
   claim if count >= 0 { @captives.size == max(old @captives.size - count, 0) }
 
+  if count <= 0 or @captives.is_empty() { return false }
   for _ in 0..count {
     invariant @is_only_rearranged_from(old self)
 
-    var captive = @captives.pop() else return
+    var captive = @captives.pop() else break
     captive.ant.body.at = nest.on_floor(scatter(edit @rng, at, 4))
     routine.startle(edit captive.ant)
     @ants.push(captive.ant)
     @colony.add_worker(captive.habits)
   }
+
+  true
 }
 
-pub fn World.spill(edit self, at: Vec2, count: Int) {
+pub fn World.spill(edit self, at: Vec2, count: Int) -> ignorable Bool {
+  claim result == not identical(self, old self)
+
+  var rng = @rng, has_spilled = false
   for _ in 0..count {
-    spread = between(edit @rng, 2, 5.5)
-    spot = nest.on_floor(scatter(edit @rng, at, spread))
-    if @has_space_for_seeds(nest.room_at(spot)) { @add_chore(:foraging, spot) }
+    spread = between(edit rng, 2, 5.5)
+    spot = nest.on_floor(scatter(edit rng, at, spread))
+    if not @has_space_for_seeds(nest.room_at(spot)) { continue }
+    @add_chore(:foraging, spot)
+    has_spilled = true
   }
+
+  // A spill that adds no seed uses up none of the nest's luck, or it would part from its twin.
+  if has_spilled { @rng = rng }
+  has_spilled
 }
 
 pub fn World.has_space_for_seeds(self, room: RoomId) -> Bool {
@@ -481,12 +500,13 @@ spec fn World.has_only_gained_rubble(self, before: World, room: RoomId) -> Bool 
 }
 
 // Fills a chamber with rubble. None of its other work is taken up until it has been dug out.
-pub fn World.collapse(edit self, room: RoomId) {
+pub fn World.collapse(edit self, room: RoomId) -> ignorable Bool {
+  claim result == not identical(self, old self)
   claim @is_buried(room) or nest.ring_of(room) == :meadow
   claim @has_only_gained_rubble(old self, room)
 
   count = roof_of(nest.ring_of(room))
-  if count == 0 or @is_buried(room) { return }
+  if count == 0 or @is_buried(room) { return false }
   @evacuate(room)
 
   spots = List.filled_by(count, _ => nest.random_spot(edit @rng, room))
@@ -499,6 +519,8 @@ pub fn World.collapse(edit self, room: RoomId) {
     @colony.add_chore(Site { room, job: :building }, Chore { spot, since: @time, kind: :rubble })
     @rubble[room] += 1
   }
+
+  true
 }
 
 // Everyone who has a task in the room drops it.

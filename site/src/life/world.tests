@@ -546,3 +546,16 @@ test "the nest stays in order whatever the viewer does" (meddlings: Meddlings) {
 }
 
 fn place(x: i8, y: i8) -> Vec2 { Vec2 { x: F32(x), y: F32(y) } * 0.6 }
+
+// Ant for ant and unit for unit, and with the same luck ahead of them.
+pub fn are_same(one: World, other: World) -> Bool {
+  var luck = copy one.rng, other_luck = copy other.rng
+  one.colony == other.colony
+    and one.ants == other.ants
+    and one.cradles == other.cradles
+    and one.traces == other.traces
+    and one.captives == other.captives
+    and one.rubble == other.rubble
+    and (one.time, one.next_serial, luck.next())
+      == (other.time, other.next_serial, other_luck.next())
+}
