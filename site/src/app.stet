@@ -46,7 +46,7 @@ task play {
     viewing.glide(seconds)
     graphics.resize_to_display(canvas)
     viewing.resize(vec2(F32(canvas.client_width), F32(canvas.client_height)))
-    scene.draw(canvas, session.world, viewing.lens, current_overlay())
+    scene.draw(canvas, session.subject.world, viewing.lens, current_overlay())
   }
 }
 

@@ -78,7 +78,7 @@ pub view Zoom() {
 
 // The GPU draws the ants that are in it.
 pub view Dish() {
-  live count = session.world.captives.size
+  live count = session.subject.world.captives.size
 
   <figure class="dish">
     <div id="dish"></div>

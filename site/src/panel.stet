@@ -3,6 +3,7 @@ import ./commands
 import ./life/census { Tally }
 import ./rules/jobs { Job }
 import ./session
+import ./trial/subject { tallies_a_day }
 
 pub table workers_of(job: Job) -> Str {
   :nursing  => "Nurses"
@@ -85,7 +86,7 @@ view AgeChart() {
 // foot.
 view Timeline() {
   live tallest = max(session.history.map(tally => tally.total()).max() else 0, 800)
-  live days = session.history.size / session.tallies_a_day
+  live days = session.history.size / tallies_a_day
 
   <figure class="timeline">
     <h2>"Jobs over time"</h2>

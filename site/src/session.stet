@@ -1,55 +1,32 @@
 // The state of the page: the world, its census, and the tool that the viewer holds.
 import shading { Vec2 }
-import ./life/ant
-import ./life/census { Census, Tally }
 import ./life/nest { Ring }
 import ./life/world { World }
 import ./rules/colony { RoomId }
+import ./rules/switches { Switches }
 import ./tools { Meddling, Tool, Touch }
+import ./trial/subject { Subject, Tick }
 
-// The timeline keeps the last 30 of the ants' days.
-pub const tallies_a_day = 4
-const history_length = tallies_a_day * 30
-const history_gap = F64(ant.day_seconds) / tallies_a_day
-
-pub var world = World.new(1)
-pub var latest = Census.of(@world)
-pub var history: List<Tally> = []
+pub var subject = Subject(World.new(1))
 pub var is_paused = Window.matches_media("(prefers-reduced-motion: reduce)")
 pub var is_fast = false
 pub var tool = Tool.scoop
 
-var last_tally = -history_gap
-var since_census: F32 = 0
+pub live latest = @subject.latest
+pub live history = @subject.history
 
 // ## Each frame
 
 pub fn advance(seconds: F32) {
-  @world.lift_captives(seconds)
-  if not @is_paused {
-    @world.run(if @is_fast { seconds * 4 } else { seconds })
-  }
-
-  keep_count(seconds)
-}
-
-// Figures that changed on every frame would be too restless to read.
-fn keep_count(seconds: F32) {
-  @since_census += seconds
-  if @since_census < 0.24 { return }
-  (@latest, @since_census) = (Census.of(@world), 0)
-
-  if @world.time < @last_tally + history_gap { return }
-  @last_tally = @world.time - @world.time % history_gap
-  @history.push(@latest.everyone)
-  if @history.size > history_length { _ = @history.remove(0) }
+  world_seconds = if @is_paused { 0 } else if @is_fast { seconds * 4 } else { seconds }
+  @subject.advance(Tick { seconds, world_seconds }, Switches {})
 }
 
 // ## Commands
 
 pub fn choose(chosen: Tool) { @tool = chosen }
 
-fn meddle(meddling: Meddling) { meddling.apply(edit @world) }
+fn meddle(meddling: Meddling) { _ = @subject.meddle(meddling) }
 
 pub fn touch(place: Vec2, how: Touch) { meddle(:touch(@tool, place, how)) }
 
@@ -70,12 +47,12 @@ pub fn pour_all() {
 }
 
 pub fn spill_somewhere() {
-  rooms = Ring.meadow.room_ids().filter(room => @world.has_space_for_seeds(room))
+  rooms = Ring.meadow.room_ids().filter(room => @subject.world.has_space_for_seeds(room))
   if middle_of_any(rooms) is some(place) { meddle(:touch(:spill, place, :tap)) }
 }
 
 pub fn collapse_somewhere() {
   chambers = Ring.galleries.room_ids() + Ring.granary.room_ids()
-  standing = chambers.filter(room => not @world.is_buried(room))
+  standing = chambers.filter(room => not @subject.world.is_buried(room))
   if middle_of_any(standing) is some(place) { meddle(:touch(:collapse, place, :tap)) }
 }

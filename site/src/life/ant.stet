@@ -94,10 +94,11 @@ pub spec fn Ant.is_on_a_later_day(self, before: Ant) -> Bool { @age.floor() > be
 
 // She's older by these seconds, which have moved her haunt toward her age's just if she `drifts`.
 pub spec fn Ant.has_aged(self, before: Ant, seconds: F32, drifts: Bool) -> Bool {
-  identical(@age, before.age + seconds / 6) and identical(
-    @haunt,
-    if drifts { mix(before.haunt, haunt_at(@age), seconds / 20) } else { before.haunt },
-  )
+  identical(@age, before.age + seconds / 6)
+    and identical(
+      @haunt,
+      if drifts { mix(before.haunt, haunt_at(@age), seconds / 20) } else { before.haunt },
+    )
 }
 
 // Returns whether she has begun a new day.

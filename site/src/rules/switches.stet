@@ -17,7 +17,9 @@ pub fn Switches.is_on(self, switch: Switch) -> Bool {
 }
 
 pub fn Switches.flip(edit self, switch: Switch) {
-  claim every other: Switch { (@is_on(other) == (old self).is_on(other)) == (other != switch) }
+  claim every other: Switch {
+    (@is_on(other) == (old self).is_on(other)) == (other != switch)
+  }
 
   match switch {
     :practice => @practice = not @practice
