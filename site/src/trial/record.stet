@@ -1,0 +1,109 @@
+// What's written down during one try, and what it comes to.
+import ../life/ant { Ant }
+import ../life/rings { Rings }
+import ../rules/switches { Switch }
+import ../tools { Tool }
+
+pub const samples_a_day = 4
+const sample_gap = F64(ant.day_seconds) / samples_a_day
+
+// A nest has healed once this many samples in a row are whole.
+const healing_samples = 8
+
+pub data Sample { rings: Rings, young_again: Size }
+
+pub fn Sample.of(ants: [Ant]) -> Sample {
+  Sample { rings: Rings.of(ants), young_again: ants.count(ant => ant.is_young_again()) }
+}
+
+pub type Act = used(Tool) | flipped(switch: Switch, is_on: Bool)
+
+// `day` is counted from the start of the try.
+pub data Mark { act: Act, day: F64 }
+
+// `seconds` have passed in the nests. The drag that's under way has made a mark for `dragged`.
+pub type Record {
+  pub readonly nest: List<Sample>,
+  pub readonly twin: List<Sample>,
+  pub readonly marks: List<Mark> = [],
+  seconds: F64 = 0,
+  dragged: Tool? = none,
+}
+  claim @nest.size == @twin.size > 0
+
+pub fn Record.new(ants: [Ant]) -> Record {
+  first = Sample.of(ants)
+  Record { nest: [first], twin: [first] }
+}
+
+// A sample is taken at the end of the frame in which it falls due. To cut that frame in two would
+// change the nests' steps, and so what becomes of them.
+pub fn Record.keep_up(edit self, seconds: F32, nest: [Ant], twin: [Ant]) {
+  @seconds += seconds
+  while F64(@nest.size) * sample_gap <= @seconds {
+    @nest.push(Sample.of(nest))
+    @twin.push(Sample.of(twin))
+  }
+}
+
+pub fn Record.mark(edit self, act: Act) {
+  @marks.push(Mark { act, day: @seconds / F64(ant.day_seconds) })
+}
+
+// Of a drag's dabs, only the first makes a mark.
+pub fn Record.mark_dab(edit self, tool: Tool) {
+  if @dragged != tool { @mark(:used(tool)) }
+  @dragged = tool
+}
+
+pub fn Record.begin_drag(edit self) { @dragged = none }
+
+// ## Results
+
+// Healing took as long as this many samples do.
+pub type Outcome = never_broke | healed(samples: Int) | not_healed
+
+spec fn is_whole(samples: [Sample], from: Int, to: Int) -> Bool {
+  every k in 0..samples.size { not (from <= k < to and samples[k].rings.are_broken()) }
+}
+
+pub fn outcome(samples: [Sample]) -> Outcome {
+  spec end = samples.size
+  claim (result == :never_broke) == is_whole(samples, 0, end)
+  claim (result == :not_healed) == not is_whole(samples, end - 8, end)
+
+  // That's the shortest span that has every broken sample in it.
+  claim if result is :healed(span) {
+    any first in 0..end {
+      0 < span <= end - first
+        and samples[first].rings.are_broken()
+        and samples[first + span - 1].rings.are_broken()
+        and is_whole(samples, 0, first)
+        and is_whole(samples, first + span, end)
+    }
+  }
+
+  first = samples.find_where(sample => sample.rings.are_broken()) else return :never_broke
+  last = samples.find_last_where(sample => sample.rings.are_broken()) else first
+  if samples.size - last > healing_samples { :healed(last + 1 - first) } else { :not_healed }
+}
+
+pub fn Outcome.in_words(self) -> Text {
+  match self {
+    :never_broke => "Never broke"
+    :not_healed => "Not healed yet"
+    :healed(samples) => "Healed in {days_in_words(samples)}"
+  }
+}
+
+// How long this many samples last.
+pub fn days_in_words(samples: Int) -> Text {
+  if samples == samples_a_day { "1 day" } else { "{F64(samples) / samples_a_day} days" }
+}
+
+pub fn most_young_again(samples: [Sample]) -> Size {
+  claim every sample in samples { sample.young_again <= result }
+  claim samples.is_empty() or any sample in samples { sample.young_again == result }
+
+  samples.map(sample => sample.young_again).max() else 0
+}
