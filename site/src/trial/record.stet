@@ -30,6 +30,7 @@ pub type Record {
   dragged: Tool? = none,
 }
   claim @nest.size == @twin.size > 0
+  claim @dragged is none or not @marks.is_empty()
 
 pub fn Record.new(ants: [Ant]) -> Record {
   first = Sample.of(ants)
