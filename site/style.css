@@ -7,6 +7,7 @@
   --radius: 10px;
   --glass: rgb(14 13 12 / 0.9);
   --faint: #b9b0a8;
+  --twin: #c9a7ff;
 }
 
 html, body { height: 100%; overflow: hidden; background: #0b100c; }
@@ -28,22 +29,23 @@ main {
   user-select: none;
 }
 
-header, aside, .dish, #stage { position: relative; }
-.dish, #stage { pointer-events: none; }
+header, aside, .dish, .middle > * { position: relative; }
+.dish, .middle { pointer-events: none; }
 .dish { text-shadow: 0 1px 4px black, 0 1px 10px black; }
 p, h1, h2, figure { margin: 0; }
 
 header { grid-area: header; }
 h1 { font: italic 500 1.75rem/1.1 var(--font-heading); letter-spacing: -0.01em; }
-header button { margin-top: 0.75rem; }
+.openers { display: flex; flex-wrap: wrap; gap: 0.35rem; margin-top: 0.75rem; }
 header p { margin-top: 0.5rem; color: #ddd5cd; }
 
-#stage { grid-area: stage; display: grid; place-items: center; margin-block: -1rem; }
-#stage button { pointer-events: auto; }
+.middle { grid-area: stage; display: flex; flex-direction: column; margin-block: -1rem; }
+#stage { display: grid; flex: 1; place-items: center; min-height: 0; }
+#stage button, .middle > section { pointer-events: auto; }
 
 aside { display: grid; gap: 0.75rem; max-height: 100%; overflow-y: auto; }
 
-header, aside {
+header, aside, .middle > section {
   padding: 0.85rem;
   background: var(--glass);
   border: 1px solid rgb(255 255 255 / 0.09);
@@ -95,6 +97,7 @@ h2 { margin-bottom: 0.3rem; font: 600 0.8rem var(--font-sans); }
 .help { width: min(38rem, 100%); max-width: calc(100vw - 2rem); user-select: text; }
 .help dl { display: block; columns: 15rem; column-gap: 2rem; }
 .help h2 { font: italic 500 1.5rem var(--font-heading); outline: none; }
+.help h3 { margin: 1rem 0 0; font: italic 500 1.2rem var(--font-heading); }
 .help p { margin-block: 0.6rem; color: inherit; }
 
 .dish { grid-area: dish; display: grid; justify-items: center; gap: 0.35rem; }
@@ -123,13 +126,29 @@ h2 { margin-bottom: 0.3rem; font: 600 0.8rem var(--font-sans); }
 .meter b { inset-block: -3px; width: 2px; margin-left: -2px; background: white; }
 .career { height: 0.8rem; margin-top: 0.3rem; }
 
+/* A trial. The twin's color is also a frame around the window, for as long as it's shown. */
+
+.middle > .trial-bar { display: flex; flex-wrap: wrap; align-items: center; gap: 0.35rem; margin: 1rem 0.75rem 0; padding: 0.45rem 0.6rem; }
+.trial-bar .shown { flex: 1; min-width: 5rem; margin: 0; font: italic 500 1.15rem var(--font-heading); white-space: nowrap; }
+.trial-bar .swap { min-width: 7.2rem; }
+.switches { display: flex; gap: 0.75rem; margin-inline: 0.35rem; font-size: 0.85rem; }
+.switches label { display: flex; align-items: center; gap: 0.35rem; }
+
+.shows-twin .shown { color: var(--twin); }
+.shows-twin::after { content: ""; position: fixed; inset: 0; border: 3px solid var(--twin); pointer-events: none; }
+
+.legend-key { display: flex; justify-content: end; gap: 0.5rem; margin-bottom: -0.8rem; font-size: 0.75rem; }
+.legend-key span { min-width: 2rem; text-align: end; }
+.legend-key .twins { color: var(--twin); }
+main:not(.shows-twin) .legend .twins, .shows-twin .legend .yours { font-weight: 400; opacity: 0.75; }
+
 /* A short window has no room for the charts. */
 @media (height < 700px) { .timeline { display: none; } }
 @media (height < 560px) { .ages, header p, .hint { display: none; } }
 
 @media (width < 1000px) {
   main { grid-template-columns: 14rem minmax(0, 1fr) 13.5rem; padding: 0.5rem; }
-  #stage { margin-block: -0.5rem; }
+  .middle { margin-block: -0.5rem; }
   h1 { font-size: 1.4rem; }
 }
 
@@ -146,8 +165,8 @@ h2 { margin-bottom: 0.3rem; font: 600 0.8rem var(--font-sans); }
 
   header p, .timeline, .ages h2, .legend small { display: none; }
   header { align-self: start; }
-  header button { margin-top: 0.5rem; }
-  #stage { margin: 0 -0.5rem; }
+  .openers { margin-top: 0.5rem; }
+  .middle { margin: 0 -0.5rem; }
   #dish { width: min(7rem, 9dvh); }
   .dish { font-size: 0.75rem; }
   header, aside { gap: 0.4rem; padding: 0.6rem; }

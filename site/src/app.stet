@@ -4,6 +4,7 @@ import gpu
 import graphics
 import shading { vec2 }
 import widgets/shortcuts
+import widgets/toasts
 import widgets/tooltips
 import ./art/overlay { Overlay }
 import ./art/scene { Scene }
@@ -14,6 +15,7 @@ import ./help { Help }
 import ./panel { Panel }
 import ./pointer
 import ./session
+import ./trial_bar { TrialBar, TrialButton }
 import ./viewing
 
 var screen: HTMLCanvasElement? = none
@@ -46,7 +48,7 @@ task play {
     viewing.glide(seconds)
     graphics.resize_to_display(canvas)
     viewing.resize(vec2(F32(canvas.client_width), F32(canvas.client_height)))
-    scene.draw(canvas, session.subject.world, viewing.lens, current_overlay())
+    scene.draw(canvas, session.lab.shown().world, viewing.lens, current_overlay())
   }
 }
 
@@ -63,6 +65,8 @@ view Page() {
 
   <main
     class="dark"
+    class.in-trial={session.is_in_trial}
+    class.shows-twin={session.shows_twin}
     on.keydown={
       if @keys.press(event, commands.all) is some(order) and not event.repeat {
         commands.run(order)
@@ -86,12 +90,18 @@ view Page() {
       <p>
         "Nobody assigns the work here. Each ant answers the needs that she meets, and drifts outward as she ages."
       </p>
-      <button class="primary" on.click={commands.run(:scoop_nurses)}>"Scoop every nurse"</button>
+      <div class="openers">
+        <button class="primary" on.click={commands.run(:scoop_nurses)}>"Scoop every nurse"</button>
+        <TrialButton/>
+      </div>
     </header>
     <Panel/>
-    <div id="stage">
-      <Zoom/>
-      if @has_gpu == false { <p class="alert">"This page needs WebGPU."</p> }
+    <div class="middle">
+      if session.is_in_trial { <TrialBar/> }
+      <div id="stage">
+        <Zoom/>
+        if @has_gpu == false { <p class="alert">"This page needs WebGPU."</p> }
+      </div>
     </div>
     <aside class="controls">
       <Toolbox/>
@@ -100,6 +110,7 @@ view Page() {
     </aside>
     <Dish/>
     <tooltips.Tooltips/>
+    <toasts.ToastList/>
     if commands.shows_help { <Help/> }
   </main>
 }

@@ -34,7 +34,7 @@ fn key_to_meters(portrait: Portrait) -> Text {
 }
 
 pub view Card(serial: Int) {
-  live found = portrait.of(session.subject.world, serial)
+  live found = portrait.of(session.lab.shown().world, serial)
 
   <section class="portrait" aria-label="The ant you're watching">
     <div class="title">

@@ -1,5 +1,6 @@
 // Everything that a key can do. The buttons run the same commands.
 import widgets/shortcuts { Command }
+import ./rules/switches { Switch }
 import ./session
 import ./tools { Tool }
 import ./viewing
@@ -13,6 +14,11 @@ pub type Order =
   | watch
   | pause
   | hurry
+  | start_trial
+  | swap
+  | flip(Switch)
+  | try_again
+  | end_trial
   | help
 
 pub var shows_help = false
@@ -30,6 +36,12 @@ pub live all = Tool.all.map(tool => Command {
     Command { id: Order.watch, label: "Watch some ant", keys: "w" },
     Command { id: Order.pause, label: "Pause or play", keys: "p" },
     Command { id: Order.hurry, label: "Fast forward", keys: "f" },
+    Command { id: Order.start_trial, label: "Start a trial", keys: "t" },
+    Command { id: Order.swap, label: "Show the twin, or your nest", keys: "v" },
+    Command { id: Order.flip(:practice), label: "Practice off or on", keys: "h" },
+    Command { id: Order.flip(:drift), label: "Drift off or on", keys: "d" },
+    Command { id: Order.try_again, label: "Try again", keys: "a" },
+    Command { id: Order.end_trial, label: "End the trial", keys: "x" },
     Command { id: Order.help, label: "Help", keys: "?" },
   ]
 
@@ -43,6 +55,11 @@ pub fn run(order: Order) {
     :watch => viewing.watch_someone()
     :pause => session.toggle_pause()
     :hurry => session.toggle_speed()
+    :start_trial => session.start_trial()
+    :swap => session.swap_shown()
+    :flip(switch) => session.flip(switch)
+    :try_again => session.try_again()
+    :end_trial => session.end_trial()
     :help => @shows_help = not @shows_help
   }
 }

@@ -78,12 +78,13 @@ pub view Zoom() {
 
 // The GPU draws the ants that are in it.
 pub view Dish() {
-  live count = session.subject.world.captives.size
+  live count = session.lab.shown().world.captives.size
+  live dish = if session.shows_twin { "twin's dish" } else { "dish" }
 
   <figure class="dish">
     <div id="dish"></div>
     <figcaption>
-      if @count == 0 { "The dish is empty" } else { "{@count} in the dish" }
+      if @count == 0 { "The {@dish} is empty" } else { "{@count} in the {@dish}" }
     </figcaption>
   </figure>
 }

@@ -15,6 +15,16 @@ pub view Help() {
     <p>
       "Age gives her no job. It only moves her resting place outward, to where she meets other needs. Veterans have gray heads, and wear a blue ring when they go back to nursing."
     </p>
+    <h3>"Trials"</h3>
+    <p>
+      "A trial makes a twin: an exact copy of the nest, with the same luck, that runs in step and is left alone. So any difference between the two is your doing. You can show the twin and watch its ants, but not disturb it."
+    </p>
+    <p>
+      "Two switches act on your nest alone. With Practice off, finishing a task lowers no threshold. With Drift off, age no longer moves where an ant waits."
+    </p>
+    <p>
+      "Try again puts both nests back as they were at the start. End the trial drops the twin, and leaves your nest as it is."
+    </p>
     <shortcuts.Sheet commands={commands.all}/>
     <footer><button on.click={commands.run(:help)}>"Close"</button></footer>
   </dialog.Dialog>

@@ -43,19 +43,31 @@ view Bulletin() {
 }
 
 view Legend() {
+  if session.is_in_trial {
+    <p class="legend-key"><span class="yours">"Yours"</span><span class="twins">"Twin"</span></p>
+  }
   <ul class="legend">
     for job in Job.all {
       <li class="job-{job.name}">
         <span>{workers_of(job)}</span>
         <small>"{session.latest.backlog(job)} to do"</small>
-        <b>"{session.latest.everyone.at(job)}"</b>
+        <Counts job={job}/>
       </li>
     }
     <li class="job-idle">
       <span>"Idle"</span>
-      <b>"{session.latest.everyone.idle}"</b>
+      <Counts job={none}/>
     </li>
   </ul>
+}
+
+// The two nests keep their columns, whichever is shown.
+view Counts(job: Job?) {
+  live yours = session.lab.nest.latest.everyone.occupied_as(job)
+  live twins = session.lab.trial.map(trial => trial.twin.latest.everyone.occupied_as(job))
+
+  <b class="yours">{@yours}</b>
+  if @twins is some(count) { <b class="twins">{count}</b> }
 }
 
 // A column for each few days of age. Pink at the right-hand end is the old, nursing again.

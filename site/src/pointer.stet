@@ -21,6 +21,7 @@ fn vector(x: F64, y: F64) -> Vec2 { vec2(F32(x), F32(y)) }
 
 pub fn press(event: PointerEvent) {
   @pointers.press(event)
+  session.begin_drag()
   @is_panning = event.button != 0 or @pointers.count() > 1
   @point = vector(event.x, event.y)
 }

@@ -1,38 +1,63 @@
-// The state of the page: the world, its census, and the tool that the viewer holds.
+// The state of the page: the nest, its trial, and the tool that the viewer holds.
 import shading { Vec2 }
+import widgets/toasts
 import ./life/nest { Ring }
 import ./life/world { World }
 import ./rules/colony { RoomId }
-import ./rules/switches { Switches }
+import ./rules/switches { Switch }
 import ./tools { Meddling, Tool, Touch }
+import ./trial/lab { Lab }
 import ./trial/subject { Subject, Tick }
 
-pub var subject = Subject(World.new(1))
+pub var lab = Lab(Subject(World.new(1)))
 pub var is_paused = Window.matches_media("(prefers-reduced-motion: reduce)")
 pub var is_fast = false
 pub var tool = Tool.scoop
 
-pub live latest = @subject.latest
-pub live history = @subject.history
+// The lab changes on every frame, and these spare the views from being drawn that often.
+pub live is_in_trial = @lab.trial is not none
+pub live shows_twin = @lab.shows_twin()
+pub live switches = @lab.switches()
+pub live latest = @lab.shown().latest
+pub live history = @lab.shown().history
 
 // ## Each frame
 
 pub fn advance(seconds: F32) {
   world_seconds = if @is_paused { 0 } else if @is_fast { seconds * 4 } else { seconds }
-  @subject.advance(Tick { seconds, world_seconds }, Switches {})
+  @lab.advance(Tick { seconds, world_seconds })
 }
 
 // ## Commands
 
 pub fn choose(chosen: Tool) { @tool = chosen }
 
-fn meddle(meddling: Meddling) { _ = @subject.meddle(meddling) }
-
-pub fn touch(place: Vec2, how: Touch) { meddle(:touch(@tool, place, how)) }
-
 pub fn toggle_pause() { @is_paused = not @is_paused }
 
 pub fn toggle_speed() { @is_fast = not @is_fast }
+
+// ## Meddling
+
+// It's none if a key has found no place to act. While the twin is shown, that's refused too.
+fn meddle(meddling: Meddling?) {
+  if @shows_twin {
+    // A drag says why just once.
+    if not (meddling is some(:touch(_, _, :dab)) and explain_refusal.running) { explain_refusal() }
+  } else if meddling is some(act) {
+    @lab.meddle(act)
+  }
+}
+
+action explain_refusal() {
+  restart if running
+
+  reason = "The twin is left alone, to show what would have happened without you."
+  if await toasts.show_with_button(reason, "Go to your nest") { swap_shown() }
+}
+
+pub fn begin_drag() { @lab.begin_drag() }
+
+pub fn touch(place: Vec2, how: Touch) { meddle(:touch(@tool, place, how)) }
 
 pub fn scoop_nurses() { meddle(:scoop_nurses) }
 
@@ -41,18 +66,36 @@ fn middle_of_any(rooms: [RoomId]) -> Vec2? {
   if rooms.is_empty() { none } else { nest.room_center(rooms[Random.below(rooms.size)]) }
 }
 
-pub fn pour_all() {
-  place = middle_of_any(Ring.meadow.room_ids()) else panic("the meadow has rooms")
-  meddle(:pour_all(place))
-}
+pub fn pour_all() { meddle(middle_of_any(Ring.meadow.room_ids()).map(place => :pour_all(place))) }
 
 pub fn spill_somewhere() {
-  rooms = Ring.meadow.room_ids().filter(room => @subject.world.has_space_for_seeds(room))
-  if middle_of_any(rooms) is some(place) { meddle(:touch(:spill, place, :tap)) }
+  rooms = Ring.meadow.room_ids().filter(room => @lab.nest.world.has_space_for_seeds(room))
+  meddle(middle_of_any(rooms).map(place => :touch(:spill, place, :tap)))
 }
 
 pub fn collapse_somewhere() {
   chambers = Ring.galleries.room_ids() + Ring.granary.room_ids()
-  standing = chambers.filter(room => not @subject.world.is_buried(room))
-  if middle_of_any(standing) is some(place) { meddle(:touch(:collapse, place, :tap)) }
+  standing = chambers.filter(room => not @lab.nest.world.is_buried(room))
+  meddle(middle_of_any(standing).map(place => :touch(:collapse, place, :tap)))
+}
+
+// ## Trials
+
+pub fn start_trial() { @lab.start_trial() }
+
+pub fn flip(switch: Switch) { @lab.flip(switch) }
+
+pub fn swap_shown() {
+  @lab.swap_shown()
+  explain_refusal.stop()
+}
+
+pub fn try_again() {
+  @lab.try_again()
+  explain_refusal.stop()
+}
+
+pub fn end_trial() {
+  @lab.end_trial()
+  explain_refusal.stop()
 }

@@ -57,7 +57,7 @@ pub fn show_whole() { @aim = :whole }
 
 // It's none unless she's in the nest.
 pub fn watched_ant() -> Ant? {
-  session.subject.world.ants.first_where(ant => ant.serial == @watched)
+  session.lab.shown().world.ants.first_where(ant => ant.serial == @watched)
 }
 
 fn watch(ant: Ant) {
@@ -65,12 +65,12 @@ fn watch(ant: Ant) {
 }
 
 pub fn watch_near(place: Vec2) {
-  nearest = session.subject.world.ants.min_by(ant => (ant.body.at - place).length()) else return
+  nearest = session.lab.shown().world.ants.min_by(ant => (ant.body.at - place).length()) else return
   if (nearest.body.at - place).length() < 5 { watch(nearest) }
 }
 
 pub fn watch_someone() {
-  choices = portrait.worth_watching(session.subject.world.ants)
+  choices = portrait.worth_watching(session.lab.shown().world.ants)
   if not choices.is_empty() { watch(choices[Random.below(choices.size)]) }
 }
 

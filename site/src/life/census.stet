@@ -17,6 +17,10 @@ fn Tally.add(edit self, ant: Ant) {
 
 pub fn Tally.at(self, job: Job) -> Int { @by_job[Int(job)] }
 
+pub fn Tally.occupied_as(self, occupation: Job?) -> Int {
+  if occupation is some(job) { @at(job) } else { @idle }
+}
+
 pub fn Tally.total(self) -> Int { @by_job.sum() + @idle }
 
 // `by_age` runs from the youngest to the oldest. `backlogs` has the units left to do for each job.

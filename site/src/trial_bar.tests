@@ -1,0 +1,123 @@
+import shading { vec2 }
+import test_tabs { BrowserTab, css, open_tab, wait }
+import ./life/world { World }
+import ./looking { open_paused, point_at, tap }
+import ./rules/jobs { Job }
+
+with test_tabs
+
+const refusal = "The twin is left alone, to show what would have happened without you."
+
+fn counts_in(world: World) -> List<Text> {
+  counts = Job.all.map(job => "{world.ants.count(ant => ant.occupation == job)}")
+  counts + ["{world.ants.count(ant => ant.occupation is none)}"]
+}
+
+fn switches_of(tab: BrowserTab) -> (Bool, Bool) {
+  (tab.is_checked("Practice"), tab.is_checked("Drift"))
+}
+
+test "the legend counts both nests, and a swap shows the twin's census and dish" {
+  set_time_limit(8m)
+  var world = World.new(1), twin = World.new(1)
+  world.scoop(ant => ant.occupation == :nursing)
+  tab = open_paused()
+  expect tab.count(css(".legend .twins")) == 0
+  for key in ["t", "n", "f", "p"] { tab.press(key) }
+  wait(2s)
+  tab.press("p")
+  wait(500ms)
+
+  // The page has drawn 8 frames, each a second long in the world.
+  for _ in 0..8 {
+    world.run(1)
+    twin.run(1)
+  }
+
+  for (button, label, dish, shown) in [
+    ("Show the twin", "The twin", "The twin's dish is empty", twin),
+    ("Show your nest", "Your nest", "{world.captives.size} in the dish", world),
+  ] {
+    tab.click(button)
+    expect tab.texts(css(".shown")) == [label] and tab.texts(css(".dish figcaption")) == [dish]
+    expect tab.texts(css(".legend .yours")) == counts_in(world)
+    expect tab.texts(css(".legend .twins")) == counts_in(twin)
+    expect tab.texts(css(".legend small"))[0]
+      == "{shown.cradles.sum(cradle => Int(cradle.hunger))} to do"
+    expect tab.has_text(css(".news"), "The rings are whole") == (label == "The twin")
+  }
+}
+
+test "while the twin is shown, every way of meddling does nothing but say why" {
+  set_time_limit(8m)
+  tab = open_paused()
+  tap(tab, vec2(27, 0))
+  tab.press("t")
+  wait(500ms)
+  before = tab.screen()
+
+  for way in ["n", "s", "c", "e", "button", "drag", "1", "2", "3", "4"] {
+    tab.click("Show the twin")
+    expect not tab.is_visible(refusal)
+    match way {
+      "button" => tab.click("Scoop every nurse")
+      "drag" => {
+        point_at(tab, vec2(-14, 0))
+        tab.pointer_down()
+        point_at(tab, vec2(0, 14))
+        tab.pointer_up()
+      }
+      "1" | "2" | "3" | "4" => {
+        tab.press(way)
+        tap(tab, vec2(14, 0))
+        tab.press("1")
+      }
+      else => tab.press(way)
+    }
+
+    expect tab.count(css(".toast")) == 1 and tab.is_visible(refusal)
+    tab.click(if way == "n" { "Go to your nest" } else { "Show your nest" })
+    wait(500ms)
+    expect tab.screen() == before
+  }
+}
+
+test "each control of a trial has a key, which the help lists, and which needs a trial" {
+  tab = open_tab("/")
+  before = tab.screen()
+  for key in ["v", "h", "d", "a", "x"] { tab.press(key) }
+  expect tab.screen() == before
+
+  tab.press("t")
+  expect switches_of(tab) == (true, true)
+  tab.click("Practice")
+  expect switches_of(tab) == (false, true)
+  for key in ["h", "d", "v", "t"] { tab.press(key) }
+  expect switches_of(tab) == (true, false) and tab.texts(css(".shown")) == ["The twin"]
+  tab.press("x")
+  expect tab.screen() == before
+
+  tab.press("?")
+  for label in [
+    "Start a trial",
+    "Show the twin, or your nest",
+    "Practice off or on",
+    "Drift off or on",
+    "Try again",
+    "End the trial",
+  ] {
+    expect tab.has_text(css("dl.shortcuts"), label)
+  }
+}
+
+test "going back or ending turns the switches on and shows the nest, and keeps the playback" {
+  (tab, button) = (open_tab("/"), each("Try again", "End the trial"))
+  for key in ["t", "h", "d", "v", "p", "f", "n"] { tab.press(key) }
+  expect tab.is_visible(refusal)
+  tab.click(button)
+  expect tab.is_visible("The dish is empty") and not tab.is_visible(refusal)
+  expect tab.is_visible("Play") and tab.attribute("Fast forward", "aria-pressed") == "true"
+
+  tab.press("t")
+  expect switches_of(tab) == (true, true) and tab.texts(css(".shown")) == ["Your nest"]
+}
