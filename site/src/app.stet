@@ -97,7 +97,7 @@ view Page() {
     </header>
     <Panel/>
     <div class="middle">
-      if session.is_in_trial { <TrialBar/> }
+      if session.switches is some(switches) { <TrialBar switches={switches}/> }
       <div id="stage">
         <Zoom/>
         if @has_gpu == false { <p class="alert">"This page needs WebGPU."</p> }

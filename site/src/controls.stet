@@ -78,7 +78,7 @@ pub view Zoom() {
 
 // The GPU draws the ants that are in it.
 pub view Dish() {
-  live count = session.lab.shown().world.captives.size
+  live count = session.captive_count
   live dish = if session.shows_twin { "twin's dish" } else { "dish" }
 
   <figure class="dish">

@@ -63,11 +63,8 @@ view Legend() {
 
 // The two nests keep their columns, whichever is shown.
 view Counts(job: Job?) {
-  live yours = session.lab.nest.latest.everyone.occupied_as(job)
-  live twins = session.lab.trial.map(trial => trial.twin.latest.everyone.occupied_as(job))
-
-  <b class="yours">{@yours}</b>
-  if @twins is some(count) { <b class="twins">{count}</b> }
+  <b class="yours">{session.your_tally.occupied_as(job)}</b>
+  if session.twin_tally is some(tally) { <b class="twins">{tally.occupied_as(job)}</b> }
 }
 
 // A column for each few days of age. Pink at the right-hand end is the old, nursing again.

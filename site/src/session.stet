@@ -14,12 +14,23 @@ pub var is_paused = Window.matches_media("(prefers-reduced-motion: reduce)")
 pub var is_fast = false
 pub var tool = Tool.scoop
 
-// The lab changes on every frame, and these spare the views from being drawn that often.
+// The lab changes on every frame, and these spare the views from being drawn that often. Each names
+// the fields that it needs, since one that called a method would be worked out on every frame.
 pub live is_in_trial = @lab.trial is not none
-pub live shows_twin = @lab.shows_twin()
-pub live switches = @lab.switches()
-pub live latest = @lab.shown().latest
-pub live history = @lab.shown().history
+pub live shows_twin = @lab.trial?.shows_twin else false
+pub live switches = @lab.trial?.switches
+pub live your_tally = @lab.nest.latest.everyone
+pub live twin_tally = @lab.trial?.twin.latest.everyone
+
+// These are of the nest that's shown.
+pub live latest = if @shows_twin { @lab.shown().latest } else { @lab.nest.latest }
+pub live history = if @shows_twin { @lab.shown().history } else { @lab.nest.history }
+
+pub live captive_count = if @shows_twin {
+  @lab.shown().world.captives.size
+} else {
+  @lab.nest.world.captives.size
+}
 
 // ## Each frame
 
@@ -66,7 +77,9 @@ fn middle_of_any(rooms: [RoomId]) -> Vec2? {
   if rooms.is_empty() { none } else { nest.room_center(rooms[Random.below(rooms.size)]) }
 }
 
-pub fn pour_all() { meddle(middle_of_any(Ring.meadow.room_ids()).map(place => :pour_all(place))) }
+pub fn pour_all() {
+  meddle(middle_of_any(Ring.meadow.room_ids()).map(place => :pour_all(place)))
+}
 
 pub fn spill_somewhere() {
   rooms = Ring.meadow.room_ids().filter(room => @lab.nest.world.has_space_for_seeds(room))

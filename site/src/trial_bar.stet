@@ -1,6 +1,6 @@
 // The controls of a trial, and the label that says which nest is shown.
 import ./commands
-import ./rules/switches { Switch }
+import ./rules/switches { Switch, Switches }
 import ./session
 
 pub view TrialButton() {
@@ -23,7 +23,7 @@ pub view TrialButton() {
   }
 }
 
-pub view TrialBar() {
+pub view TrialBar(switches: Switches) {
   <section class="trial-bar" aria-label="Trial">
     <h2 class="shown" aria-live="polite">
       if session.shows_twin { "The twin" } else { "Your nest" }
@@ -38,7 +38,7 @@ pub view TrialBar() {
           <input
             type="checkbox"
             role="switch"
-            checked={session.switches.is_on(switch)}
+            checked={switches.is_on(switch)}
             on.change={commands.run(:flip(switch))}
           />
           {switch.label}

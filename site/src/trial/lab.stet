@@ -12,7 +12,7 @@ pub type Trial {
   pub readonly record: Record,
   pub readonly previous: List<Sample>?,
   pub readonly switches: Switches = Switches {},
-  shows_twin: Bool = false,
+  pub readonly shows_twin: Bool = false,
   ticks: ProofOnly<List<Tick>>,
 }
   // The twin is always exactly what the nest would have been if the viewer had left it alone.
@@ -62,7 +62,7 @@ pub fn Lab.shown(self) -> read Subject {
 }
 
 // Outside a trial, they're all on.
-pub fn Lab.switches(self) -> Switches { @trial?.switches else Switches {} }
+fn Lab.switches(self) -> Switches { @trial?.switches else Switches {} }
 
 // ## Each frame
 
