@@ -116,6 +116,9 @@ h2 { margin-bottom: 0.3rem; font: 600 0.8rem var(--font-sans); }
 .portrait .title { display: flex; align-items: center; justify-content: space-between; }
 .portrait h2 { margin: 0; font: italic 1.15rem var(--font-heading); }
 .portrait .caption { min-height: 2lh; font-size: 0.85rem; }
+.portrait h2 small { font-size: 0.9rem; color: var(--twin); }
+.portrait .counterpart { min-height: 2lh; font-size: 0.8rem; color: var(--twin); }
+.shows-twin .portrait .counterpart { color: var(--faint); }
 .portrait .meter-key { min-height: 2lh; }
 
 .meter { display: grid; grid-template-columns: 3.6rem 1fr; align-items: center; font-size: 0.75rem; color: var(--job); }

@@ -4,6 +4,7 @@ import ./life/ant { Doing, longest_life }
 import ./life/portrait { Portrait, Reading }
 import ./rules/jobs { Job }
 import ./session
+import ./trial/lab { Lab }
 import ./viewing
 
 table activity(job: Job, doing: Doing) -> Str {
@@ -27,6 +28,18 @@ fn caption(portrait: Portrait) -> Str {
   activity(job, portrait.ant.doing)
 }
 
+// What she's doing in the other nest. It's none outside a trial, or if she died before it.
+fn elsewhere(lab: Lab, serial: Int) -> Text? {
+  if lab.is_newcomer(serial) {
+    return "She hatched during the trial, and has no counterpart."
+  }
+
+  if not lab.has_counterpart(serial) { return none }
+  other = try lab.hidden()
+  state = portrait.of(other.world, serial).map(seen => caption(seen).lower_ascii()) else "dead"
+  "In {if lab.shows_twin() { "your nest" } else { "the twin" }}, she's {state}."
+}
+
 fn key_to_meters(portrait: Portrait) -> Text {
   taken = portrait.readings.first_where(reading => reading.is_motive)
     else return "She takes a job only if its bar passes her mark."
@@ -35,10 +48,13 @@ fn key_to_meters(portrait: Portrait) -> Text {
 
 pub view Card(serial: Int) {
   live found = portrait.of(session.lab.shown().world, serial)
+  live counterpart = elsewhere(session.lab, serial)
 
   <section class="portrait" aria-label="The ant you're watching">
     <div class="title">
-      <h2>"Ant {serial}"</h2>
+      <h2>
+        "Ant {serial}" if session.shows_twin { <small>" in the twin"</small> }
+      </h2>
       <button
         class="ghost icon small"
         aria-label="Stop watching"
@@ -51,11 +67,13 @@ pub view Card(serial: Int) {
       <p class="caption">
         "{seen.ant.age.to_int_clamped().with_noun("day", "days")} old. {caption(seen)}."
       </p>
+      if @counterpart is some(words) { <p class="counterpart">{words}</p> }
       for reading in seen.readings { <Meter reading={reading}/> }
       <p class="axis meter-key">{key_to_meters(seen)}</p>
       <Career seen={seen}/>
     } else {
       <p class="caption">"She has died of old age."</p>
+      if @counterpart is some(words) { <p class="counterpart">{words}</p> }
     }
   </section>
 }

@@ -1,7 +1,8 @@
 import shading { vec2 }
-import test_tabs { css, wait }
+import test_tabs { BrowserTab, css, wait }
 import ./art/lens { Lens }
 import ./life/world { World }
+import ./trial/subject { Subject, Tick }
 import ./looking { color_under, draw_once, job_of, loner, open_paused, patch_of, tap }
 
 with test_tabs
@@ -61,4 +62,85 @@ test "her card follows her to the dish, and says when she has died" {
 
   world.run(400)
   expect portrait.of(world, serial) is none
+}
+
+// ## In a trial
+
+// Lets this many seconds pass in the nests, a frame for each, and leaves the page paused.
+fn run_fast(tab: BrowserTab, seconds: Int) {
+  for key in ["f", "p"] { tab.press(key) }
+  wait(250ms * seconds)
+  for key in ["f", "p"] { tab.press(key) }
+}
+
+test "a scooped nurse's card says what she's doing in the twin, and the view follows her there" {
+  set_time_limit(8m)
+  var twin = World.new(1)
+  (tab, nurse) = (open_paused(), loner(twin, :nursing))
+  for key in ["t", "5"] { tab.press(key) }
+  tap(tab, nurse.body.at)
+  tab.press("n")
+  run_fast(tab, 5)
+  for _ in 0..5 { twin.run(1) }
+  there = portrait.of(twin, nurse.serial) else panic("she's missing")
+  expect tab.has_text(css(".caption"), "In the dish.") and there.ant.occupation == :nursing
+  expect tab.texts(css(".counterpart")) == ["In the twin, she's {caption(there).lower_ascii()}."]
+
+  tab.click("Show the twin")
+  wait(4s)
+  draw_once(tab)
+  expect tab.texts(css(".portrait h2")) == ["Ant {nurse.serial} in the twin"]
+  expect tab.has_text(css(".caption"), caption(there))
+  expect tab.texts(css(".counterpart")) == ["In your nest, she's in the dish."]
+  stage = patch_of(tab, "#stage")
+  ring = color_under(tab, stage.center + vec2(2.2, 0) / Lens { stage, zoom: 3 }.pixel())
+  expect min(min(ring.r, ring.g), ring.b) > 170
+
+  tab.click("Try again")
+  expect tab.texts(css(".portrait h2")) == ["Ant {nurse.serial}"]
+}
+
+test "an ant who hatched during the trial is let go when her nest is left, and the zoom is kept" {
+  set_time_limit(8m)
+  (is_in_twin, key, is_let_go) =
+    each((false, "v", true), (false, "a", true), (true, "x", true), (false, "x", false))
+  var world = World.new(1)
+  for _ in 0..6 { world.run(1) }
+  young = world.ants.max_by(ant => ant.serial) else panic("the nest is empty")
+
+  tab = open_paused()
+  for setup in ["t", "5"] { tab.press(setup) }
+  run_fast(tab, 6)
+  if is_in_twin { tab.press("v") }
+  tap(tab, young.body.at)
+  expect tab.has_text(css(".portrait h2"), "Ant {young.serial}")
+  expect tab.is_visible("She hatched during the trial, and has no counterpart.")
+  for _ in 0..2 { tab.click("Zoom in") }
+  wait(4s)
+
+  tab.press(key)
+  wait(2s)
+  expect tab.count(css(".portrait")) == if is_let_go { 0 } else { 1 }
+  expect tab.is_disabled("Zoom in")
+}
+
+test "only those who were alive at the start, even in the dish, have a counterpart, who may die" {
+  var world = World.new(1)
+  (oldest, young) = (world.ants.min_by(ant => ant.lifespan - ant.age)?.serial else 0, 1)
+  world.scoop(ant => ant.serial == young)
+  var lab = Lab(Subject(world))
+  expect elsewhere(lab, young) is none
+
+  lab.start_trial()
+  lab.meddle(:pour_all(vec2(53, 0)))
+  lab.advance(Tick { seconds: 1, world_seconds: 1 })
+  expect elsewhere(lab, young) == "In the twin, she's in the dish."
+  expect elsewhere(lab, oldest) == "In the twin, she's dead."
+
+  lab.end_trial()
+  lab.start_trial()
+  expect elsewhere(lab, oldest) is none and not lab.is_newcomer(oldest)
+
+  last = lab.nest.world.ants.map(ant => ant.serial).max() else 0
+  expect not lab.is_newcomer(last) and lab.is_newcomer(last + 1)
 }

@@ -8,6 +8,7 @@ import ./rules/switches { Switch }
 import ./tools { Meddling, Tool, Touch }
 import ./trial/lab { Lab }
 import ./trial/subject { Subject, Tick }
+import ./viewing
 
 pub var lab = Lab(Subject(World.new(1)))
 pub var is_paused = Window.matches_media("(prefers-reduced-motion: reduce)")
@@ -99,16 +100,19 @@ pub fn start_trial() { @lab.start_trial() }
 pub fn flip(switch: Switch) { @lab.flip(switch) }
 
 pub fn swap_shown() {
+  viewing.let_newcomer_go()
   @lab.swap_shown()
   explain_refusal.stop()
 }
 
 pub fn try_again() {
+  viewing.let_newcomer_go()
   @lab.try_again()
   explain_refusal.stop()
 }
 
 pub fn end_trial() {
+  if @shows_twin { viewing.let_newcomer_go() }
   @lab.end_trial()
   explain_refusal.stop()
 }

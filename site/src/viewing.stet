@@ -75,3 +75,11 @@ pub fn watch_someone() {
 }
 
 pub fn stop_watching() { (@watched, @aim) = (none, :whole) }
+
+// This comes before another nest is shown, where her serial may be someone else's. The lens stays.
+pub fn let_newcomer_go() {
+  if @watched is some(serial) and session.lab.is_newcomer(serial) {
+    @watched = none
+    if @aim is :following(_) { @aim = :still }
+  }
+}

@@ -107,6 +107,9 @@ fn World.remove_ant(edit self, id: Size) -> Ant {
   @ants.swap_remove(id)
 }
 
+// Serials are given out in order, so after a copy is made, the same one can go to different ants.
+pub fn World.has_hatched(self, serial: Int) -> Bool { serial < @next_serial }
+
 // ## Time passing
 
 spec fn World.has_a_standing_granary(self) -> Bool {

@@ -61,6 +61,24 @@ pub fn Lab.shown(self) -> read Subject {
   if @trial is some(trial) and trial.shows_twin { trial.twin } else { @nest }
 }
 
+// The nest that it doesn't show, if there are two.
+pub fn Lab.hidden(self) -> read Subject? {
+  trial = try @trial
+  if trial.shows_twin { @nest } else { trial.twin }
+}
+
+// She hatched during this try, so she's only in one of the nests.
+pub fn Lab.is_newcomer(self, serial: Int) -> Bool {
+  @trial is some(trial) and not trial.start.world.has_hatched(serial)
+}
+
+// She was alive at the start, in the nest or the dish.
+pub fn Lab.has_counterpart(self, serial: Int) -> Bool {
+  trial = @trial else return false
+  trial.start.world.ants.any(ant => ant.serial == serial)
+    or trial.start.world.captives.any(captive => captive.ant.serial == serial)
+}
+
 // Outside a trial, they're all on.
 fn Lab.switches(self) -> Switches { @trial?.switches else Switches {} }
 
