@@ -9,6 +9,7 @@ import widgets/tooltips
 import ./art/overlay { Overlay }
 import ./art/scene { Scene }
 import ./card { Card }
+import ./chart { Results, ResultsDialog }
 import ./commands
 import ./controls { Dish, Playback, Toolbox, Zoom }
 import ./help { Help }
@@ -102,6 +103,7 @@ view Page() {
         <Zoom/>
         if @has_gpu == false { <p class="alert">"This page needs WebGPU."</p> }
       </div>
+      if session.is_in_trial { <Results/> }
     </div>
     <aside class="controls">
       <Toolbox/>
@@ -112,5 +114,6 @@ view Page() {
     <tooltips.Tooltips/>
     <toasts.ToastList/>
     if commands.shows_help { <Help/> }
+    if commands.shows_results { <ResultsDialog/> }
   </main>
 }

@@ -1,9 +1,9 @@
 import shading { vec2 }
-import test_tabs { BrowserTab, css, wait }
+import test_tabs { css, wait }
 import ./art/lens { Lens }
 import ./life/world { World }
 import ./trial/subject { Subject, Tick }
-import ./looking { color_under, draw_once, job_of, loner, open_paused, patch_of, tap }
+import ./looking { color_under, draw_once, job_of, loner, open_paused, patch_of, run_fast, tap }
 
 with test_tabs
 
@@ -65,13 +65,6 @@ test "her card follows her to the dish, and says when she has died" {
 }
 
 // ## In a trial
-
-// Lets this many seconds pass in the nests, a frame for each, and leaves the page paused.
-fn run_fast(tab: BrowserTab, seconds: Int) {
-  for key in ["f", "p"] { tab.press(key) }
-  wait(250ms * seconds)
-  for key in ["f", "p"] { tab.press(key) }
-}
 
 test "a scooped nurse's card says what she's doing in the twin, and the view follows her there" {
   set_time_limit(8m)

@@ -17,11 +17,13 @@ pub type Order =
   | start_trial
   | swap
   | flip(Switch)
+  | results
   | try_again
   | end_trial
   | help
 
 pub var shows_help = false
+pub var shows_results = false
 
 pub live all = Tool.all.map(tool => Command {
   id: Order.choose(tool),
@@ -40,6 +42,7 @@ pub live all = Tool.all.map(tool => Command {
     Command { id: Order.swap, label: "Show the twin, or your nest", keys: "v" },
     Command { id: Order.flip(:practice), label: "Practice off or on", keys: "h" },
     Command { id: Order.flip(:drift), label: "Drift off or on", keys: "d" },
+    Command { id: Order.results, label: "The trial's results", keys: "r" },
     Command { id: Order.try_again, label: "Try again", keys: "a" },
     Command { id: Order.end_trial, label: "End the trial", keys: "x" },
     Command { id: Order.help, label: "Help", keys: "?" },
@@ -58,6 +61,7 @@ pub fn run(order: Order) {
     :start_trial => session.start_trial()
     :swap => session.swap_shown()
     :flip(switch) => session.flip(switch)
+    :results => @shows_results = session.is_in_trial and not @shows_results
     :try_again => session.try_again()
     :end_trial => session.end_trial()
     :help => @shows_help = not @shows_help

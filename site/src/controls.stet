@@ -7,7 +7,7 @@ import ./session
 import ./tools { Tool }
 import ./viewing
 
-table icon_for(tool: Tool) -> icons.Drawing {
+pub table icon_for(tool: Tool) -> icons.Drawing {
   :scoop    => icons.shovel
   :pour     => icons.undo_2
   :spill    => icons.wheat

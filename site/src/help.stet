@@ -23,7 +23,10 @@ pub view Help() {
       "Two switches act on your nest alone. With Practice off, finishing a task lowers no threshold. With Drift off, age no longer moves where an ant waits."
     </p>
     <p>
-      "Try again puts both nests back as they were at the start. End the trial drops the twin, and leaves your nest as it is."
+      "The chart shows each nest's order: the share of its working ants who stand in their own job's ring. The rings are broken if that's under 75%, or any job has fewer than 30 ants. They have healed once eight samples in a row, at four a day, are whole."
+    </p>
+    <p>
+      "Try again puts both nests back as they were at the start, and keeps the last try's curve and result. End the trial drops the twin, and leaves your nest as it is."
     </p>
     <shortcuts.Sheet commands={commands.all}/>
     <footer><button on.click={commands.run(:help)}>"Close"</button></footer>

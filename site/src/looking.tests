@@ -16,7 +16,9 @@ pub fn open_paused() -> BrowserTab {
   tab.set_reduced_motion(true)
   tab.set_frame_rate(4)
   tab.visit("/")
-  wait(600ms)
+
+  // This is a whole number of frames, or the next would be cut short.
+  wait(750ms)
   tab.set_gpu_drawing(false)
   tab
 }
@@ -48,6 +50,13 @@ pub fn tap(tab: BrowserTab, place: Vec2) {
   point_at(tab, place)
   tab.pointer_down()
   tab.pointer_up()
+}
+
+// Lets this many seconds pass in the nest, a frame for each, and leaves the page paused.
+pub fn run_fast(tab: BrowserTab, seconds: Int) {
+  for key in ["f", "p"] { tab.press(key) }
+  wait(250ms * seconds)
+  for key in ["f", "p"] { tab.press(key) }
 }
 
 // The tests' GPU is slow, so a tab only draws when it's asked to.

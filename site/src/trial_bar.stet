@@ -32,6 +32,7 @@ pub view TrialBar(switches: Switches) {
       if session.shows_twin { "Show your nest" } else { "Show the twin" }
     </button>
     <button class="small" on.click={commands.run(:try_again)}>"Try again"</button>
+    <button class="small open-results" on.click={commands.run(:results)}>"Results"</button>
     <div class="switches" role="group" aria-label="Switches for your nest">
       for switch in Switch.all {
         <label>

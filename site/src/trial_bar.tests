@@ -1,7 +1,7 @@
 import shading { vec2 }
 import test_tabs { BrowserTab, css, open_tab, wait }
 import ./life/world { World }
-import ./looking { open_paused, point_at, tap }
+import ./looking { open_paused, point_at, run_fast, tap }
 import ./rules/jobs { Job }
 
 with test_tabs
@@ -23,12 +23,9 @@ test "the legend counts both nests, and a swap shows the twin's census and dish"
   world.scoop(ant => ant.occupation == :nursing)
   tab = open_paused()
   expect tab.count(css(".legend .twins")) == 0
-  for key in ["t", "n", "f", "p"] { tab.press(key) }
-  wait(2s)
-  tab.press("p")
+  for key in ["t", "n"] { tab.press(key) }
+  run_fast(tab, 8)
   wait(500ms)
-
-  // The page has drawn 8 frames, each a second long in the world.
   for _ in 0..8 {
     world.run(1)
     twin.run(1)
@@ -85,7 +82,7 @@ test "while the twin is shown, every way of meddling does nothing but say why" {
 test "each control of a trial has a key, which the help lists, and which needs a trial" {
   tab = open_tab("/")
   before = tab.screen()
-  for key in ["v", "h", "d", "a", "x"] { tab.press(key) }
+  for key in ["v", "h", "d", "r", "a", "x"] { tab.press(key) }
   expect tab.screen() == before
 
   tab.press("t")
@@ -103,6 +100,7 @@ test "each control of a trial has a key, which the help lists, and which needs a
     "Show the twin, or your nest",
     "Practice off or on",
     "Drift off or on",
+    "The trial's results",
     "Try again",
     "End the trial",
   ] {

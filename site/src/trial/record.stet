@@ -93,13 +93,9 @@ pub fn Outcome.in_words(self) -> Text {
   match self {
     :never_broke => "Never broke"
     :not_healed => "Not healed yet"
-    :healed(samples) => "Healed in {days_in_words(samples)}"
+    :healed(samples) if samples == samples_a_day => "Healed in 1 day"
+    :healed(samples) => "Healed in {F64(samples) / samples_a_day} days"
   }
-}
-
-// How long this many samples last.
-pub fn days_in_words(samples: Int) -> Text {
-  if samples == samples_a_day { "1 day" } else { "{F64(samples) / samples_a_day} days" }
 }
 
 pub fn most_young_again(samples: [Sample]) -> Size {

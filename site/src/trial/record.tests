@@ -32,11 +32,9 @@ test "a nest that was broken at the start can heal, and one that has healed can 
   expect result_at(38, k => k is 0 | 30) == "Healed in 7.75 days"
 }
 
-test days_in_words {
-  0    => "0 days"
-  4    => "1 day"
-  6    => "1.5 days"
-  4001 => "1000.25 days"
+test "the time to heal is given exactly" {
+  expect [4, 6, 4001].map(samples => Outcome.healed(samples).in_words())
+    == ["Healed in 1 day", "Healed in 1.5 days", "Healed in 1000.25 days"]
 }
 
 test "the most who were young again may be in any sample" {

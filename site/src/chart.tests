@@ -1,0 +1,129 @@
+import shading { vec2 }
+import test_tabs { BrowserTab, css, open_tab, wait }
+import ./life/world { World }
+import ./looking { open_paused, point_at, run_fast, tap }
+import ./trial/lab { Lab }
+import ./trial/record { sample }
+import ./trial/subject { Subject, Tick }
+
+with test_tabs
+
+fn points_of(tab: BrowserTab, selector: Literal) -> Text {
+  tab.attribute(css(selector), "points") else panic("it has no points")
+}
+
+test "the chart has each nest's order, and the results have each one's veterans" {
+  set_time_limit(8m)
+  var lab = Lab(Subject(World.new(1)))
+  lab.start_trial()
+  lab.meddle(:scoop_nurses)
+  for _ in 0..12 { lab.advance(Tick { seconds: 0.25, world_seconds: 1 }) }
+  expected = lab.trial?.record else panic("there's no trial")
+
+  tab = open_paused()
+  for key in ["t", "n"] { tab.press(key) }
+  run_fast(tab, 12)
+  expect points_of(tab, "polyline.yours") == curve(expected.nest)
+  expect points_of(tab, "polyline.twins") == curve(expected.twin)
+  expect tab.texts(css(".results li")) == [
+    "Your nest Not healed yet Most young again: {most_young_again(expected.nest)}",
+    "The twin Never broke Most young again: 0",
+  ]
+}
+
+// The number that's this many words into an element's text.
+fn figure_in(tab: BrowserTab, selector: Literal, word: Int) -> F64 {
+  tab.texts(css(selector))[0].words().list()[word].to_float() else panic("that isn't a number")
+}
+
+test "the page shows a scoop's result, and keeps it beside a collapse's on the next try" {
+  set_time_limit(8m)
+  plain = open_paused()
+  run_fast(plain, 90)
+  left_alone = plain.texts(css(".legend b"))
+  plain.close()
+
+  tab = open_paused()
+  at_start = tab.texts(css(".legend b"))
+  for key in ["t", "n"] { tab.press(key) }
+  run_fast(tab, 90)
+  expect 2 <= figure_in(tab, ".results .yours b", 2) <= 4
+  expect figure_in(tab, ".results .yours small", 3) > 80
+  expect tab.texts(css(".results .twins b")) == ["Never broke"]
+  expect figure_in(tab, ".results .twins small", 3) < 10
+  expect tab.texts(css(".legend .twins")) == left_alone
+  expect tab.texts(css(".acts li")) == ["Scoop, day 0.0"] and tab.count(css(".flags span")) == 1
+  (result, points) =
+    (tab.texts(css(".results .yours > :not(span)")), points_of(tab, "polyline.yours"))
+
+  tab.click("Try again")
+  expect tab.is_visible("Play") and tab.is_visible("The dish is empty")
+  expect tab.texts(css(".legend .yours")) == at_start
+    and tab.texts(css(".legend .twins")) == at_start
+  expect tab.is_visible("0 days ago") and tab.count(css(".acts li")) == 0
+
+  tab.click("Collapse")
+  for _ in 0..2 { tap(tab, vec2(-14.2, 0)) }
+  run_fast(tab, 90)
+  expect 6 <= figure_in(tab, ".results .yours b", 2) <= 10
+  expect tab.texts(css(".acts li")) == ["Collapse, day 0.0"]
+  expect tab.texts(css(".results .previous > :not(span)")) == result
+  expect points_of(tab, "polyline.previous") == points
+
+  for key in ["x", "t"] { tab.press(key) }
+  expect tab.count(css(".results li")) == 2 and points_of(tab, "polyline.previous") == ""
+}
+
+test "each drag makes one mark, and looking about or an act that changes nothing makes none" {
+  set_time_limit(8m)
+  tab = open_paused()
+  for key in ["t", "e", "w", "v", "n", "v"] { tab.press(key) }
+  tab.click("Stop watching")
+  tap(tab, vec2(56, -50))
+  expect tab.is_visible("Disturb your nest, and it's marked here.")
+
+  for y in [-14.0, 14.0] {
+    point_at(tab, vec2(-14, F32(y)))
+    tab.pointer_down()
+    for x in [0.0, 14.0] { point_at(tab, vec2(F32(x), F32(y))) }
+    tab.pointer_up()
+  }
+
+  run_fast(tab, 9)
+  for key in ["e", "s", "c", "h", "d", "d"] { tab.press(key) }
+  expect tab.texts(css(".acts li")) == [
+    "Scoop, day 0.0",
+    "Scoop, day 0.0",
+    "Pour, day 1.5",
+    "Spill, day 1.5",
+    "Collapse, day 1.5",
+    "Practice off, day 1.5",
+    "Drift off, day 1.5",
+    "Drift on, day 1.5",
+  ]
+  expect tab.texts(css(".flags span")) == ["×2", "×6"]
+
+  // A day and a half is three tenths of the way along a chart of five days.
+  (plot, flag) = (tab.bounding_box(css(".order > svg")), tab.bounding_boxes(css(".flags span"))[1])
+  expect (flag.x + flag.width / 2 - plot.x - plot.width * 0.3).abs() < 1
+}
+
+test "on a phone, the results are a tap away" {
+  tab = open_tab("/")
+  tab.resize(390, 800)
+  tab.click("Start a trial")
+  expect not tab.is_visible("Never broke")
+  tab.click("Results")
+  expect tab.texts(css("dialog .results b")) == ["Never broke", "Never broke"]
+  tab.click("Close")
+  expect tab.count(css("dialog")) == 0
+}
+
+test "a curve has a point for each sample, and a long one keeps its dips" {
+  expect curve([]) == "" and curve([sample(400), sample(300), sample(0)]) == "0,0.0 1,25.0 2,100.0"
+
+  long = curve(List.filled_by(100_000, k => sample(if k == 77_777 { 100 } else { 360 })))
+  expect long.contains(" 77777,75.0 ") and long.split(' ').list().size <= most_columns * 2
+  expect [400, 200, 199, 99].map(count => floor_for([sample(400), sample(count)]))
+    == [50, 50, 25, 0]
+}
