@@ -49,7 +49,7 @@ task play {
     viewing.glide(seconds)
     graphics.resize_to_display(canvas)
     viewing.resize(vec2(F32(canvas.client_width), F32(canvas.client_height)))
-    scene.draw(canvas, session.lab.shown().world, viewing.lens, current_overlay())
+    scene.draw(canvas, session.lab, viewing.lens, current_overlay())
   }
 }
 

@@ -3,7 +3,7 @@ import browser
 import gpu
 import graphics { Frame, RenderPass }
 import shading { black }
-import ../life/world { World }
+import ../trial/lab { Lab }
 import ./backdrop { Backdrop }
 import ./figure { Figure }
 import ./ground
@@ -12,26 +12,24 @@ import ./lens { Lens }
 import ./overlay { Overlay }
 import ./props { Prop }
 import ./signs
-import ./stain
+import ./stain { Stains }
 
-// What's kept on the GPU from frame to frame. `time` is the world's, at the last frame.
-pub type Scene { backdrop: Backdrop, time: F64? = none }
+// What's kept on the GPU from frame to frame.
+pub type Scene { backdrop: Backdrop, stains: Stains }
 
-pub fn Scene.new() -> Scene { Scene { backdrop: Backdrop(1, 1) } }
+pub fn Scene.new() -> Scene { Scene { backdrop: Backdrop(1, 1), stains: Stains() } }
 
 pub fn Scene.draw(
   edit self,
   canvas: HTMLCanvasElement,
-  world: World,
+  lab: Lab,
   lens: Lens,
   overlay: Overlay,
 ) {
   var frame = Frame.new(canvas)
   @backdrop.update(frame.width, frame.height, lens)
-
-  // The first frame has no earlier one to build on, and is drawn as if a few seconds after one.
-  stains = stain.update(edit frame, world.ants, F32(world.time - (@time else world.time - 4)))
-  @time = world.time
+  stains = @stains.update(lab)
+  world = lab.shown().world
 
   (camera, time, backdrop) = (lens.camera(), F32(world.time), @backdrop.texture)
   blur = camera.size.y / F32(frame.height)
