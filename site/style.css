@@ -37,6 +37,7 @@ p, h1, h2, figure { margin: 0; }
 header { grid-area: header; }
 h1 { font: italic 500 1.75rem/1.1 var(--font-heading); letter-spacing: -0.01em; }
 .openers { display: flex; flex-wrap: wrap; gap: 0.35rem; margin-top: 0.75rem; }
+.openers button { font-size: 0.875rem; }
 header p { margin-top: 0.5rem; color: #ddd5cd; }
 
 .middle { grid-area: stage; display: flex; flex-direction: column; margin-block: -1rem; }
@@ -87,7 +88,7 @@ h2 { margin-bottom: 0.3rem; font: 600 0.8rem var(--font-sans); }
 
 .controls { grid-area: controls; align-self: start; }
 .toolbox { display: grid; grid-template-columns: 1fr 1fr; gap: 0.35rem; }
-.toolbox button { justify-content: start; padding-inline: 0.55rem; }
+.toolbox button { justify-content: start; padding-inline: 0.55rem; font-size: 0.875rem; }
 .toolbox > :last-child { grid-column: span 2; justify-content: center; }
 .toolbox [aria-pressed="true"] { color: #17120f; background: #f4eee8; }
 .hint { min-height: 2lh; font-size: 0.8rem; color: var(--faint); }
@@ -137,8 +138,16 @@ h2 { margin-bottom: 0.3rem; font: 600 0.8rem var(--font-sans); }
 .switches { display: flex; gap: 0.75rem; margin-inline: 0.35rem; font-size: 0.85rem; }
 .switches label { display: flex; align-items: center; gap: 0.35rem; }
 
-.shows-twin .shown { color: var(--twin); }
+.shows-twin .shown, .shows-twin .dish { color: var(--twin); }
 .shows-twin::after { content: ""; position: fixed; inset: 0; border: 3px solid var(--twin); pointer-events: none; }
+
+/* A refusal shows at the top of the stage, where it covers no control. */
+#stage { anchor-name: --stage; }
+@supports (anchor-name: --stage) {
+  .toasts { position-anchor: --stage; --toasts-inset: anchor(top) anchor(right) auto anchor(left); width: auto; max-width: 26rem; margin: 0 auto; padding: 0.4rem; }
+}
+.toast { font-size: 0.8rem; }
+.toast kbd { display: none; }
 
 .legend-key { display: flex; justify-content: end; gap: 0.5rem; margin-bottom: -0.8rem; font-size: 0.75rem; }
 .legend-key span { min-width: 2rem; text-align: end; }
@@ -203,6 +212,41 @@ main:not(.shows-twin) .legend .twins, .shows-twin .legend .yours { font-weight: 
   main { grid-template-columns: 14rem minmax(0, 1fr) 13.5rem; padding: 0.5rem; }
   .middle { margin-block: -0.5rem; }
   h1 { font-size: 1.4rem; }
+  .openers button, .trial-bar button { padding-inline: 0.55rem; font-size: 0.85rem; }
+  .middle > .trial-bar { margin: 0.5rem 0.4rem 0; }
+  .in-trial .legend { font-size: 0.8rem; }
+  .in-trial .legend li, .legend-key { gap: 0.25rem; }
+  .in-trial .legend b, .legend-key span { min-width: 1.9rem; }
+}
+
+/* In a trial the card is longer, and takes the hint's room, or else the census's place. */
+@media (aspect-ratio >= 1.15) and (height < 860px) {
+  .in-trial:has(.portrait) .hint { display: none; }
+}
+
+@media (aspect-ratio >= 1.15) and ((height < 700px) or ((pointer: coarse) and (height < 780px))) {
+  .in-trial { position: relative; }
+  .in-trial header p, .in-trial:has(.portrait) .census { display: none; }
+  .in-trial .controls { position: static; z-index: 0; }
+  .in-trial .portrait {
+    position: absolute;
+    grid-area: census;
+    inset: auto 0 0;
+    max-height: 100%;
+    padding: 0.3rem 0.85rem 0.5rem;
+    overflow-y: auto;
+    background: var(--glass);
+    border: 1px solid rgb(255 255 255 / 0.09);
+    border-radius: 14px;
+  }
+}
+
+/* A phone on its side */
+@media (aspect-ratio >= 1.15) and (height < 560px) {
+  .in-trial { grid-template-columns: clamp(14rem, 35vw, 19rem) minmax(0, 1fr) 13.5rem; row-gap: 0.4rem; }
+  .in-trial header, .in-trial aside { padding-block: 0.5rem; }
+  .in-trial .openers { margin-top: 0.4rem; }
+  .in-trial .portrait { gap: 0.15rem; }
 }
 
 /* In a tall window, the panels go below the nest. */
@@ -220,12 +264,17 @@ main:not(.shows-twin) .legend .twins, .shows-twin .legend .yours { font-weight: 
   header { align-self: start; }
   .openers { margin-top: 0.5rem; }
   .middle { margin: 0 -0.5rem; }
+  .middle > .trial-bar { margin: 0 0.5rem; }
   #dish { width: min(7rem, 9dvh); }
   .dish { font-size: 0.75rem; }
   header, aside { gap: 0.4rem; padding: 0.6rem; }
 
   .census { grid-template-columns: 8rem 1fr; gap: 0.3rem 1rem; }
   .news { grid-column: span 2; font-size: 1rem; }
+  .in-trial .census { grid-template-columns: 10.5rem 1fr; }
+  .legend-key { grid-area: 2 / 1; margin-bottom: -0.3rem; }
+  .in-trial .legend { grid-area: 3 / 1; }
+  .in-trial .ages { grid-area: 2 / 2 / 4; align-self: end; }
   .legend { gap: 0; font-size: 0.8rem; line-height: 1.35; }
   .bars { height: 4.2rem; }
 
@@ -236,6 +285,6 @@ main:not(.shows-twin) .legend .twins, .shows-twin .legend .yours { font-weight: 
 
   /* The card takes the census's place. */
   .portrait { grid-column: span 2; }
-  .portrait .caption { min-height: 0; }
+  .portrait .caption, .portrait .counterpart { min-height: 0; }
   main:has(.portrait) .census { display: none; }
 }

@@ -1,5 +1,5 @@
 import shading { Vec2, direction }
-import test_tabs { css, open_tab, wait }
+import test_tabs { BoundingBox, BrowserTab, css, open_blank_tab, open_tab, wait }
 import ./art/lens { bend, unbend }
 import ./art/plants
 import ./art/props
@@ -132,4 +132,59 @@ test "on a phone, the nest has the full width and no panel covers it" {
   expect stage.width == 390 and stage.height > 350
   expect stage.y + stage.height <= census.y and census.y + census.height <= controls.y
   expect controls.y + controls.height <= 800 and controls.x + controls.width <= 390
+}
+
+fn is_within(inner: BoundingBox, outer: BoundingBox) -> Bool {
+  inner.x > outer.x - 1
+    and inner.y > outer.y - 1
+    and inner.x + inner.width < outer.x + outer.width + 1
+    and inner.y + inner.height < outer.y + outer.height + 1
+}
+
+fn expect_apart(boxes: [BoundingBox]) {
+  for k, box in boxes { expect boxes[..k].all(other => not other.overlaps(box)) }
+}
+
+// No two panels or controls overlap, and every control and line of text is wholly in a panel.
+fn expect_tidy_at(tab: BrowserTab, width: Int, height: Int) {
+  tab.resize(width, height)
+  window = BoundingBox { x: 0, y: 0, width: F64(width), height: F64(height) }
+  panels = tab.bounding_boxes(css("header, aside, .middle > *, .dish"))
+  var apart = copy panels, holders = copy panels
+
+  // The card is in the controls' panel, unless it's in the census's place.
+  if tab.is_visible(css(".portrait")) {
+    card = tab.bounding_box(css(".portrait"))
+    if not card.overlaps(tab.bounding_box(css(".controls"))) {
+      apart.push(card)
+      holders.push(card)
+    }
+  }
+
+  expect_apart(apart)
+  expect_apart(tab.bounding_boxes(css("button, label, .toast > :first-child")))
+  expect holders.all(panel => is_within(panel, window))
+  parts = tab.bounding_boxes(css("button, label, h1, h2, main p, main li, figcaption"))
+  cut_off = parts.filter(part => not holders.any(panel => is_within(part, panel)))
+  expect (width, cut_off) == (width, [])
+
+  expect not tab.overflows_horizontally(css("html, header, aside, .middle > section"))
+}
+
+test "before a trial and during one, with a card open or not, nothing overlaps or is cut off" {
+  set_time_limit(8m)
+  tab = open_blank_tab()
+  if each(false, true) { tab.add_touch_screen() }
+  tab.visit("/")
+  sizes = [(1280, 800), (390, 800), (800, 420), (1200, 700), (1366, 650)]
+  for (width, height) in sizes { expect_tidy_at(tab, width, height) }
+
+  for keys in [["t", "n", "a", "n"], ["s", "c", "h", "w"], ["v", "n", "s", "c"]] {
+    for key in keys { tab.press(key) }
+    for (width, height) in sizes {
+      expect_tidy_at(tab, width, height)
+      expect tab.bounding_box(css("#stage")).height > 180
+      expect tab.is_visible(css(".open-results")) != tab.is_visible(css(".record"))
+    }
+  }
 }

@@ -43,7 +43,7 @@ pub view Results() {
 pub view ResultsDialog() {
   <dialog.Dialog class="results-dialog" aria-label="The trial" on.close={commands.run(:results)}>
     <Results/>
-    <footer><button on.click={commands.run(:results)}>"Close"</button></footer>
+    <footer><button autofocus on.click={commands.run(:results)}>"Close"</button></footer>
   </dialog.Dialog>
 }
 

@@ -61,7 +61,10 @@ pub fn run(order: Order) {
     :start_trial => session.start_trial()
     :swap => session.swap_shown()
     :flip(switch) => session.flip(switch)
-    :results => @shows_results = session.is_in_trial and not @shows_results
+    :results => {
+      session.stop_explaining()
+      @shows_results = session.is_in_trial and not @shows_results
+    }
     :try_again => session.try_again()
     :end_trial => session.end_trial()
     :help => @shows_help = not @shows_help

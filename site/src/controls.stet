@@ -79,12 +79,17 @@ pub view Zoom() {
 // The GPU draws the ants that are in it.
 pub view Dish() {
   live count = session.captive_count
-  live dish = if session.shows_twin { "twin's dish" } else { "dish" }
 
   <figure class="dish">
     <div id="dish"></div>
     <figcaption>
-      if @count == 0 { "The {@dish} is empty" } else { "{@count} in the {@dish}" }
+      if session.shows_twin {
+        "Twin's dish: {@count}"
+      } else if @count == 0 {
+        "The dish is empty"
+      } else {
+        "{@count} in the dish"
+      }
     </figcaption>
   </figure>
 }

@@ -63,9 +63,11 @@ fn meddle(meddling: Meddling?) {
 action explain_refusal() {
   restart if running
 
-  reason = "The twin is left alone, to show what would have happened without you."
-  if await toasts.show_with_button(reason, "Go to your nest") { swap_shown() }
+  reason = "The twin is left alone, so that your nest can be compared with it."
+  if await toasts.show_with_button(reason, "Go back") { swap_shown() }
 }
+
+pub fn stop_explaining() { explain_refusal.stop() }
 
 pub fn begin_drag() { @lab.begin_drag() }
 
@@ -102,17 +104,17 @@ pub fn flip(switch: Switch) { @lab.flip(switch) }
 pub fn swap_shown() {
   viewing.let_newcomer_go()
   @lab.swap_shown()
-  explain_refusal.stop()
+  stop_explaining()
 }
 
 pub fn try_again() {
   viewing.let_newcomer_go()
   @lab.try_again()
-  explain_refusal.stop()
+  stop_explaining()
 }
 
 pub fn end_trial() {
   if @shows_twin { viewing.let_newcomer_go() }
   @lab.end_trial()
-  explain_refusal.stop()
+  stop_explaining()
 }

@@ -6,7 +6,7 @@ import ./rules/jobs { Job }
 
 with test_tabs
 
-const refusal = "The twin is left alone, to show what would have happened without you."
+const refusal = "The twin is left alone, so that your nest can be compared with it."
 
 fn counts_in(world: World) -> List<Text> {
   counts = Job.all.map(job => "{world.ants.count(ant => ant.occupation == job)}")
@@ -32,7 +32,7 @@ test "the legend counts both nests, and a swap shows the twin's census and dish"
   }
 
   for (button, label, dish, shown) in [
-    ("Show the twin", "The twin", "The twin's dish is empty", twin),
+    ("Show the twin", "The twin", "Twin's dish: 0", twin),
     ("Show your nest", "Your nest", "{world.captives.size} in the dish", world),
   ] {
     tab.click(button)
@@ -73,7 +73,7 @@ test "while the twin is shown, every way of meddling does nothing but say why" {
     }
 
     expect tab.count(css(".toast")) == 1 and tab.is_visible(refusal)
-    tab.click(if way == "n" { "Go to your nest" } else { "Show your nest" })
+    tab.click(if way == "n" { "Go back" } else { "Show your nest" })
     wait(500ms)
     expect tab.screen() == before
   }

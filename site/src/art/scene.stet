@@ -19,13 +19,7 @@ pub type Scene { backdrop: Backdrop, stains: Stains }
 
 pub fn Scene.new() -> Scene { Scene { backdrop: Backdrop(1, 1), stains: Stains() } }
 
-pub fn Scene.draw(
-  edit self,
-  canvas: HTMLCanvasElement,
-  lab: Lab,
-  lens: Lens,
-  overlay: Overlay,
-) {
+pub fn Scene.draw(edit self, canvas: HTMLCanvasElement, lab: Lab, lens: Lens, overlay: Overlay) {
   var frame = Frame.new(canvas)
   @backdrop.update(frame.width, frame.height, lens)
   stains = @stains.update(lab)
