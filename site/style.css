@@ -135,7 +135,8 @@ h2 { margin-bottom: 0.3rem; font: 600 0.8rem var(--font-sans); }
 .middle > .trial-bar { display: flex; flex-wrap: wrap; align-items: center; gap: 0.35rem; margin: 1rem 0.75rem 0; padding: 0.45rem 0.6rem; }
 .trial-bar .shown { flex: 1; min-width: 5rem; margin: 0; font: italic 500 1.15rem var(--font-heading); white-space: nowrap; }
 .trial-bar .swap { min-width: 7.2rem; }
-.switches { display: flex; gap: 0.75rem; margin-inline: 0.35rem; font-size: 0.85rem; }
+.switches { display: flex; flex-wrap: wrap; align-items: center; gap: 0.3rem 0.6rem; margin-left: 0.25rem; font-size: 0.85rem; }
+.switches small { color: var(--faint); }
 .switches label { display: flex; align-items: center; gap: 0.35rem; }
 
 .shows-twin .shown, .shows-twin .dish { color: var(--twin); }
@@ -288,3 +289,7 @@ main:not(.shows-twin) .legend .twins, .shows-twin .legend .yours { font-weight: 
   .portrait .caption, .portrait .counterpart { min-height: 0; }
   main:has(.portrait) .census { display: none; }
 }
+
+/* On a smaller phone, a trial's card scrolls and leaves the nest some room. */
+@media (aspect-ratio < 1.15) and (height < 780px) { .in-trial .controls { max-height: 42dvh; } }
+@media (height < 400px) { .in-trial h1 { display: none; } }

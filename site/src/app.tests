@@ -187,4 +187,10 @@ test "before a trial and during one, with a card open or not, nothing overlaps o
       expect tab.is_visible(css(".open-results")) != tab.is_visible(css(".record"))
     }
   }
+
+  // On a smaller phone the card has to scroll, and the nest can still be seen.
+  for (width, height) in [(360, 660), (667, 375)] {
+    tab.resize(width, height)
+    expect tab.bounding_box(css("#stage")).height > 150
+  }
 }

@@ -34,6 +34,7 @@ pub view TrialBar(switches: Switches) {
     <button class="small" on.click={commands.run(:try_again)}>"Try again"</button>
     <button class="small open-results" on.click={commands.run(:results)}>"Results"</button>
     <div class="switches" role="group" aria-label="Switches for your nest">
+      <small aria-hidden="true">"Yours:"</small>
       for switch in Switch.all {
         <label>
           <input

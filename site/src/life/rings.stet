@@ -16,7 +16,7 @@ fn is_in_place(ant: Ant) -> Bool {
 }
 
 pub fn Rings.of(ants: [Ant]) -> Rings {
-  // This is the ticket's rule, with its own figures.
+  // The figures are written out, so that they don't move if the constants do.
   claim result.are_broken()
     == (ants.count(is_in_place) * 4 < ants.count(ant => ant.occupation is not none) * 3
       or any job: Job { ants.count(ant => ant.occupation == job) < 30 })
