@@ -42,8 +42,9 @@ About doing it:
 
 About habits:
 
-- Finishing a task lowers her threshold for that job, until it's as low as thresholds go, and moves no other. Taking a task or dropping it moves none.
-- Fading raises each threshold that's under the ceiling that she was born with, and never past it. In a turn in which she finishes nothing, in the nest or the dish, her habits fade if she has begun a new day, and otherwise stay as they are.
+- Finishing a task lowers her threshold for that job, until it's as low as thresholds go, and moves no other. With Practice off it moves none. Taking a task or dropping it moves none.
+- Fading raises each threshold that's under the ceiling that she was born with, and never past it. In a turn in which she finishes nothing, or Practice is off, her habits fade if she has begun a new day, and otherwise stay as they are. That holds in the dish too.
+- In a turn in which she finishes nothing, in the nest or the dish, she grows older, and the place where she waits moves with her age just if Drift is on.
 
 About meddling:
 
@@ -51,7 +52,14 @@ About meddling:
 - While any granary stands, no seed is stored in a buried room, and those that were stored there stay. A forager who's turned aside from one keeps her seed and her task.
 - Scooping and pouring make and lose no ant and no work, and each ant keeps her own habits. A scoop takes every ant within its reach, and no others.
 
-The claims about what an ant does are about one turn of hers, and take her position as they find it. They rely on the arithmetic of an average, and on the nest's plan for which room a place is in, and those are only tested. They cover calls that return: the code isn't proved free of panics, and indexes and ranges that aren't proved are checked at run time.
+About trials, where all of the above holds in both nests:
+
+- The twin is always exactly what the nest was at the start, run through the same frames as the viewer's with both switches on and nothing done to it. That covers its dish, its timeline and its luck.
+- "Try again" makes both nests exact copies of the one at the start, with the switches on, the viewer's nest shown and no marks, and keeps the last try's samples. Starting, swapping, flipping a switch and ending leave the viewer's nest as it is.
+- While the chart has no marks, the two nests are the same. A switch, or a tap, button or key that changes the nest, makes just one mark, of its own kind. An act that changes nothing makes none, and uses none of the nest's luck. While the twin is shown, a scoop, pour, spill or collapse changes nothing.
+- The rings are broken, and a list of samples has its result and its most young again, just as "Trials" says. The news of either nest is never that the rings are whole while they're broken.
+
+The claims about what an ant does are about one turn of hers, and take her position as they find it. They rely on the arithmetic of an average, and on the nest's plan for which room and ring a place is in, and those are only tested. They cover calls that return: the code isn't proved free of panics, and indexes and ranges that aren't proved are checked at run time.
 
 **Only tested:**
 
@@ -64,6 +72,10 @@ The claims about what an ant does are about one turn of hers, and take her posit
 - Left alone for generations, the young nurse and the old forage. Without nurses, old foragers go back to the nursery, and later leave it.
 - A nest that loses every worker comes back. How long an ant lives, what she starts keen on, and how the brood grow and the queen lays.
 - That the card shows the figures which her task recorded, and the present ones otherwise.
+- That a whole step obeys the switches, and that work still moves where an ant waits with Drift off.
+- When the samples are taken, that a drag makes just one mark, and how results, curves and marks are written out and drawn.
+- What the legend and the card say of the other nest, who's let go at a swap, and that each picture has only its own nest's stain.
+- That nothing overlaps or is cut off in a trial, at five sizes of window, with a mouse or a touch screen.
 - The keys, the pointer and the zoom.
 - The picture. Tests look in it for the walls, plants, queen, the color of each occupation, the stain that ants leave, larvae, hatchings, the dead, seeds, clods, bread, rubble, dust, ripples, rings and the dish, and they read the panels.
 
@@ -85,10 +97,15 @@ It has only been run on Chromium's software GPU.
 - A dropped load returns to where it was found.
 - The keys don't aim. They pour, spill, collapse and watch at random, and only a pointer can pan or pick a place or an ant.
 - The panels don't fold, so they cover most of the nest in a window that's wider than it's tall and under about 500 pixels across.
+- A sample is taken at the end of the frame in which it falls due, and the time to heal is given to the quarter day.
+- The switches work while the twin is shown, and still act on the viewer's nest. The legend's two columns stay put, and the shown nest's is bold.
+- Only the viewer's curve and result are kept from the last try, and not its marks. Marks that are close together share a flag, and a list names each of them.
+- A trial's panels take room from the nest, which is drawn smaller. In a short window the card takes the census's place, and on a phone smaller than 390 by 800 or 800 by 420 it may scroll.
+- Ending a trial while the twin is shown counts as a swap. When an ant is let go, the view stays where it is.
 - Neglected brood grow slowly but never die. The queen can't be scooped. Bread makes her lay faster.
 
 ## The code
 
-It's in site/src. rules/ is the ledger. life/ is the simulation, and starts at world.stet and routine.stet. art/ draws it, starting at scene.stet, with no images or meshes. The files beside them are the page.
+It's in site/src. rules/ is the ledger. life/ is the simulation, and starts at world.stet and routine.stet. trial/ has the twin and its record, and starts at lab.stet. art/ draws it, starting at scene.stet, with no images or meshes. The files beside them are the page.
 
-The page uses Stet's look, icons, dialog, tooltips, shortcuts, gestures and zoom buttons. It leaves out extra/zoomable's frame, which enlarges a finished picture where this one is drawn afresh at each zoom; extra/data_table, since the legend is a key to five colors with nothing to sort or select; and toasts, since the news is a state that lasts and not an event.
+The page uses Stet's look, icons, dialog, toasts, tooltips, shortcuts, gestures and zoom buttons. It leaves out extra/zoomable's frame, which enlarges a finished picture where this one is drawn afresh at each zoom, and extra/data_table, since the legend and the results are keys to colors, with nothing to sort or select. The news isn't a toast, since it's a state that lasts and not an event.
