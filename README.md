@@ -73,6 +73,7 @@ The claims about what an ant does are about one turn of hers, and take her posit
 - A nest that loses every worker comes back. How long an ant lives, what she starts keen on, and how the brood grow and the queen lays.
 - That the card shows the figures which her task recorded, and the present ones otherwise.
 - That a whole step obeys the switches, and that work still moves where an ant waits with Drift off.
+- That each act and switch reaches the viewer's nest in a trial, and that a swap shows the other one.
 - When the samples are taken, that a drag makes just one mark, and how results, curves and marks are written out and drawn.
 - What the legend and the card say of the other nest, who's let go at a swap, and that each picture has only its own nest's stain.
 - That nothing overlaps or is cut off in a trial, at five sizes of window, with a mouse or a touch screen.
@@ -101,7 +102,7 @@ It has only been run on Chromium's software GPU.
 - The switches work while the twin is shown, and still act on the viewer's nest. The legend's two columns stay put, and the shown nest's is bold.
 - Only the viewer's curve and result are kept from the last try, and not its marks. Marks that are close together share a flag, and a list names each of them.
 - A trial's panels take room from the nest, which is drawn smaller. In a short window the card takes the census's place, and on a phone smaller than 390 by 800 or 800 by 420 it may scroll.
-- Ending a trial while the twin is shown counts as a swap. When an ant is let go, the view stays where it is.
+- Ending a trial while the twin is shown counts as a swap. When a swap or a new try lets an ant go, the view stays where it is.
 - Neglected brood grow slowly but never die. The queen can't be scooped. Bread makes her lay faster.
 
 ## The code
