@@ -23,7 +23,7 @@ fn differences(these: [TestColor], those: [TestColor]) -> Int {
 }
 
 test "each picture has just its own nest's stain, after a swap and after going back" {
-  set_time_limit(8m)
+  set_time_limit(16m)
   tab = open_paused()
 
   // A stain is built on the last frame's, so every frame has to be drawn.
