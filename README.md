@@ -3,6 +3,7 @@
 An ant nest seen from above, written in Stet and drawn by WebGPU. Nobody assigns the work. Each of some 700 ants answers the needs that she meets, gets readier for what she practices, and rests farther out as she ages. That sorts them into rings: pink nurses, green builders, amber millers and blue foragers, with the idle in gray. An ant lives for about six minutes.
 
 - **Scoop** ants into a dish, and **pour** them back anywhere. Take the nurses, and the reserves step in, and then old foragers, who wear a blue ring while they nurse.
+- **Put them back,** with the button by the dish or B, and each ant lands on the spot that she was last lifted from. She goes straight back to the chore that she had, if it's still waiting, she can get at it, and the need where she lands is over her threshold. Otherwise she's idle there, as a poured ant is.
 - **Spill** seeds, and a wave of work runs from the foragers to the millers.
 - **Collapse** a chamber, and builders stream through the other rings to carry it out.
 - **Watch** one ant, to see the needs that reach her, her thresholds and the jobs that she has had. While she has a task, that job's meter shows the need and the threshold that she took it at.
@@ -15,7 +16,7 @@ The wheel or a pinch zooms, and `?` lists the keys. The page starts paused for s
 
 ## Trials
 
-"Start a trial" makes a twin, an exact copy of the nest that runs in step with it and is left alone. The legend counts both, and "Show the twin" swaps the picture, dish, census and card. Nothing can be scooped, poured, spilled or collapsed while it's shown.
+"Start a trial" makes a twin, an exact copy of the nest that runs in step with it and is left alone. The legend counts both, and "Show the twin" swaps the picture, dish, census and card. Nothing can be scooped, poured, put back, spilled or collapsed while it's shown.
 
 - **Two switches** act on the viewer's nest and its dish, for as long as the trial lasts. With Practice off, finishing a task lowers no threshold. With Drift off, age doesn't move where an ant waits.
 - **The record** samples both nests four times a day. A nest's *order* is the share of its ants with an occupation who stand in that job's ring. The rings are *broken* if that's under 75%, or any job has fewer than 30 ants, and then the news never calls them whole. A chart shows the order, and marks each act that changed something.
@@ -96,6 +97,8 @@ It has only been run on Chromium's software GPU.
 - A feed isn't canceled when its cradle empties, and an egg that's laid there inherits the hunger.
 - Scraps don't rot. The last few clods or seeds in a room may make too small a need to move anyone, and then stay for ever.
 - A dropped load returns to where it was found.
+- An ant who's put back takes her old chore by the same rule as any job, with the thresholds that she has now. So one who had carried a load far from a small heap is left idle. Her chore isn't kept for her, and in a buried room she only goes back to digging.
+- The ants are put back one at a time, the last lifted first, and each meets the need that those before her have left. So the last few to land in a room may find too little to move them.
 - The keys don't aim. They pour, spill, collapse and watch at random, and only a pointer can pan or pick a place or an ant.
 - The panels don't fold, so they cover most of the nest in a window that's wider than it's tall and under about 500 pixels across.
 - A sample is taken at the end of the frame in which it falls due, and the time to heal is given to the quarter day.
