@@ -53,8 +53,8 @@ fn Backlog.queue(edit self, chore: Chore) {
   @source = average_spot(@waiting)
 }
 
-fn Backlog.take_oldest(edit self) -> Chore {
-  chore = @waiting.remove(0)
+fn Backlog.take_out(edit self, place: Size) -> Chore {
+  chore = @waiting.remove(place)
   @source = average_spot(@waiting)
   chore
 }
@@ -166,11 +166,13 @@ pub fn Colony.add_chore(edit self, site: Site, chore: Chore) {
   backlog.size += 1
 }
 
-// A worker meets a site's need from `distance` away, and takes its oldest chore if she's moved to.
-// This is the only way to get a task.
-pub fn Colony.offer(edit self, id: Size, site: Site, distance: Paces) -> Bool {
+// A worker meets a site's need from `distance` away. If she's moved to, she takes the chore at this
+// `place` in its line, which begins with the oldest. This is the only way to get a task.
+pub fn Colony.offer(edit self, id: Size, site: Site, distance: Paces, place: Size = 0) -> Bool {
   require id < @workers.size
+  require place == 0 or place < @backlog(site).waiting.size
   spec worker = old @workers[id]
+  spec line = (old self).backlog(site).waiting
 
   claim result
     == (worker.task is none and (old self).need(site, distance) > worker.habits.threshold(site.job))
@@ -183,9 +185,10 @@ pub fn Colony.offer(edit self, id: Size, site: Site, distance: Paces) -> Bool {
   }
 
   // She never sets out for work that isn't there, and what she takes waits for nobody else.
-  claim if result { (old self).backlog(site).waiting.size > 0 }
+  claim if result { line.size > place }
   claim if result and @workers[id].task is some(task) {
-    identical([task.chore] + @backlog(site).waiting, (old self).backlog(site).waiting)
+    identical(task.chore, line[place])
+      and identical(@backlog(site).waiting, line[..place] + line[place + 1..])
   }
 
   claim @has_same_backlogs(old self) and @has_same_workers_but(old self, id)
@@ -193,7 +196,7 @@ pub fn Colony.offer(edit self, id: Size, site: Site, distance: Paces) -> Bool {
   if @workers[id].task is not none { return false }
   (need, threshold) = (@need(site, distance), @workers[id].habits.threshold(site.job))
   if need <= threshold { return false }
-  chore = @backlogs[site.index()].take_oldest()
+  chore = @backlogs[site.index()].take_out(place)
   @workers[id].task = Task { site, chore, motive: Motive { need, threshold } }
   true
 }

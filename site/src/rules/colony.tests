@@ -49,6 +49,14 @@ test "she takes the oldest chore, and no second job" {
   expect colony.workers[0].task?.chore.spot == vec2(0, 0)
 }
 
+test "she can be offered a chore from the middle of the line, if the need is enough to move her" {
+  var three = colony_with(3), four = colony_with(4)
+  expect not three.offer(0, cradles, 0, place: 2) and three == colony_with(3)
+  expect four.offer(0, cradles, 0, place: 2)
+  expect four.workers[0].task?.chore.spot == vec2(2, 0)
+  expect four.backlog(cradles).waiting.map(chore => chore.spot.x) == [0, 1, 3]
+}
+
 test "a backlog shrinks when the work is finished, and not when it's taken" {
   var colony = colony_with(9)
   expect colony.offer(0, cradles, 0)
