@@ -1,24 +1,25 @@
 // The dish that scooped ants are kept in. Places in it are measured from its own middle.
 import random { Rng }
 import shading { Vec2 }
+import ../rules/colony { Task }
 import ../rules/habits { Habits }
 import ./ant { Ant }
 import ./chance { scatter }
 
 pub const radius: F32 = 12
 
-// She keeps her habits for when she's put back. As `flight` goes from 0.0 to 1.0, she's carried
-// `from` her place in the nest to the dish.
-pub data Captive { ant: Ant, habits: Habits, from: Vec2, flight: F32 = 0 }
+// She keeps her habits for when she's put back, and remembers the place that she was lifted `from`
+// and the task that she `dropped`. As `flight` goes from 0.0 to 1.0, she's carried to the dish.
+pub data Captive { ant: Ant, habits: Habits, from: Vec2, dropped: Task?, flight: F32 = 0 }
 
-pub fn capture(edit rng: Rng, take ant: Ant, habits: Habits) -> Captive {
+pub fn capture(edit rng: Rng, take ant: Ant, habits: Habits, dropped: Task?) -> Captive {
   claim identical(result.habits, habits) and result.ant.serial == old ant.serial
 
   from = ant.body.at
   ant.doing = :idling
   ant.body.at = scatter(edit rng, Vec2.zero(), radius - 1.5)
   ant.goal = ant.body.at
-  Captive { ant, habits, from }
+  Captive { ant, habits, from, dropped }
 }
 
 // Captives mill about, grow older and die, as idle ants would anywhere.

@@ -4,7 +4,7 @@ import ../rules/habits { Habit }
 // Every threshold of hers is 60, under a ceiling of 300, and she's halfway through her first day.
 fn captive(edit rng: Rng, serial: Int, lifespan: F32) -> Captive {
   young = Ant { ..Ant.new(edit rng, serial, Vec2.zero(), 0.5), lifespan }
-  capture(edit rng, young, Habits.new(_ => Habit(60, 300)))
+  capture(edit rng, young, Habits.new(_ => Habit(60, 300)), none)
 }
 
 fn wait(edit captives: List<Captive>, edit rng: Rng, seconds: Int) {

@@ -180,7 +180,19 @@ fn sniff(edit ant: Ant, id: Size, edit colony: Colony, calls: [Site], edit rng: 
   ant.next_sniff = between(edit rng, 0.5, 1.5) * min(1 + ant.seconds_off_work / 5, 4)
 
   site = calls.max_by(called => pull_of(ant, called, id, colony)) else return
-  if colony.offer(id, site, colony.distance(site, ant.body.at))
+  answer(edit ant, id, edit colony, site, 0)
+}
+
+// She has been put back, and starts afresh on the chore that she dropped. It has to be waiting
+// still, and its need has to move her, as for any task.
+pub fn resume(edit ant: Ant, id: Size, edit colony: Colony, dropped: Task) {
+  place = colony.backlog(dropped.site).waiting.find(dropped.chore) else return
+  answer(edit ant, id, edit colony, dropped.site, place)
+}
+
+// She sets out for the chore at this place in a site's line, if the ledger lets her have it.
+fn answer(edit ant: Ant, id: Size, edit colony: Colony, site: Site, place: Size) {
+  if colony.offer(id, site, colony.distance(site, ant.body.at), place: place)
       and colony.workers[id].task is some(task) {
     (ant.doing, ant.goal) = (:approaching, task.chore.spot)
     ant.take_up(task.site.job)

@@ -390,7 +390,7 @@ fn World.is_neglected(self, site: Site) -> Bool {
 
 // ## Meddling
 
-// Each of the viewer's four acts returns whether it changed anything.
+// Each of the viewer's five acts returns whether it changed anything.
 
 // How many ants have this serial, in the nest and the dish together.
 spec fn World.copies_of(self, serial: Int) -> Int {
@@ -429,9 +429,9 @@ pub fn World.scoop(edit self, is_chosen: fn(Ant) -> Bool) -> ignorable Bool {
       == old @captives.size + (old @ants).count(is_chosen)
 
     if not is_chosen(@ants[id]) { continue }
-    habits = copy @colony.workers[id].habits
+    worker = copy @colony.workers[id]
     ant = @remove_ant(id)
-    @captives.push(dish.capture(edit @rng, ant, habits))
+    @captives.push(dish.capture(edit @rng, ant, worker.habits, worker.task))
   }
 
   true
@@ -444,7 +444,7 @@ pub fn World.lift_captives(edit self, seconds: F32) {
   }
 }
 
-// Puts up to `count` captives back, around a place.
+// Tips up to `count` captives out, around a place.
 pub fn World.pour(edit self, at: Vec2, count: Int) -> ignorable Bool {
   claim result == not identical(self, old self)
   claim @is_only_rearranged_from(old self)
@@ -454,14 +454,37 @@ pub fn World.pour(edit self, at: Vec2, count: Int) -> ignorable Bool {
   for _ in 0..count {
     invariant @is_only_rearranged_from(old self)
 
-    var captive = @captives.pop() else break
-    captive.ant.body.at = nest.on_floor(scatter(edit @rng, at, 4))
-    routine.startle(edit captive.ant)
-    @ants.push(captive.ant)
-    @colony.add_worker(captive.habits)
+    captive = @captives.pop() else break
+    spot = nest.on_floor(scatter(edit @rng, at, 4))
+    @set_down(captive.ant, captive.habits, spot)
   }
 
   true
+}
+
+// She's idle there, and has the last id.
+fn World.set_down(edit self, take ant: Ant, habits: Habits, spot: Vec2) {
+  ant.body.at = spot
+  routine.startle(edit ant)
+  @ants.push(ant)
+  @colony.add_worker(habits)
+}
+
+// Empties the dish, and returns each ant to where she was lifted from.
+pub fn World.put_back(edit self) -> ignorable Bool {
+  if @captives.is_empty() { return false }
+  while @captives.pop() is some(captive) { @send_home(captive) }
+  true
+}
+
+// She lands on her old spot, and goes back to her chore if she can.
+fn World.send_home(edit self, captive: Captive) {
+  id = @ants.size
+  @set_down(captive.ant, captive.habits, captive.from)
+  dropped = captive.dropped else return
+  if dropped.site.job == :building or not @is_buried(dropped.site.room) {
+    routine.resume(edit @ants[id], id, edit @colony, dropped)
+  }
 }
 
 pub fn World.spill(edit self, at: Vec2, count: Int) -> ignorable Bool {

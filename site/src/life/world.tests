@@ -479,7 +479,7 @@ test "the meadow has no roof to collapse" {
   expect backlog_of(world, :building) == clods
 }
 
-test "an ant who's put back has the habits that she was taken with" {
+test "an ant who's poured has the habits that she was taken with" {
   var world = World.new(1)
   (serial, habits) = (world.ants[7].serial, copy world.colony.workers[7].habits)
   world.scoop(ant => ant.serial == serial)
@@ -523,7 +523,7 @@ test "a nest that loses every worker comes back" {
   expect world.ants.size > 400 and world.captives.is_empty()
 }
 
-type Meddling = scoop(i8, i8) | pour(i8, i8) | spill(i8, i8) | collapse(RoomId) | wait
+type Meddling = scoop(i8, i8) | pour(i8, i8) | put_back | spill(i8, i8) | collapse(RoomId) | wait
 type Meddlings = List<Meddling> where it.size <= 12
 
 test "the nest stays in order whatever the viewer does" (meddlings: Meddlings) {
@@ -534,6 +534,7 @@ test "the nest stays in order whatever the viewer does" (meddlings: Meddlings) {
     match meddling {
       :scoop(x, y) => world.scoop(ant => (ant.body.at - place(x, y)).length() < 15)
       :pour(x, y) => world.pour(place(x, y), 50)
+      :put_back => world.put_back()
       :spill(x, y) => world.spill(place(x, y), 200)
       :collapse(room) => world.collapse(room)
       :wait => {}
