@@ -1,6 +1,7 @@
 // Putting the dish's ants back, seen from outside the world.
 import shading { Vec2, vec2 }
-import ../rules/colony { Site, Task }
+import ../rules/colony { Chore, RoomId, Site, Task }
+import ../rules/jobs { Job }
 import ./ant { Ant }
 import ./nest
 import ./world { World, are_same, longest_step }
@@ -169,4 +170,93 @@ test "a forager who was nearly home lands idle, since her seed's need is too fai
   world.put_back()
   expect ant_of(world, was.serial).body.at == was.body.at and task_of(world, was.serial) is none
   expect world.colony.backlog(task.site).waiting.has(task.chore)
+}
+
+// ## Against a plain model
+
+// Where an ant stood when she was last lifted, and the task that she had.
+data Lifted { at: Vec2, task: Task? }
+
+// Whether this line of chores makes a need over her threshold, worked out from the line alone.
+fn is_enough(line: [Chore], job: Job, at: Vec2, threshold: Int) -> Bool {
+  from = vec2(line.sum(chore => chore.spot.x), line.sum(chore => chore.spot.y)) / F32(line.size)
+  paces = (at - from).length().floor().to_int_clamped()
+  line.size * 10 * job.reach.pow(2) / (job.reach.pow(2) + paces.pow(2)) > threshold
+}
+
+fn expect_put_back(edit world: World, lifted: Map<Int, Lifted>) {
+  before = copy world
+  expect world.put_back() == not before.captives.is_empty()
+  expect world.captives.is_empty() and world.ants.size == before.ants.size + before.captives.size
+  expect world.ants[..before.ants.size] == before.ants
+  expect world.colony.workers[..before.ants.size] == before.colony.workers
+
+  var lines = Map<Site, List<Chore>>()
+  for captive in before.captives.reversed() {
+    id = id_of(world, captive.ant.serial)
+    (now, worker) = (world.ants[id], world.colony.workers[id])
+    was = lifted.get(now.serial) else panic("she was never lifted")
+    expect (now.body.at, now.age, worker.habits) == (was.at, captive.ant.age, captive.habits)
+
+    var resumed: Task? = none
+    if was.task is some(task) {
+      (site, job) = (task.site, task.site.job)
+      edit line = lines.get_or_insert(site, before.colony.backlog(site).waiting)
+      if line.find(task.chore) is some(place)
+          and (job == :building or not world.is_buried(site.room))
+          and is_enough(line, job, was.at, captive.habits.threshold(job)) {
+        _ = line.remove(place)
+        resumed = task
+      }
+    }
+
+    expect (worker.task?.site, worker.task?.chore) == (resumed?.site, resumed?.chore)
+    expect now.doing == if resumed is none { :idling } else { :approaching }
+    expect now.occupation
+      == if resumed is none { captive.ant.occupation } else { resumed?.site.job }
+  }
+
+  for site, line in lines { expect world.colony.backlog(site).waiting == line }
+}
+
+type Step = scoop(i8, i8) | pour(i8, i8) | spill(i8, i8) | collapse(RoomId) | wait(u8) | put_back
+type Steps = List<Step> where it.size <= 10
+
+fn place_at(x: i8, y: i8) -> Vec2 { vec2(F32(x), F32(y)) * 0.4 }
+
+fn lift_near(edit world: World, edit lifted: Map<Int, Lifted>, place: Vec2) {
+  for id, ant in world.ants {
+    lifted[ant.serial] = Lifted { at: ant.body.at, task: world.colony.workers[id].task }
+  }
+
+  world.scoop(ant => (ant.body.at - place).length() < 20)
+}
+
+test "whatever the viewer has done, each ant is put back as the model says, and no other moves" (
+  steps: Steps,
+) {
+  set_time_limit(4m)
+  var world = World.new(4), lifted = Map<Int, Lifted>()
+  lift_near(edit world, edit lifted, vec2(28, 0))
+  for step in steps {
+    match step {
+      :scoop(x, y) => lift_near(edit world, edit lifted, place_at(x, y))
+      :pour(x, y) => world.pour(place_at(x, y), 50)
+      :spill(x, y) => world.spill(place_at(x, y), 120)
+      :collapse(room) => world.collapse(room)
+      :wait(length) => world.run(F32(length) / 32)
+      :put_back => expect_put_back(edit world, lifted)
+    }
+  }
+
+  expect_put_back(edit world, lifted)
+}
+
+test "with every ant in the dish, each is put back as the model says" {
+  var world = World.new(1), lifted = Map<Int, Lifted>()
+  for room in 0..colony.room_count { lift_near(edit world, edit lifted, nest.room_center(room)) }
+  expect world.ants.is_empty()
+  world.run(F32(each(0, 8, 60)))
+  expect_put_back(edit world, lifted)
+  expect world.colony.workers.count(worker => worker.task is not none) > 150
 }
