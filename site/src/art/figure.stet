@@ -42,9 +42,10 @@ pub fn of(ant: Ant) -> Figure {
   }
 }
 
-// Her color takes a second or two to change.
+// Her color takes a second or two to change, unless she has been put back to her chore.
 fn coat_of(ant: Ant) -> Rgb {
   latest = ant.career.last() else return colors.idle
+  if latest.is_sudden { return colors.of(latest.job) }
   before = ant.career.get(ant.career.size - 2)?.job
   colors.of(before).mix(colors.of(latest.job), saturate((ant.age - latest.day) * 4))
 }

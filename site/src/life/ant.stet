@@ -20,8 +20,8 @@ const lingering: F32 = 7
 // With a task, she walks to it, handles it, and may then have something to carry.
 pub type Doing = idling | approaching | handling | carrying
 
-// From this `day` of her life, she had this occupation.
-pub data Stint { day: F32, job: Job? }
+// From this `day` of her life, she had this occupation. Its color fades in, unless it `is_sudden`.
+pub data Stint { day: F32, job: Job?, is_sudden: Bool = false }
 
 pub data Ant {
   serial: Int,
@@ -127,6 +127,10 @@ pub fn Ant.spend_idle(edit self, seconds: F32) {
 pub fn Ant.take_up(edit self, job: Job) {
   @seconds_off_work = 0
   @set_occupation(job)
+}
+
+pub fn Ant.show_color_at_once(edit self) {
+  if edit @career.last() is some(stint) { stint.is_sudden = true }
 }
 
 fn Ant.set_occupation(edit self, job: Job?) {

@@ -188,6 +188,7 @@ fn sniff(edit ant: Ant, id: Size, edit colony: Colony, calls: [Site], edit rng: 
 pub fn resume(edit ant: Ant, id: Size, edit colony: Colony, dropped: Task) {
   place = colony.backlog(dropped.site).waiting.find(dropped.chore) else return
   answer(edit ant, id, edit colony, dropped.site, place)
+  if ant.doing == :approaching { ant.show_color_at_once() }
 }
 
 // She sets out for the chore at this place in a site's line, if the ledger lets her have it.
