@@ -113,6 +113,7 @@ view Acts() {
 fn name_of(act: Act) -> Text {
   match act {
     :used(tool) => tool.label
+    :put_back => "Put back"
     :flipped(switch, is_on) => "{switch.label} {if is_on { "on" } else { "off" }}"
   }
 }
@@ -120,6 +121,7 @@ fn name_of(act: Act) -> Text {
 fn icon_of(act: Act) -> icons.Drawing {
   match act {
     :used(tool) => icon_for(tool)
+    :put_back => icons.map_pin
     :flipped(:practice, _) => icons.dumbbell
     :flipped(:drift, _) => icons.wind
   }

@@ -41,15 +41,7 @@ pub fn Tool.apply(self, edit world: World, place: Vec2, touch: Touch) -> ignorab
 }
 
 // Everything that the viewer can do to a nest, by pointer, button or key.
-pub type Meddling = touch(Tool, Vec2, Touch) | scoop_nurses | pour_all(Vec2)
-
-pub fn Meddling.tool(self) -> Tool {
-  match self {
-    :touch(tool, _, _) => tool
-    :scoop_nurses => :scoop
-    :pour_all(_) => :pour
-  }
-}
+pub type Meddling = touch(Tool, Vec2, Touch) | scoop_nurses | pour_all(Vec2) | put_back
 
 // Returns whether it changed anything.
 pub fn Meddling.apply(self, edit world: World) -> ignorable Bool {
@@ -59,5 +51,6 @@ pub fn Meddling.apply(self, edit world: World) -> ignorable Bool {
     :touch(tool, place, touch) => tool.apply(edit world, place, touch)
     :scoop_nurses => world.scoop(ant => ant.occupation == :nursing)
     :pour_all(place) => world.pour(place, world.captives.size)
+    :put_back => world.put_back()
   }
 }

@@ -13,6 +13,7 @@ test "an act that has nothing to do says so, and leaves even the nest's luck as 
   meddling: Meddling = each(
     Meddling.scoop_nurses,
     :pour_all(vec2(53, 0)),
+    :put_back,
     :touch(:scoop, vec2(14, 0), :tap),
     :touch(:pour, vec2(14, 0), :tap),
     :touch(:spill, vec2(70, 0), :tap),

@@ -113,16 +113,14 @@ pub fn Lab.meddle(edit self, meddling: Meddling) {
   claim if (old self).shows_twin() or identical(@nest.world, old @nest.world) {
     identical(self, old self)
   } else {
-    @trial is none
-      or meddling is :touch(_, _, :dab)
-      or @has_marked(old self, :used(meddling.tool()))
+    @trial is none or meddling is :touch(_, _, :dab) or @has_marked(old self, Act.of(meddling))
   }
 
   if @shows_twin() or not @nest.meddle(meddling) { return }
   if edit @trial is some(trial) {
     match meddling {
       :touch(tool, _, :dab) => trial.record.mark_dab(tool)
-      else => trial.record.mark(:used(meddling.tool()))
+      else => trial.record.mark(Act.of(meddling))
     }
   }
 }

@@ -93,11 +93,45 @@ test "with Practice off, no threshold falls in the nest, while they do in the tw
   expect keen[0] == 0 and keen[1] > 10
 }
 
+test "ants who were in the dish at the start are put back in just the viewer's nest, on each try" {
+  var world = World.new(1)
+  idlers = world.ants.filter(ant => ant.doing == :idling)[..20].list()
+  world.scoop(ant => idlers.has(ant))
+  var lab = Lab(Subject(world))
+  lab.start_trial()
+  for _ in 0..2 {
+    lab.swap_shown()
+    lab.meddle(:put_back)
+    expect are_same(lab.nest.world, world) and acts(lab) == []
+
+    lab.swap_shown()
+    for _ in 0..2 { lab.meddle(:put_back) }
+    expect lab.nest.world.captives.is_empty() and acts(lab) == [:put_back]
+    expect are_same(trial_of(lab).twin.world, world) and world.captives.size == 20
+    for was in idlers {
+      expect lab.nest.world.ants.any(ant => (ant.serial, ant.body.at) == (was.serial, was.body.at))
+    }
+
+    run_days(edit lab, 1)
+    lab.try_again()
+  }
+}
+
+test "the rings never break if every nurse is scooped and put straight back" {
+  set_time_limit(4m)
+  var lab = fresh_trial()
+  lab.meddle(:scoop_nurses)
+  lab.meddle(:put_back)
+  run_days(edit lab, 6)
+  expect outcome(trial_of(lab).record.nest) == :never_broke
+}
+
 type Step =
   | tap(Tool, i8, i8)
   | drag(Tool, i8, i8)
   | scoop_nurses
   | pour_all
+  | put_back
   | flip(Switch)
   | swap
   | wait(u8)
@@ -125,6 +159,7 @@ test "whatever the viewer does, the twin is a nest left alone, and each change m
       }
       :scoop_nurses => lab.meddle(:scoop_nurses)
       :pour_all => lab.meddle(:pour_all(vec2(53, 0)))
+      :put_back => lab.meddle(:put_back)
       :flip(switch) => lab.flip(switch)
       :swap => lab.swap_shown()
       :wait(length) => {
@@ -140,7 +175,7 @@ test "whatever the viewer does, the twin is a nest left alone, and each change m
 
     has_changed = not are_same(lab.nest.world, before)
     match step {
-      :tap(_, _, _) | :drag(_, _, _) | :scoop_nurses | :pour_all => {
+      :tap(_, _, _) | :drag(_, _, _) | :scoop_nurses | :pour_all | :put_back => {
         expect not (was_twin and has_changed)
         if has_changed { marks += 1 }
       }

@@ -2,7 +2,7 @@
 import ../life/ant { Ant }
 import ../life/rings { Rings }
 import ../rules/switches { Switch }
-import ../tools { Tool }
+import ../tools { Meddling, Tool }
 
 pub const samples_a_day = 4
 const sample_gap = F64(ant.day_seconds) / samples_a_day
@@ -16,7 +16,16 @@ pub fn Sample.of(ants: [Ant]) -> Sample {
   Sample { rings: Rings.of(ants), young_again: ants.count(ant => ant.is_young_again()) }
 }
 
-pub type Act = used(Tool) | flipped(switch: Switch, is_on: Bool)
+pub type Act = used(Tool) | put_back | flipped(switch: Switch, is_on: Bool)
+
+pub fn Act.of(meddling: Meddling) -> Act {
+  match meddling {
+    :touch(tool, _, _) => :used(tool)
+    :scoop_nurses => :used(:scoop)
+    :pour_all(_) => :used(:pour)
+    :put_back => :put_back
+  }
+}
 
 // `day` is counted from the start of the try.
 pub data Mark { act: Act, day: F64 }
