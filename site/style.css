@@ -101,10 +101,14 @@ h2 { margin-bottom: 0.3rem; font: 600 0.8rem var(--font-sans); }
 .help h3 { margin: 1rem 0 0; font: italic 500 1.2rem var(--font-heading); }
 .help p { margin-block: 0.6rem; color: inherit; }
 
-.dish { grid-area: dish; display: grid; justify-items: center; gap: 0.35rem; }
+/* The button is beside the dish, where it takes no height from the card. */
+.dish { grid-area: dish; display: grid; grid-template: "bowl button" "count ." / minmax(0, 1fr) 4.5rem; place-items: center; gap: 0.35rem; }
+.dish figcaption { grid-area: count; }
+.dish button { grid-area: button; flex-direction: column; gap: 0.2rem; width: 100%; height: auto; padding: 0.5rem 0.2rem; font-size: 0.8rem; line-height: 1.2; white-space: normal; pointer-events: auto; }
 
 #dish {
-  width: min(10.5rem, 19dvh);
+  grid-area: bowl;
+  width: min(10.5rem, 19dvh, 100%);
   aspect-ratio: 1;
   background: radial-gradient(ellipse 40% 22% at 32% 18%, rgb(255 255 255 / 0.13), transparent);
   border-radius: 50%;
@@ -266,8 +270,9 @@ main:not(.shows-twin) .legend .twins, .shows-twin .legend .yours { font-weight: 
   .openers { margin-top: 0.5rem; }
   .middle { margin: 0 -0.5rem; }
   .middle > .trial-bar { margin: 0 0.5rem; }
-  #dish { width: min(7rem, 9dvh); }
-  .dish { font-size: 0.75rem; }
+  #dish { width: min(7rem, 9dvh, 16vw); }
+  .dish { grid-template: "bowl count" "button button" / auto 3rem; align-self: start; gap: 0.25rem; font-size: 0.75rem; line-height: 1.2; text-align: center; }
+  .dish button { flex-direction: row; padding-inline: 0; white-space: nowrap; }
   header, aside { gap: 0.4rem; padding: 0.6rem; }
 
   .census { grid-template-columns: 8rem 1fr; gap: 0.3rem 1rem; }
@@ -291,5 +296,6 @@ main:not(.shows-twin) .legend .twins, .shows-twin .legend .yours { font-weight: 
 }
 
 /* On a smaller phone, a trial's card scrolls and leaves the nest some room. */
-@media (aspect-ratio < 1.15) and (height < 780px) { .in-trial .controls { max-height: 42dvh; } }
+@media (aspect-ratio < 1.15) and (height < 780px) { .in-trial .controls { max-height: 40dvh; } }
+@media (width < 390px) { .openers button { padding-inline: 0.35rem; font-size: 0.8rem; } }
 @media (height < 400px) { .in-trial h1 { display: none; } }

@@ -2,6 +2,7 @@ import shading { vec2 }
 import test_tabs { css, wait }
 import ./art/lens { Lens }
 import ./life/world { World }
+import ./tools { Tool }
 import ./trial/subject { Subject, Tick }
 import ./looking { color_under, draw_once, job_of, loner, open_paused, patch_of, run_fast, tap }
 
@@ -62,6 +63,31 @@ test "her card follows her to the dish, and says when she has died" {
 
   world.run(400)
   expect portrait.of(world, serial) is none
+}
+
+test "the card of a forager who's put back says that she's going out for her seed again" {
+  set_time_limit(8m)
+  var world = World.new(1)
+  Tool.spill.apply(edit world, vec2(55, 0), :tap)
+  for _ in 0..3 { world.run(1) }
+  forager = world.ants.first_where(
+    ant => ant.doing == :handling and (ant.body.at - vec2(55, 0)).length() < 5
+  ) else panic("nobody has reached the heap")
+
+  tab = open_paused()
+  tab.click("Spill")
+  tap(tab, vec2(55, 0))
+  run_fast(tab, 3)
+  tab.click("Watch")
+  tap(tab, forager.body.at)
+  expect tab.has_text(css(".caption"), "Getting a grip on a seed.")
+
+  // No frame has passed, so the view hasn't moved yet.
+  tab.click("Scoop")
+  tap(tab, forager.body.at)
+  expect tab.has_text(css(".caption"), "In the dish.")
+  tab.click("Put them back")
+  expect tab.has_text(css(".caption"), "Going out for a seed.")
 }
 
 // ## In a trial

@@ -2,7 +2,7 @@
 import icons { Icon }
 import widgets/dialog
 import ./commands
-import ./controls { icon_for }
+import ./controls { icon_for, put_back_icon }
 import ./life/rings { least_order_percent }
 import ./session
 import ./trial/record { Act, Mark, Sample, most_young_again, outcome, samples_a_day }
@@ -121,7 +121,7 @@ fn name_of(act: Act) -> Text {
 fn icon_of(act: Act) -> icons.Drawing {
   match act {
     :used(tool) => icon_for(tool)
-    :put_back => icons.map_pin
+    :put_back => put_back_icon
     :flipped(:practice, _) => icons.dumbbell
     :flipped(:drift, _) => icons.wind
   }

@@ -2,6 +2,7 @@ import shading { vec2 }
 import test_tabs { BrowserTab, css, open_tab, wait }
 import ./life/world { World }
 import ./looking { open_paused, point_at, run_fast, tap }
+import ./tools { Tool }
 import ./trial/lab { Lab }
 import ./trial/record { sample }
 import ./trial/subject { Subject, Tick }
@@ -106,6 +107,14 @@ test "each drag makes one mark, and looking about or an act that changes nothing
   // A day and a half is three tenths of the way along a chart of five days.
   (plot, flag) = (tab.bounding_box(css(".order > svg")), tab.bounding_boxes(css(".flags span"))[1])
   expect (flag.x + flag.width / 2 - plot.x - plot.width * 0.3).abs() < 1
+}
+
+test "each kind of act has its own icon" {
+  acts = Tool.all.map(tool => Act.used(tool))
+    + [:put_back, :flipped(:practice, false), :flipped(:drift, false)]
+  for act in acts {
+    expect acts.count(other => icon_of(other) == icon_of(act)) == 1
+  }
 }
 
 test "on a phone, the results are a tap away" {

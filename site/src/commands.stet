@@ -11,6 +11,7 @@ pub type Order =
   | spill
   | collapse
   | pour_all
+  | put_back
   | watch
   | pause
   | hurry
@@ -32,6 +33,7 @@ pub live all = Tool.all.map(tool => Command {
 })
   + [
     Command { id: Order.scoop_nurses, label: "Scoop every nurse", keys: "n" },
+    Command { id: Order.put_back, label: "Put them back", keys: "b" },
     Command { id: Order.pour_all, label: "Empty the dish outside", keys: "e" },
     Command { id: Order.spill, label: "Spill seeds somewhere", keys: "s" },
     Command { id: Order.collapse, label: "Collapse some chamber", keys: "c" },
@@ -53,6 +55,7 @@ pub fn run(order: Order) {
     :choose(tool) => session.choose(tool)
     :scoop_nurses => session.scoop_nurses()
     :pour_all => session.pour_all()
+    :put_back => session.put_back()
     :spill => session.spill_somewhere()
     :collapse => session.collapse_somewhere()
     :watch => viewing.watch_someone()

@@ -72,7 +72,7 @@ test "a key picks a tool, and another opens the help" {
   tab.press("3")
   expect tab.texts(css(`.toolbox [aria-pressed="true"]`)) == ["Spill"]
   tab.press("?")
-  expect tab.is_visible("How the nest works")
+  expect tab.is_visible("How the nest works") and tab.has_text(css("dl.shortcuts"), "Put them back")
   tab.click("Close")
   expect tab.count(css("dialog")) == 0
 }

@@ -15,6 +15,8 @@ pub table icon_for(tool: Tool) -> icons.Drawing {
   :watch    => icons.eye
 }
 
+pub const put_back_icon = icons.map_pin
+
 pub view Toolbox() {
   <div class="toolbox" role="group" aria-label="Tools">
     for tool in Tool.all {
@@ -82,6 +84,14 @@ pub view Dish() {
 
   <figure class="dish">
     <div id="dish"></div>
+    <button
+      data-tip="Return each ant to where she was"
+      data-tip-keys="B"
+      on.click={commands.run(:put_back)}
+    >
+      <Icon name={put_back_icon}/>
+      "Put them back"
+    </button>
     <figcaption>
       if session.shows_twin {
         "Twin's dish: {@count}"

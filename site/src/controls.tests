@@ -27,6 +27,31 @@ test "a scoop moves the ants under it to the dish, and they can be poured back" 
   expect tab.is_visible("The dish is empty")
 }
 
+test "the button and its key put a scoop's ants back where they were, and the page stays paused" {
+  set_time_limit(8m)
+  (tab, world) = (open_paused(), World.new(1))
+  miller = loner(world, :milling)
+  before = tab.texts(css(".legend b"))
+  tap(tab, miller.body.at)
+  wait(2s)
+  expect tab.texts(css(".legend b")) != before
+
+  if each(false, true) { tab.press("b") } else { tab.click("Put them back") }
+  expect tab.is_visible("The dish is empty") and tab.is_visible("Play")
+
+  // This takes the pointer's ring off her, and the focus and its tip off the button.
+  tab.click("Scoop")
+  wait(2s)
+  draw_once(tab)
+  expect tab.texts(css(".legend b")) == before
+  expect job_of(color_at(tab, abdomen(miller))) == :milling
+
+  emptied = tab.screen()
+  tab.press("b")
+  wait(500ms)
+  expect tab.screen() == emptied
+}
+
 test "a drag scoops all along its way, and the dish shows what it caught" {
   set_time_limit(8m)
   tab = open_paused()

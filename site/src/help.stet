@@ -15,6 +15,9 @@ pub view Help() {
     <p>
       "Age gives her no job. It only moves her resting place outward, to where she meets other needs. Veterans have gray heads, and wear a blue ring when they go back to nursing."
     </p>
+    <p>
+      "Put them back returns each ant in the dish to the spot that she was lifted from. She goes back to the chore that she had, if it still waits, isn't cut off by rubble, and makes a need that's over her threshold."
+    </p>
     <h3>"Trials"</h3>
     <p>
       "A trial makes a twin: an exact copy of the nest, with the same luck, that runs in step and is left alone. So any difference between the two is your doing. You can show the twin and watch its ants, but not disturb it."

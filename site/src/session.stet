@@ -75,6 +75,8 @@ pub fn touch(place: Vec2, how: Touch) { meddle(:touch(@tool, place, how)) }
 
 pub fn scoop_nurses() { meddle(:scoop_nurses) }
 
+pub fn put_back() { meddle(:put_back) }
+
 // It's none if there are no rooms to pick from.
 fn middle_of_any(rooms: [RoomId]) -> Vec2? {
   if rooms.is_empty() { none } else { nest.room_center(rooms[Random.below(rooms.size)]) }

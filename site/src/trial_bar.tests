@@ -53,11 +53,13 @@ test "while the twin is shown, every way of meddling does nothing but say why" {
   wait(500ms)
   before = tab.screen()
 
-  for way in ["n", "s", "c", "e", "button", "drag", "1", "2", "3", "4"] {
+  for way in [
+    "n", "s", "c", "e", "b", "Scoop every nurse", "Put them back", "drag", "1", "2", "3", "4",
+  ] {
     tab.click("Show the twin")
     expect not tab.is_visible(refusal)
     match way {
-      "button" => tab.click("Scoop every nurse")
+      "Scoop every nurse" | "Put them back" => tab.click(way)
       "drag" => {
         point_at(tab, vec2(-14, 0))
         tab.pointer_down()
@@ -76,6 +78,23 @@ test "while the twin is shown, every way of meddling does nothing but say why" {
     tab.click(if way == "n" { "Go back" } else { "Show your nest" })
     wait(500ms)
     expect tab.screen() == before
+  }
+}
+
+test "putting back empties just the viewer's dish and makes one mark, on each try" {
+  set_time_limit(8m)
+  tab = open_paused()
+  for key in ["n", "t"] { tab.press(key) }
+  caught = World.new(1).ants.count(ant => ant.occupation == :nursing)
+  for _ in 0..2 {
+    expect tab.is_visible("{caught} in the dish")
+    for _ in 0..2 { tab.press("b") }
+    expect tab.is_visible("The dish is empty")
+    expect tab.texts(css(".acts li")) == ["Put back, day 0.0"]
+    expect tab.attribute(css(".flags span"), "title") == "Put back"
+    tab.click("Show the twin")
+    expect tab.is_visible("Twin's dish: {caught}")
+    tab.click("Try again")
   }
 }
 
