@@ -246,12 +246,31 @@ main:not(.shows-twin) .legend .twins, .shows-twin .legend .yours { font-weight: 
   }
 }
 
-/* A phone on its side */
+/* On a phone on its side, the card takes the census's place outside a trial too. */
 @media (aspect-ratio >= 1.15) and (height < 560px) {
-  .in-trial { grid-template-columns: clamp(14rem, 35vw, 19rem) minmax(0, 1fr) 13.5rem; row-gap: 0.4rem; }
-  .in-trial header, .in-trial aside { padding-block: 0.5rem; }
-  .in-trial .openers { margin-top: 0.4rem; }
-  .in-trial .portrait { gap: 0.15rem; }
+  .in-trial, main:has(.portrait) {
+    position: relative;
+    grid-template-columns: clamp(14rem, 35vw, 19rem) minmax(0, 1fr) 13.5rem;
+    row-gap: 0.4rem;
+
+    header, aside { padding-block: 0.5rem; }
+    .openers { margin-top: 0.4rem; }
+  }
+
+  main:has(.portrait) .census { display: none; }
+  .controls { position: static; z-index: 0; }
+  .portrait {
+    position: absolute;
+    grid-area: census;
+    inset: auto 0 0;
+    gap: 0.15rem;
+    max-height: 100%;
+    padding: 0.3rem 0.85rem 0.5rem;
+    overflow-y: auto;
+    background: var(--glass);
+    border: 1px solid rgb(255 255 255 / 0.09);
+    border-radius: 14px;
+  }
 }
 
 /* In a tall window, the panels go below the nest. */

@@ -194,3 +194,29 @@ test "before a trial and during one, with a card open or not, nothing overlaps o
     expect tab.bounding_box(css("#stage")).height > 150
   }
 }
+
+test "with ants in the dish and a card open, in a trial or not, they can be put back at any size" {
+  set_time_limit(8m)
+  (tab, is_touch) = (open_blank_tab(), each(false, true))
+  if is_touch { tab.add_touch_screen() }
+  tab.visit("/")
+  tab.press("w")
+  if each(false, true) { tab.press("t") }
+  for (width, height) in [(1280, 800), (390, 800), (800, 420)] {
+    tab.press("n")
+    expect tab.is_visible(css(".portrait")) and not tab.is_visible("The dish is empty")
+    expect_tidy_at(tab, width, height)
+    expect_apart(tab.bounding_boxes(css(".dish > *")))
+    expect not tab.overflows_horizontally(css(".dish, .dish > *"))
+
+    button = tab.bounding_box("Put them back")
+    if is_touch {
+      expect button.width >= 44 and button.height >= 44
+      tab.tap("Put them back")
+    } else {
+      tab.click("Put them back")
+    }
+
+    expect tab.is_visible("The dish is empty")
+  }
+}
