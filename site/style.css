@@ -167,7 +167,7 @@ main:not(.shows-twin) .legend .twins, .shows-twin .legend .yours { font-weight: 
 .record .twins { --ink: var(--twin); }
 .record .previous { --ink: #968e88; }
 
-.order { grid-area: order; display: grid; grid-template: "title title" auto ". flags" 1.1rem "scale plot" minmax(0, 1fr) ". axis" auto / 2.1rem minmax(0, 1fr); }
+.order { grid-area: order; display: grid; grid-template: "title title" auto ". flags" 1.4rem "scale plot" minmax(0, 1fr) ". axis" auto / 2.1rem minmax(0, 1fr); }
 .order h2 { grid-area: title; margin-bottom: 0.1rem; }
 .order .axis { grid-area: axis; }
 .order > svg { grid-area: plot; width: 100%; height: 100%; overflow: visible; background: rgb(255 255 255 / 0.04); }
@@ -180,7 +180,8 @@ main:not(.shows-twin) .legend .twins, .shows-twin .legend .yours { font-weight: 
 .order .mark { stroke: #ff9cbd; }
 .flags, .scale { position: relative; font-size: 0.7rem; line-height: 1; }
 .flags { grid-area: flags; color: #ff9cbd; }
-.flags span { position: absolute; bottom: 2px; display: flex; translate: -50% 0; }
+/* A flag stands above the scale's top label, which one at the very start would run into. */
+.flags span { position: absolute; bottom: 0.5rem; display: flex; translate: -50% 0; }
 .scale { grid-area: scale; color: var(--faint); }
 .scale span { position: absolute; right: 0.25rem; translate: 0 -50%; }
 .flags svg, .acts svg { width: 0.85rem; height: 0.85rem; color: #ff9cbd; }

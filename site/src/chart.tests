@@ -1,5 +1,5 @@
 import shading { vec2 }
-import test_tabs { BrowserTab, css, open_tab, wait }
+import test_tabs { BoundingBox, BrowserTab, css, open_tab, wait }
 import ./life/world { World }
 import ./looking { open_paused, point_at, run_fast, tap }
 import ./tools { Tool }
@@ -107,6 +107,37 @@ test "each drag makes one mark, and looking about or an act that changes nothing
   // A day and a half is three tenths of the way along a chart of five days.
   (plot, flag) = (tab.bounding_box(css(".order > svg")), tab.bounding_boxes(css(".flags span"))[1])
   expect (flag.x + flag.width / 2 - plot.x - plot.width * 0.3).abs() < 1
+}
+
+test "a flag at the very start is clear of the scale and the title, however wide it is" {
+  set_time_limit(8m)
+  (tab, (width, height)) = (open_tab("/"), each((1280, 800), (390, 800), (800, 420)))
+  tab.resize(width, height)
+  for key in ["t", "d"] { tab.press(key) }
+  for (more, flag) in [("", ""), ("c", "×2"), ("hhhhhhhhhh", "×12")] {
+    for key in more.chars { tab.press("{key}") }
+    tab.press("r")
+    expect tab.texts(css("dialog .flags span")) == [flag]
+    labels = tab.bounding_boxes(css("dialog .scale span, dialog .order h2"))
+    box = tab.bounding_box(css("dialog .flags span"))
+    expect labels.size == 4 and labels.all(label => is_clear_of(box, label))
+    tab.click("Close")
+  }
+
+  if tab.is_visible(css(".record")) {
+    box = tab.bounding_box(css(".flags span"))
+    expect tab.bounding_boxes(css(".scale span, .order h2")).all(label => is_clear_of(box, label))
+  }
+}
+
+// There's at least a pixel between them.
+fn is_clear_of(box: BoundingBox, other: BoundingBox) -> Bool {
+  not other.overlaps(BoundingBox {
+    x: box.x - 1,
+    y: box.y - 1,
+    width: box.width + 2,
+    height: box.height + 2,
+  })
 }
 
 test "each kind of act has its own icon" {
