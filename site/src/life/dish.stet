@@ -22,8 +22,22 @@ pub fn capture(edit rng: Rng, take ant: Ant, habits: Habits, dropped: Task?) -> 
   Captive { ant, habits, from, dropped }
 }
 
+// It's this ant, with this place and this task to go back to.
+pub spec fn Captive.remembers(self, serial: Int, from: Vec2, dropped: Task?) -> Bool {
+  @ant.serial == serial and identical(@from, from) and identical(@dropped, dropped)
+}
+
+// Each of these was in the dish before, and remembers just what she did then.
+pub spec fn all_remember(captives: [Captive], before: [Captive]) -> Bool {
+  every captive in captives {
+    any was in before { captive.remembers(was.ant.serial, was.from, was.dropped) }
+  }
+}
+
 // Captives mill about, grow older and die, as idle ants would anywhere.
 pub fn step(edit captives: List<Captive>, edit rng: Rng, seconds: F32, drifts: Bool) {
+  claim all_remember(captives, old captives)
+
   for edit captive in captives { captive.step(edit rng, seconds, drifts) }
   captives.retain(captive => captive.ant.age < captive.ant.lifespan)
 }

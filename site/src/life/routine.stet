@@ -186,6 +186,14 @@ fn sniff(edit ant: Ant, id: Size, edit colony: Colony, calls: [Site], edit rng: 
 // She has been put back, and starts afresh on the chore that she dropped. It has to be waiting
 // still, and its need has to move her, as for any task.
 pub fn resume(edit ant: Ant, id: Size, edit colony: Colony, dropped: Task) {
+  require id < colony.workers.size
+  spec worker = old colony.workers[id]
+
+  claim if worker.task is none and colony.workers[id].task is some(task) {
+    is_moved_by(task.site, ant, worker.habits, old colony)
+      and has_true_motive(task, ant, worker.habits, old colony)
+  }
+
   place = colony.backlog(dropped.site).waiting.find(dropped.chore) else return
   answer(edit ant, id, edit colony, dropped.site, place)
   if ant.doing == :approaching { ant.show_color_at_once() }

@@ -72,6 +72,8 @@ pub type World {
         == if k < @cradles.size and site == @cradles[k].site() { @cradles[k].hunger } else { 0 }
     }
   }
+  // Only a scoop gives an ant a place and a task to go back to, and they don't change in the dish.
+  claim every method except [scoop] { dish.all_remember(@captives, old @captives) }
 
 spec fn is_open(site: Site, rubble: [Int]) -> Bool {
   site.job == :building or rubble[site.room] <= passable_rubble
@@ -415,18 +417,31 @@ spec fn World.is_only_rearranged_from(self, before: World) -> Bool {
     and every serial: Int { @copies_of(serial) == before.copies_of(serial) }
 }
 
+// She was in the dish already, or else remembers just where she stood and what task she had.
+spec fn World.accounts_for(self, captive: Captive) -> Bool {
+  (any was in @captives { identical(captive, was) }) or any id in 0..@ants.size {
+    captive.remembers(@ants[id].serial, @ants[id].body.at, @colony.workers[id].task)
+  }
+}
+
 // Lifts each ant who's chosen into the dish. What she was doing is left for someone else.
 pub fn World.scoop(edit self, is_chosen: fn(Ant) -> Bool) -> ignorable Bool {
   claim result == not identical(self, old self)
   claim @is_only_rearranged_from(old self)
   claim every ant in @ants { not is_chosen(ant) }
   claim @captives.size == old @captives.size + (old @ants).count(is_chosen)
+  claim every captive in @captives { (old self).accounts_for(captive) }
 
   if not @ants.any(is_chosen) { return false }
   for id in reverse 0..@ants.size {
     invariant @is_only_rearranged_from(old self)
     invariant @captives.size + @ants.count(is_chosen)
       == old @captives.size + (old @ants).count(is_chosen)
+    invariant every captive in @captives { (old self).accounts_for(captive) }
+    invariant id <= @ants.size and every other in 0..id {
+      identical(@ants[other], (old @ants)[other])
+        and identical(@colony.workers[other], (old @colony).workers[other])
+    }
 
     if not is_chosen(@ants[id]) { continue }
     worker = copy @colony.workers[id]
@@ -470,15 +485,71 @@ fn World.set_down(edit self, take ant: Ant, habits: Habits, spot: Vec2) {
   @colony.add_worker(habits)
 }
 
+// The captive now has this id. She's on her old spot, with the age and habits that she had in the
+// dish, and is either idle or setting out for the very chore that she dropped.
+spec fn World.has_returned(self, id: Int, captive: Captive) -> Bool {
+  spec (ant, worker) = (@ants[id], @colony.workers[id])
+  ant.serial == captive.ant.serial
+    and identical(ant.body.at, captive.from)
+    and identical(ant.age, captive.ant.age)
+    and identical(worker.habits, captive.habits)
+    and if worker.task is some(task) {
+      captive.dropped is some(dropped)
+        and task.site == dropped.site
+        and task.chore == dropped.chore
+        and ant.doing == :approaching
+    } else {
+      ant.doing == :idling
+    }
+}
+
+// Everyone who was in the nest is just as she was, and has the same task.
+spec fn World.has_disturbed_nobody(self, before: World) -> Bool {
+  @ants.size >= before.ants.size and every id in 0..before.ants.size {
+    identical(@ants[id], before.ants[id])
+      and identical(@colony.workers[id], before.colony.workers[id])
+  }
+}
+
 // Empties the dish, and returns each ant to where she was lifted from.
 pub fn World.put_back(edit self) -> ignorable Bool {
+  spec everyone = old @ants.size + old @captives.size
+  claim result == not identical(self, old self)
+  claim @is_only_rearranged_from(old self) and @has_disturbed_nobody(old self)
+  claim @captives.is_empty() and @ants.size == everyone
+  claim every k, captive in old @captives { @has_returned(everyone - 1 - k, captive) }
+
   if @captives.is_empty() { return false }
-  while @captives.pop() is some(captive) { @send_home(captive) }
+  while not @captives.is_empty() {
+    invariant @is_only_rearranged_from(old self) and @has_disturbed_nobody(old self)
+    invariant @ants.size + @captives.size == everyone
+    invariant identical(@captives, (old @captives)[..@captives.size])
+    invariant every k in @captives.size..old @captives.size {
+      @has_returned(everyone - 1 - k, (old @captives)[k])
+    }
+
+    captive = @captives.pop() else break
+    @send_home(captive)
+  }
+
   true
 }
 
 // She lands on her old spot, and goes back to her chore if she can.
 fn World.send_home(edit self, captive: Captive) {
+  spec last = old @ants.size
+  claim @ants.size == last + 1 and @has_returned(last, captive) and @has_disturbed_nobody(old self)
+
+  // She takes her chore just if it still waits, she can get at it, and its need moves her.
+  claim (@colony.workers[last].task is not none)
+    == (captive.dropped is some(task)
+      and (old @colony).backlog(task.site).waiting.has(task.chore)
+      and is_open(task.site, @rubble)
+      and routine.is_moved_by(task.site, @ants[last], captive.habits, old @colony))
+  claim if @colony.workers[last].task is some(task) {
+    routine.has_true_motive(task, @ants[last], captive.habits, old @colony)
+  }
+
   id = @ants.size
   @set_down(captive.ant, captive.habits, captive.from)
   dropped = captive.dropped else return
