@@ -435,9 +435,8 @@ pub fn World.scoop(edit self, is_chosen: fn(Ant) -> Bool) -> ignorable Bool {
   if not @ants.any(is_chosen) { return false }
   for id in reverse 0..@ants.size {
     invariant @is_only_rearranged_from(old self)
-    invariant @captives.size + @ants.count(is_chosen)
-      == old @captives.size + (old @ants).count(is_chosen)
-    invariant every captive in @captives { (old self).accounts_for(captive) }
+
+    // Removing an ant only disturbs the ids from hers on, which have been dealt with.
     invariant id <= @ants.size and every other in 0..id {
       identical(@ants[other], (old @ants)[other])
         and identical(@colony.workers[other], (old @colony).workers[other])
@@ -522,8 +521,9 @@ pub fn World.put_back(edit self) -> ignorable Bool {
   if @captives.is_empty() { return false }
   while not @captives.is_empty() {
     invariant @is_only_rearranged_from(old self) and @has_disturbed_nobody(old self)
-    invariant @ants.size + @captives.size == everyone
     invariant identical(@captives, (old @captives)[..@captives.size])
+
+    // The dish empties from its end, so the last captive gets the first new id.
     invariant every k in @captives.size..old @captives.size {
       @has_returned(everyone - 1 - k, (old @captives)[k])
     }
