@@ -51,13 +51,16 @@ About meddling:
 
 - A room is buried just when more than 60 clods of rubble have yet to be carried out, and then none of its work is in hand but building. A collapse buries any room but the meadow's, adds only rubble, and changes nobody's habits.
 - While any granary stands, no seed is stored in a buried room, and those that were stored there stay. A forager who's turned aside from one keeps her seed and her task.
-- Scooping and pouring make and lose no ant and no work, and each ant keeps her own habits. A scoop takes every ant within its reach, and no others.
+- Scooping, pouring and putting back make and lose no ant and no work, and each ant keeps her own habits. A scoop takes every ant within its reach, and no others.
+- An ant in the dish remembers just where the scoop found her and what task she had, and nothing changes that while she's there.
+- Putting back empties the dish, and each ant lands exactly on that spot, with the age and habits that she had in the dish. Every ant who was in the nest stays just as she was, with the same task.
+- As she lands, she sets out afresh for the chore that she dropped, just if it's still waiting, it's digging or its room isn't buried, and its need is over her threshold. Otherwise she has no task.
 
 About trials, where all of the above holds in both nests:
 
 - The twin is always exactly what the nest was at the start, run through the same frames as the viewer's with both switches on and nothing done to it. That covers its dish, its timeline and its luck.
 - "Try again" makes both nests exact copies of the one at the start, with the switches on, the viewer's nest shown and no marks, and keeps the last try's samples. Starting, swapping, flipping a switch and ending leave the viewer's nest as it is.
-- While the chart has no marks, the two nests are the same. A switch, or a tap, button or key that changes the nest, makes just one mark, of its own kind. An act that changes nothing makes none, and uses none of the nest's luck. While the twin is shown, a scoop, pour, spill or collapse changes nothing.
+- While the chart has no marks, the two nests are the same. A switch, or a tap, button or key that changes the nest, makes just one mark. An act that changes nothing makes none, and uses none of the nest's luck. While the twin is shown, a scoop, pour, put back, spill or collapse changes nothing.
 - The rings are broken, and a list of samples has its result and its most young again, just as "Trials" says. The news of either nest is never that the rings are whole while they're broken.
 
 The claims about what an ant does are about one turn of hers, and take her position as they find it. They rely on the arithmetic of an average, and on the nest's plan for which room and ring a place is in, and those are only tested. They cover calls that return: the code isn't proved free of panics, and indexes and ranges that aren't proved are checked at run time.
@@ -72,12 +75,13 @@ The claims about what an ant does are about one turn of hers, and take her posit
 - An ant can walk between any two places, and never enters a wall or gets stuck.
 - Left alone for generations, the young nurse and the old forage. Without nurses, old foragers go back to the nursery, and later leave it.
 - A nest that loses every worker comes back. How long an ant lives, what she starts keen on, and how the brood grow and the queen lays.
+- That an ant who's put back to her chore is drawn in its color at once, and that any other is dazed for a moment.
 - That the card shows the figures which her task recorded, and the present ones otherwise.
 - That a whole step obeys the switches, and that work still moves where an ant waits with Drift off.
 - That each act and switch reaches the viewer's nest in a trial, and that a swap shows the other one.
-- When the samples are taken, that a drag makes just one mark, and how results, curves and marks are written out and drawn.
+- When the samples are taken, that a drag makes just one mark, which kind of mark each act makes, and how results, curves and marks are written out and drawn.
 - What the legend and the card say of the other nest, who's let go at a swap, and that each picture has only its own nest's stain.
-- That nothing overlaps or is cut off in a trial, at five sizes of window, with a mouse or a touch screen.
+- That nothing overlaps or is cut off in a trial, at five sizes of window, with a mouse or a touch screen. At three of them, that the same holds with a card open outside a trial, that "Put them back" can be pressed, and that the chart's first flag is clear of its labels.
 - The keys, the pointer and the zoom.
 - The picture. Tests look in it for the walls, plants, queen, the color of each occupation, the stain that ants leave, larvae, hatchings, the dead, seeds, clods, bread, rubble, dust, ripples, rings and the dish, and they read the panels.
 
@@ -99,12 +103,13 @@ It has only been run on Chromium's software GPU.
 - A dropped load returns to where it was found.
 - An ant who's put back takes her old chore by the same rule as any job, with the thresholds that she has now. So one who had carried a load far from a small heap is left idle. Her chore isn't kept for her, and in a buried room she only goes back to digging.
 - The ants are put back one at a time, the last lifted first, and each meets the need that those before her have left. So the last few to land in a room may find too little to move them.
+- "Put them back" can be pressed with an empty dish. An ant who's put back idle keeps her old color for what's left of its seven seconds, as a poured one does.
 - The keys don't aim. They pour, spill, collapse and watch at random, and only a pointer can pan or pick a place or an ant.
 - The panels don't fold, so they cover most of the nest in a window that's wider than it's tall and under about 500 pixels across.
 - A sample is taken at the end of the frame in which it falls due, and the time to heal is given to the quarter day.
 - The switches work while the twin is shown, and still act on the viewer's nest. The legend's two columns stay put, and the shown nest's is bold.
 - Only the viewer's curve and result are kept from the last try, and not its marks. Marks that are close together share a flag, and a list names each of them.
-- A trial's panels take room from the nest, which is drawn smaller. In a short window the card takes the census's place, and on a phone smaller than 390 by 800 or 800 by 420 it may scroll.
+- A trial's panels take room from the nest, which is drawn smaller. In a short window a trial's card takes the census's place, as any card does on a phone. On one that's smaller than 390 by 800 or 800 by 420, it may scroll.
 - Ending a trial while the twin is shown counts as a swap. When a swap or a new try lets an ant go, the view stays where it is.
 - Neglected brood grow slowly but never die. The queen can't be scooped. Bread makes her lay faster.
 
