@@ -84,11 +84,7 @@ pub view Dish() {
 
   <figure class="dish">
     <div id="dish"></div>
-    <button
-      data-tip="Return each ant to where she was"
-      data-tip-keys="B"
-      on.click={commands.run(:put_back)}
-    >
+    <button on.click={commands.run(:put_back)}>
       <Icon name={put_back_icon}/>
       "Put them back"
     </button>

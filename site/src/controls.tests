@@ -39,8 +39,8 @@ test "the button and its key put a scoop's ants back where they were, and the pa
   if each(false, true) { tab.press("b") } else { tab.click("Put them back") }
   expect tab.is_visible("The dish is empty") and tab.is_visible("Play")
 
-  // This takes the pointer's ring off her, and the focus and its tip off the button.
-  tab.click("Scoop")
+  // This takes the pointer's ring off her.
+  tab.hover("Scoop")
   wait(2s)
   draw_once(tab)
   expect tab.texts(css(".legend b")) == before
