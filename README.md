@@ -25,18 +25,22 @@ The wheel or a pinch zooms, and `?` lists the keys. The page starts paused for s
 
 ## The rules
 
-Each room has a backlog for each job. The backlogs, and every ant's task and thresholds, are in a ledger that only the code in site/src/rules can write. Only life/routine.stet may offer a task or finish one, which package.stet enforces.
+Each room has a backlog for each job. One unit of a backlog is a *chore*, and it's an ant's *task* once she has taken it. Her *habits* are her four thresholds. The world moves in short steps, in which each ant has one *turn*, and a nest's *luck* is the random numbers that it will draw.
+
+The backlogs, and every ant's task and thresholds, are in a ledger that only the code in site/src/rules can write. Only life/routine.stet may offer a task or finish one, which package.stet enforces.
 
 **Proved,** about taking a job:
 
-- An ant takes a job only when she has none, and the need where she stands, spreading from the average position of the waiting units, is over her own threshold for it. She can hold only one. When she looks for work, she takes some if any backlog's need is over her threshold, apart from the work that's under rubble.
+- An ant does one job at a time, and takes one only when the need where she stands is over her own threshold for it. A need spreads from the average position of its waiting chores.
+- When she looks for work, she takes some if any need is over her threshold, apart from the work that's under rubble.
 - A task records the need that moved her and her threshold at that moment, and a turn doesn't change them. While she has a task, her card's figures for that job have the need over the threshold.
 - There's no need where no work is waiting. More work, or nearer work, is never felt less.
-- A need is local. It's weaker from the first pace on, and is at half strength at its job's reach. At 40 paces it's a tenth at most, except for the brood's, which is still at half at 60.
+- A need is local. It's weaker from the first pace on, and falls to half at a distance that's set for each job. At 40 paces it's a tenth at most, except for the brood's, which still has half its strength at 60.
 
 About doing it:
 
-- A task is finished just when she has reached the chore, handled it for over a second and, unless it's a feed, carried its load to the place that she last picked. She's busy just when the ledger gives her a task, and her occupation is then that task's job. Without a task, in the nest or the dish, she keeps that occupation for just seven seconds.
+- A task is finished just when she has reached the chore, handled it for over a second and, unless it's a feed, carried its load to where she was heading.
+- She's busy just when she has a task, and her occupation is then that task's job. Without a task, in the nest or the dish, she keeps that occupation for just seven seconds.
 - Finishing takes exactly one unit from the task's own backlog, and none from any other. A seed that's brought home becomes one unit of milling, and one that's milled becomes one loaf.
 - Every unfinished unit is either waiting or in the hands of one ant. Taking a task, dropping it or dying changes no backlog's size, and a dropped chore waits again just as it was found.
 - The nursing backlogs are exactly what the brood have asked for, cradle by cradle.
@@ -44,26 +48,30 @@ About doing it:
 About habits:
 
 - Finishing a task lowers her threshold for that job, until it's as low as thresholds go, and moves no other. With Practice off it moves none. Taking a task or dropping it moves none.
-- Fading raises each threshold that's under the ceiling that she was born with, and never past it. In a turn in which she finishes nothing, or Practice is off, her habits fade if she has begun a new day, and otherwise stay as they are. That holds in the dish too.
-- In a turn in which she finishes nothing, in the nest or the dish, she grows older, and the place where she waits moves with her age just if Drift is on.
+- Apart from practice, her habits change only when she begins a new day. Then they fade: each threshold rises toward the ceiling that she was born with, and never past it.
+- She grows older, and the place where she waits moves with her age just if Drift is on.
+
+The last two hold in the dish too. They're proved for the turns in which she finishes no task, and the fading also for every turn with Practice off.
 
 About meddling:
 
-- A room is buried just when more than 60 clods of rubble have yet to be carried out, and then none of its work is in hand but building. A collapse buries any room but the meadow's, adds only rubble, and changes nobody's habits.
+- A room is buried just when more than 60 clods of rubble have yet to be carried out, and then nobody does any of its work but digging. A collapse buries any room but the meadow's, adds only rubble, and changes nobody's habits.
 - While any granary stands, no seed is stored in a buried room, and those that were stored there stay. A forager who's turned aside from one keeps her seed and her task.
 - Scooping, pouring and putting back make and lose no ant and no work, and each ant keeps her own habits. A scoop takes every ant within its reach, and no others.
-- An ant in the dish remembers just where the scoop found her and what task she had, and nothing changes that while she's there.
+- An ant in the dish remembers just where the scoop found her and what task she had, and nothing changes that while she's there. She can die there of old age, and it's only tested that none is lost sooner.
 - Putting back empties the dish, and each ant lands exactly on that spot, with the age and habits that she had in the dish. Every ant who was in the nest stays just as she was, with the same task.
-- As she lands, she sets out afresh for the chore that she dropped, just if it's still waiting, it's digging or its room isn't buried, and its need is over her threshold. Otherwise she has no task.
+- She lands with no task, or else sets out afresh for the very chore that she dropped. She takes it just if it's still waiting, its need is over her threshold, and either it's digging or its room isn't buried. That choice is proved for one ant's landing, and it's only tested that putting back gives it to every ant.
 
 About trials, where all of the above holds in both nests:
 
 - The twin is always exactly what the nest was at the start, run through the same frames as the viewer's with both switches on and nothing done to it. That covers its dish, its timeline and its luck.
-- "Try again" makes both nests exact copies of the one at the start, with the switches on, the viewer's nest shown and no marks, and keeps the last try's samples. Starting, swapping, flipping a switch and ending leave the viewer's nest as it is.
-- While the chart has no marks, the two nests are the same. A switch, or a tap, button or key that changes the nest, makes just one mark. An act that changes nothing makes none, and uses none of the nest's luck. While the twin is shown, a scoop, pour, put back, spill or collapse changes nothing.
-- The rings are broken, and a list of samples has its result and its most young again, just as "Trials" says. The news of either nest is never that the rings are whole while they're broken.
+- "Try again" makes both nests exact copies of the one at the start, with the switches on, the viewer's nest shown and no marks, and keeps the last try's samples of the viewer's nest. Starting, swapping, flipping a switch and ending leave the viewer's nest as it is.
+- While the chart has no marks, the two nests are the same. A switch, or a tap, button or key that changes the nest, makes just one mark. An act that leaves the nest exactly as it was, luck included, makes none.
+- While the twin is shown, a scoop, pour, put back, spill or collapse changes nothing.
+- The rings count as broken just when "Trials" says, and the news of either nest never calls them whole then.
+- A result follows from its samples as "Trials" says, and "Most young again" is the highest count in any of them. Taking the samples is only tested.
 
-The claims about what an ant does are about one turn of hers, and take her position as they find it. They rely on the arithmetic of an average, and on the nest's plan for which room and ring a place is in, and those are only tested. They cover calls that return: the code isn't proved free of panics, and indexes and ranges that aren't proved are checked at run time.
+What an ant does is proved for one turn at a time, wherever she happens to stand. The proofs take three things on trust, which are only tested: how an average is worked out, which room and ring a place is in, and which job each ring is for. The code isn't proved free of panics, and indexes and ranges that aren't proved are checked at run time.
 
 **Only tested:**
 
@@ -78,8 +86,9 @@ The claims about what an ant does are about one turn of hers, and take her posit
 - That an ant who's put back to her chore is drawn in its color at once, and that any other is dazed for a moment.
 - That the card shows the figures which her task recorded, and the present ones otherwise.
 - That a whole step obeys the switches, and that work still moves where an ant waits with Drift off.
-- That each act and switch reaches the viewer's nest in a trial, and that a swap shows the other one.
-- When the samples are taken, that a drag makes just one mark, which kind of mark each act makes, and how results, curves and marks are written out and drawn.
+- That each button, key and switch does its own act, to the viewer's nest, and that a swap shows the other one.
+- That an act with nothing to do, such as a spill in a full room, uses none of the nest's luck, and so makes no mark.
+- When the samples are taken and what's counted in them, that a drag makes just one mark, which kind of mark each act makes, and how results, curves and marks are written out and drawn.
 - What the legend and the card say of the other nest, who's let go at a swap, and that each picture has only its own nest's stain.
 - That nothing overlaps or is cut off in a trial, at five sizes of window, with a mouse or a touch screen. At three of them, that the same holds with a card open outside a trial, that "Put them back" can be pressed, and that the chart's first flag is clear of its labels.
 - The keys, the pointer and the zoom.
