@@ -5,7 +5,7 @@ import ./art/plants
 import ./art/props
 import ./life/nest { Ring }
 import ./life/world { World }
-import ./looking { abdomen, color_at, job_of, loner, open_paused, uncovered }
+import ./looking { abdomen, color_at, job_of, loner, open_paused, tap, uncovered }
 import ./rules/jobs { Job }
 
 with test_tabs
@@ -219,4 +219,46 @@ test "with ants in the dish and a card open, in a trial or not, they can be put 
 
     expect tab.is_visible("The dish is empty")
   }
+}
+
+// The nest has room, the panels are apart, and scrolling `panel` brings each of `parts` into it.
+fn expect_roomy(tab: BrowserTab, panel: Literal, parts: Literal) {
+  stage = tab.bounding_box(css("#stage"))
+  expect stage.width >= 180 and stage.height >= 180
+  expect_apart(tab.bounding_boxes(css("header, aside, .middle > *, .dish")))
+  expect_apart(tab.bounding_boxes(css(".middle button, .middle label")))
+
+  frame = tab.bounding_box(css(panel))
+  expect is_within(frame, tab.bounding_box(css("canvas")))
+  var seen = Set<Int>()
+  for _ in 0..12 {
+    for k, part in tab.bounding_boxes(css(parts)) {
+      if is_within(part, frame) { seen.add(k) }
+    }
+
+    tab.scroll_by(css(panel), 0.0, 30.0)
+  }
+
+  expect seen.size == tab.count(css(parts))
+}
+
+test "a small upright phone has room for the nest, with a card, a trial, both or neither" {
+  set_time_limit(8m)
+  (width, height) = each((375, 553), (360, 560), (320, 568))
+  tab = open_paused(width: width, height: height, is_touch: true)
+  expect_roomy(tab, ".census", ".legend b")
+  tab.press("w")
+  expect_roomy(tab, ".controls", ".portrait > *")
+  tab.tap("Start a trial")
+  expect_roomy(tab, ".controls", ".portrait > *")
+  tab.tap("Stop watching")
+  expect_roomy(tab, ".census", ".legend b")
+
+  wait(4s)
+  tab.tap("Drift")
+  expect not tab.is_checked("Drift") and tab.is_disabled("Zoom out")
+  tab.tap("Collapse")
+  tap(tab, nest.room_center(Ring.galleries.room_ids()[0]))
+  wait(500ms)
+  expect tab.has_text(css(".news"), "dig out the rubble")
 }

@@ -9,10 +9,11 @@ import ./life/ant { Ant }
 import ./life/world { World }
 import ./rules/jobs { Job }
 
-pub fn open_paused() -> BrowserTab {
+pub fn open_paused(width: Int = 1200, height: Int = 700, is_touch: Bool = false) -> BrowserTab {
   tab = open_blank_tab()
   tab.add_gpu()
-  tab.resize(1200, 700)
+  if is_touch { tab.add_touch_screen() }
+  tab.resize(width, height)
   tab.set_reduced_motion(true)
   tab.set_frame_rate(4)
   tab.visit("/")
