@@ -1,0 +1,85 @@
+// What a viewer needs of the layout, in any window. layout.py runs this in the page.
+
+const shown = (selector, root = document) =>
+  [...root.querySelectorAll(selector)].filter(element => element.checkVisibility());
+
+const box = element => element.getBoundingClientRect();
+
+const nameOf = element =>
+  `"${element.ariaLabel ?? (element.className || element.textContent.slice(0, 30) || element.id)}"`;
+
+// Both of these let a pixel go, for rounding.
+const overlap = (a, b) =>
+  Math.min(a.right, b.right) - Math.max(a.left, b.left) > 1 &&
+  Math.min(a.bottom, b.bottom) - Math.max(a.top, b.top) > 1;
+
+const isWithin = (a, b) =>
+  a.left > b.left - 1 && a.right < b.right + 1 && a.top > b.top - 1 && a.bottom < b.bottom + 1;
+
+function* overlaps(elements) {
+  for (const [k, a] of elements.entries()) {
+    for (const b of elements.slice(0, k)) {
+      const areNested = a.contains(b) || b.contains(a);
+      if (!areNested && overlap(box(a), box(b))) yield `${nameOf(a)} overlaps ${nameOf(b)}`;
+    }
+  }
+}
+
+// A circle of 180 pixels, in the middle of the stage, has nothing over it but a passing notice.
+function* nestFaults() {
+  const { x, y, width, height } = box(document.querySelector("#stage"));
+  if (Math.min(width, height) < 180) return yield `the nest has ${width} by ${height} pixels`;
+  for (let turn = 0; turn < 2 * Math.PI; turn += Math.PI / 16) {
+    const [across, down] = [width / 2 + 89 * Math.cos(turn), height / 2 + 89 * Math.sin(turn)];
+    const top = document.elementFromPoint(x + across, y + down);
+    if (!top?.matches("canvas, .toasts, .toasts *")) return yield "the nest is partly covered";
+  }
+}
+
+// Scrolls as far as a viewer could, and then has to find all of it, uncovered, and in its panel.
+function* reachFaults(element) {
+  const panel = element.parentElement.closest("header, aside, section, .dish, #stage, dialog");
+  const scrollers = [];
+  for (let outer = element.parentElement; outer; outer = outer.parentElement) {
+    if (getComputedStyle(outer).overflowY != "auto") continue;
+    scrollers.push(outer);
+    outer.scrollTop += Math.max(box(element).bottom - box(outer).bottom + 2, 0);
+  }
+
+  const { x, y, width, height } = box(element);
+  const top = document.elementFromPoint(x + width / 2, y + height / 2);
+  if (!isWithin(box(element), box(panel))) yield `${nameOf(element)} is cut off`;
+  else if (element.scrollWidth > element.clientWidth + 1) yield `${nameOf(element)} is too narrow`;
+  else if (!element.contains(top) && top?.localName != "canvas") yield `${nameOf(element)} is covered`;
+  else if (element.matches("button, label") && !element.contains(top)) yield `${nameOf(element)} is dead`;
+  for (const outer of scrollers) outer.scrollTop = 0;
+}
+
+function* panelFaults() {
+  const card = document.querySelector(".portrait");
+  const panels = shown("header, aside, .middle > *, .dish");
+  if (card && getComputedStyle(card).position == "absolute") panels.push(card);
+  yield* overlaps(panels);
+  for (const panel of panels) {
+    if (!isWithin(box(panel), box(document.body))) yield `${nameOf(panel)} leaves the window`;
+    if (panel.scrollWidth > panel.clientWidth + 1) yield `${nameOf(panel)} is too narrow`;
+    const parts = shown("button, label, h1, h2, p, li, figcaption, #dish, [role=img]", panel);
+    yield* overlaps(parts.filter(part => !part.matches(".legend-key")));
+    for (const part of parts) yield* reachFaults(part);
+  }
+
+  // Only the card may take the legend's place, and nothing may take a control's.
+  const needed = `button, label, .portrait > *${card ? "" : ", .news, .legend b"}`;
+  for (const part of document.querySelectorAll(`:is(${needed}):not(.open-results, .news *)`)) {
+    if (!part.checkVisibility()) yield `${nameOf(part)} is missing`;
+  }
+
+  const controls = shown(".middle button, .middle label");
+  for (const toast of shown(".toast")) {
+    if (controls.some(control => overlap(box(toast), box(control)))) yield "a notice covers a control";
+  }
+}
+
+function layoutFaults() {
+  return [...nestFaults(), ...panelFaults()];
+}
