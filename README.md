@@ -12,7 +12,11 @@ The wheel or a pinch zooms, and `?` lists the keys. The page starts paused for s
 
     stet run     # serves it at http://127.0.0.1:8080
     stet prove   # proves the rules
-    stet test    # runs the tests, some of them in Chromium
+    stet test    # runs the tests, some of them in Chromium. --scripts adds those in test/, which need Python 3.10
+
+## Windows
+
+In any upright window from 320 by 550 up, the nest has at least 180 pixels each way, nothing overlaps, and every control can be reached. The census or the card scrolls if it has to. Under 360 across or 720 high, the title and the hint go.
 
 ## Trials
 
@@ -91,6 +95,7 @@ What an ant does is proved for one turn at a time, wherever she happens to stand
 - When the samples are taken and what's counted in them, that a drag makes just one mark, which kind of mark each act makes, and how results, curves and marks are written out and drawn.
 - What the legend and the card say of the other nest, who's let go at a swap, and that each picture has only its own nest's stain.
 - That nothing overlaps or is cut off in a trial, at five sizes of window, with a mouse or a touch screen. At three of them, that the same holds with a card open outside a trial, that "Put them back" can be pressed, and that the chart's first flag is clear of its labels.
+- What "Windows" says. test/layout.py tries each set of panels in some fixed windows and many random ones.
 - The keys, the pointer and the zoom.
 - The picture. Tests look in it for the walls, plants, queen, the color of each occupation, the stain that ants leave, larvae, hatchings, the dead, seeds, clods, bread, rubble, dust, ripples, rings and the dish, and they read the panels.
 

@@ -150,6 +150,7 @@ h2 { margin-bottom: 0.3rem; font: 600 0.8rem var(--font-sans); }
 #stage { anchor-name: --stage; }
 @supports (anchor-name: --stage) {
   .toasts { position-anchor: --stage; --toasts-inset: anchor(top) anchor(right) auto anchor(left); width: auto; max-width: 26rem; margin: 0 auto; padding: 0.4rem; }
+  @media (aspect-ratio < 1.15) { .toasts { --toasts-inset: anchor(top) calc(anchor(right) + 2.5rem) auto anchor(left); } }
 }
 .toast { font-size: 0.8rem; }
 .toast kbd { display: none; }
@@ -274,16 +275,21 @@ main:not(.shows-twin) .legend .twins, .shows-twin .legend .yours { font-weight: 
   }
 }
 
-/* In a tall window, the panels go below the nest. */
+/* In a tall window, the panels go below the nest. It gets its room first, and the census or the
+   card scrolls in what's left. */
 @media (aspect-ratio < 1.15) {
   main {
     grid-template:
       "header dish" auto
-      "stage stage" minmax(0, 1fr)
+      "stage stage" minmax(min-content, 1fr)
       "census census" auto
-      "controls controls" auto / minmax(0, 1fr) auto;
+      "controls controls" min-content / minmax(0, 1fr) auto;
     gap: 0.4rem;
   }
+
+  #stage { min-height: 180px; }
+  #stage .zoomable-buttons { flex-direction: column; }
+  aside { scrollbar-width: thin; }
 
   header p, .timeline, .ages h2, .legend small { display: none; }
   header { align-self: start; }
@@ -297,7 +303,7 @@ main:not(.shows-twin) .legend .twins, .shows-twin .legend .yours { font-weight: 
 
   .census { grid-template-columns: 8rem 1fr; gap: 0.3rem 1rem; }
   .news { grid-column: span 2; font-size: 1rem; }
-  .in-trial .census { grid-template-columns: 10.5rem 1fr; }
+  .in-trial .census { grid-template-columns: 9rem 1fr; }
   .legend-key { grid-area: 2 / 1; margin-bottom: -0.3rem; }
   .in-trial .legend { grid-area: 3 / 1; }
   .in-trial .ages { grid-area: 2 / 2 / 4; align-self: end; }
@@ -312,10 +318,43 @@ main:not(.shows-twin) .legend .twins, .shows-twin .legend .yours { font-weight: 
   /* The card takes the census's place. */
   .portrait { grid-column: span 2; }
   .portrait .caption, .portrait .counterpart { min-height: 0; }
+  main:has(.portrait) { grid-template-rows: auto minmax(min-content, 1fr) 0 auto; }
   main:has(.portrait) .census { display: none; }
 }
 
-/* On a smaller phone, a trial's card scrolls and leaves the nest some room. */
-@media (aspect-ratio < 1.15) and (height < 780px) { .in-trial .controls { max-height: 40dvh; } }
 @media (width < 390px) { .openers button { padding-inline: 0.35rem; font-size: 0.8rem; } }
+
+/* On a small phone, the title and the hint go, and the rest is packed closer. */
+@media (aspect-ratio < 1.15) and ((width < 360px) or (height < 720px)) {
+  main { gap: 0.25rem; padding-block: 0.25rem; }
+  h1, .hint { display: none; }
+  header, aside, .middle > .trial-bar { gap: 0.15rem 0.25rem; padding: 0.3rem 0.4rem; }
+
+  .openers { flex-wrap: nowrap; margin: 0; }
+  .openers button, .dish button { height: auto; padding: 0.2rem 0.35rem; line-height: 1.15; white-space: normal; }
+  .openers button { flex: auto; }
+  #dish { width: 2.75rem; }
+  .dish { grid-template: "bowl button" "count count" / auto 4.25rem; gap: 0.15rem 0.4rem; }
+  .dish button svg { display: none; }
+
+  .trial-bar .shown { min-width: 4rem; font-size: 1rem; }
+  .trial-bar button { padding-inline: 0.35rem; font-size: 0.8rem; }
+  .trial-bar .swap { min-width: 6.4rem; }
+
+  /* The legend comes first, so that it's the last to be scrolled out of sight. */
+  .census, .in-trial .census { grid-template: "key news" auto "legend news" 1fr "legend ages" auto / 8.25rem minmax(0, 1fr); gap: 0 0.6rem; }
+  .legend-key { grid-area: key; margin: 0; line-height: 1.2; }
+  .legend, .in-trial .legend { grid-area: legend; align-self: start; line-height: 1.25; }
+  .news { grid-area: news; min-height: 3lh; font-size: 0.85rem; line-height: 1.2; }
+  .ages, .in-trial .ages { grid-area: ages; display: block; }
+  .bars { height: 2.2rem; }
+  .ages .axis { font-size: 0.7rem; }
+
+  .toolbox { gap: 0.25rem; }
+  .toolbox button, .toolbox > :last-child { padding: 0.2rem 0; font-size: 0.75rem; }
+  .playback { grid-column: span 2; justify-content: space-around; }
+  .playback button { height: 2.25rem; min-height: 0; }
+  .portrait { gap: 0.15rem; padding-top: 0; }
+}
+
 @media (height < 400px) { .in-trial h1 { display: none; } }
