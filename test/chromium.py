@@ -9,10 +9,15 @@ import subprocess
 import tempfile
 import threading
 
-# The page gets a frame only when a test waits, four to the second. The GPU is drawn in software,
-# which is slow, and these tests look only at the panels, so it draws nothing.
+# The page gets a frame only when a test waits, four to the second, and the same random numbers on
+# every run. The GPU is slow, and these tests look only at the panels, so it draws nothing.
 STEPPED_FRAMES = """{
-  let waiting = [], clock = 0;
+  let waiting = [], clock = 0, seed = 1;
+  crypto.getRandomValues = array => {
+    const bytes = new Uint8Array(array.buffer, array.byteOffset, array.byteLength);
+    for (const k of bytes.keys()) bytes[k] = seed = seed * 48271 % 2147483647;
+    return array;
+  };
   window.requestAnimationFrame = callback => waiting.push(callback);
   window.nextFrame = async () => {
     clock += 250;
