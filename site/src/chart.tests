@@ -75,6 +75,51 @@ test "the page shows a scoop's result, and keeps it beside a collapse's on the n
   expect tab.count(css(".results li")) == 2 and points_of(tab, "polyline.previous") == ""
 }
 
+// The day at which each of a curve's crosses is drawn.
+fn crossed_days(tab: BrowserTab, kind: Str) -> List<F64> {
+  crosses = css(".crosses .{kind}")
+  if tab.count(crosses) == 0 { return [] }
+  (plot, span) =
+    (tab.bounding_box(css(".order > svg")), figure_in(tab, ".order .axis :last-child", 1))
+  tab.bounding_boxes(crosses).map(box => (box.x + box.width / 2 - plot.x) * span / plot.width)
+}
+
+test "a nest that runs short of workers looks broken on the chart, though its order is high" {
+  set_time_limit(8m)
+  tab = open_paused()
+  for key in ["t", "d"] { tab.press(key) }
+  run_fast(tab, 300)
+  for kind in ["yours", "previous"] {
+    crossed = crossed_days(tab, kind)
+    expect crossed.all(day => day > 25)
+    for day in 45..=50 { expect crossed.any(other => (other - F64(day)).abs() < 0.6) }
+    limit = tab.bounding_box(css(".order .limit"))
+    expect tab.bounding_boxes(css(".crosses .{kind}")).all(box => box.y + box.height < limit.y)
+    expect tab.texts(css(".results .{kind} :is(b, em)"))
+      == ["Not healed yet", "Too few millers and foragers"]
+    expect crossed_days(tab, "twins").is_empty()
+    expect tab.texts(css(".results .twins :is(b, em)")) == ["Never broke"]
+    tab.click("Try again")
+  }
+}
+
+test "a trial that starts with no nurses has both curves broken at once, and whole later" {
+  set_time_limit(8m)
+  tab = open_paused()
+  for key in ["n", "t"] { tab.press(key) }
+  for kind in ["yours", "twins"] {
+    expect tab.texts(css(".results .{kind} :is(b, em)")) == ["Not healed yet", "Too few nurses"]
+    expect crossed_days(tab, kind) is [day] and day.abs() < 0.01
+  }
+
+  run_fast(tab, 120)
+  expect tab.count(css(".results em")) == 0
+  for kind in ["yours", "twins"] {
+    crossed = crossed_days(tab, kind)
+    expect crossed[0].abs() < 0.01 and crossed.all(day => day < 10)
+  }
+}
+
 test "each drag makes one mark, and looking about or an act that changes nothing makes none" {
   set_time_limit(8m)
   tab = open_paused()
