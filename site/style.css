@@ -179,6 +179,8 @@ main:not(.shows-twin) .legend .twins, .shows-twin .legend .yours { font-weight: 
 .order .previous { stroke-width: 1.5; opacity: 0.7; }
 .order .limit { stroke: var(--faint); stroke-dasharray: 3 4; }
 .order .mark { stroke: #ff9cbd; }
+.crosses { grid-area: plot; position: relative; }
+.crosses svg { position: absolute; translate: -50% -50%; width: 0.45rem; height: 0.45rem; overflow: visible; stroke: var(--ink); stroke-width: 0.2; }
 .flags, .scale { position: relative; font-size: 0.7rem; line-height: 1; }
 .flags { grid-area: flags; color: #ff9cbd; }
 /* A flag stands above the scale's top label, which one at the very start would run into. */

@@ -5,6 +5,7 @@ import ./commands
 import ./controls { icon_for, put_back_icon }
 import ./life/rings { least_order_percent }
 import ./session
+import ./trial/crosses { crosses }
 import ./trial/record { Act, Mark, Sample, most_young_again, outcome, samples_a_day }
 
 // The chart widens by this many days at a time, so that it isn't always creeping.
@@ -94,9 +95,27 @@ view Chart() {
       <polyline class="twins" points={curve(@twins)}/>
       <polyline class="yours" points={curve(@yours)}/>
     </svg>
+    <div class="crosses" aria-hidden="true">
+      <Crosses kind="previous" samples={@previous} width={@width} floor={@floor}/>
+      <Crosses kind="twins" samples={@twins} width={@width} floor={@floor}/>
+      <Crosses kind="yours" samples={@yours} width={@width} floor={@floor}/>
+    </div>
     <p class="axis"><span>"start"</span><span>"day {@days}"</span></p>
   </figure>
 }
+
+// They lie over the plot and not in it, since it would stretch them.
+view Crosses(kind: Literal, samples: [Sample], width: Int, floor: Int) {
+  for k in crosses(samples, width) {
+    <Cross
+      class={kind}
+      style.left="{F64(k) * 100 / F64(width)}%"
+      style.top="{(1 - samples[k].rings.order()) * 10_000 / F64(100 - floor)}%"
+    />
+  }
+}
+
+view Cross(...svg) {<svg viewBox="0 0 1 1" ...><path d="M0 0 1 1M0 1 1 0"/></svg>}
 
 // Says what each mark was, since a flag may stand for several.
 view Acts() {
