@@ -23,8 +23,8 @@ In any upright window from 320 by 550 up, the nest has at least 180 pixels each 
 "Start a trial" makes a twin, an exact copy of the nest that runs in step with it and is left alone. The legend counts both, and "Show the twin" swaps the picture, dish, census and card. Nothing can be scooped, poured, put back, spilled or collapsed while it's shown.
 
 - **Two switches** act on the viewer's nest and its dish, for as long as the trial lasts. With Practice off, finishing a task lowers no threshold. With Drift off, age doesn't move where an ant waits.
-- **The record** samples both nests four times a day. A nest's *order* is the share of its ants with an occupation who stand in that job's ring. The rings are *broken* if that's under 75%, or any job has fewer than 30 ants, and then the news never calls them whole. A chart shows the order, and marks each act that changed something.
-- **A result** is "Never broke", "Healed in N days" once the latest eight samples are whole, or "Not healed yet". N runs from the first broken sample to the one after the last.
+- **The record** samples both nests four times a day. A nest's *order* is the share of its ants with an occupation who stand in that job's ring. The rings are *broken* if that's under 75%, or any job has fewer than 30 ants, and then the news never calls them whole. A chart shows the order, crosses each curve where its rings were broken, and marks each act that changed something.
+- **A result** is "Never broke", "Healed in N days" once the latest eight samples are whole, or "Not healed yet". N runs from the first broken sample to the one after the last. If the latest sample has jobs with fewer than 30 ants, it names those too, as in "Too few millers and foragers".
 - **"Try again"** puts both nests back as they were at the start, and keeps the last try's curve and result. **"End the trial"** leaves the viewer's nest as it is.
 
 ## The rules
@@ -73,6 +73,8 @@ About trials, where all of the above holds in both nests:
 - While the chart has no marks, the two nests are the same. A switch, or a tap, button or key that changes the nest, makes just one mark. An act that leaves the nest exactly as it was, luck included, makes none.
 - While the twin is shown, a scoop, pour, put back, spill or collapse changes nothing.
 - The rings count as broken just when "Trials" says, and the news of either nest never calls them whole then.
+- Every cross is at a broken sample, and every broken sample has a cross or is close to one, however long the trial. So a curve has no crosses just when its result is "Never broke". How close that is, and the drawing, are only tested.
+- A sample's short jobs are just those with fewer than 30 ants, in the legend's order. Putting them into words is only tested.
 - A result follows from its samples as "Trials" says, and "Most young again" is the highest count in any of them. Taking the samples is only tested.
 
 What an ant does is proved for one turn at a time, wherever she happens to stand. The proofs take three things on trust, which are only tested: how an average is worked out, which room and ring a place is in, and which job each ring is for. The code isn't proved free of panics, and indexes and ranges that aren't proved are checked at run time.
@@ -92,7 +94,7 @@ What an ant does is proved for one turn at a time, wherever she happens to stand
 - That a whole step obeys the switches, and that work still moves where an ant waits with Drift off.
 - That each button, key and switch does its own act, to the viewer's nest, and that a swap shows the other one.
 - That an act with nothing to do, such as a spill in a full room, uses none of the nest's luck, and so makes no mark.
-- When the samples are taken and what's counted in them, that a drag makes just one mark, which kind of mark each act makes, and how results, curves and marks are written out and drawn.
+- When the samples are taken and what's counted in them, that a drag makes just one mark, which kind of mark each act makes, and how results, curves, crosses and marks are written out and drawn.
 - What the legend and the card say of the other nest, who's let go at a swap, and that each picture has only its own nest's stain.
 - That nothing overlaps or is cut off in a trial, at five sizes of window, with a mouse or a touch screen. At three of them, that the same holds with a card open outside a trial, that "Put them back" can be pressed, and that the chart's first flag is clear of its labels.
 - What "Windows" says. test/layout.py tries each set of panels in some fixed windows and many random ones.
@@ -123,6 +125,7 @@ It has only been run on Chromium's software GPU.
 - A sample is taken at the end of the frame in which it falls due, and the time to heal is given to the quarter day.
 - The switches work while the twin is shown, and still act on the viewer's nest. The legend's two columns stay put, and the shown nest's is bold.
 - Only the viewer's curve and result are kept from the last try, and not its marks. Marks that are close together share a flag, and a list names each of them.
+- Broken samples share a cross if they're within a hundredth of the chart's width, and their orders are within five points.
 - A trial's panels take room from the nest, which is drawn smaller. In a short window a trial's card takes the census's place, as any card does on a phone. On one that's smaller than 390 by 800 or 800 by 420, it may scroll.
 - Ending a trial while the twin is shown counts as a swap. When a swap or a new try lets an ant go, the view stays where it is.
 - Neglected brood grow slowly but never die. The queen can't be scooped. Bread makes her lay faster.

@@ -163,12 +163,12 @@ main:not(.shows-twin) .legend .twins, .shows-twin .legend .yours { font-weight: 
 /* The record. Its height is fixed, so that the nest doesn't shift as it fills. */
 
 .record { display: grid; grid-template: "order results" minmax(0, 1fr) "acts results" auto / minmax(0, 1fr) 13.5rem; gap: 0.2rem 1rem; }
-.middle > .record { height: 11.5rem; margin: 0 0.75rem 1rem; padding: 0.6rem 0.85rem; }
+.middle > .record { height: 13rem; margin: 0 0.75rem 1rem; padding: 0.6rem 0.85rem; }
 .record .yours { --ink: #f4eee8; }
 .record .twins { --ink: var(--twin); }
 .record .previous { --ink: #968e88; }
 
-.order { grid-area: order; display: grid; grid-template: "title title" auto ". flags" 1.4rem "scale plot" minmax(0, 1fr) ". axis" auto / 2.1rem minmax(0, 1fr); }
+.order { grid-area: order; display: grid; grid-template: "title title" auto ". flags" 1.4rem "scale plot" minmax(0, 1fr) ". axis" auto "key key" auto / 2.4rem minmax(0, 1fr); }
 .order h2 { grid-area: title; margin-bottom: 0.1rem; }
 .order .axis { grid-area: axis; }
 .order > svg { grid-area: plot; width: 100%; height: 100%; overflow: visible; background: rgb(255 255 255 / 0.04); }
@@ -179,28 +179,35 @@ main:not(.shows-twin) .legend .twins, .shows-twin .legend .yours { font-weight: 
 .order .previous { stroke-width: 1.5; opacity: 0.7; }
 .order .limit { stroke: var(--faint); stroke-dasharray: 3 4; }
 .order .mark { stroke: #ff9cbd; }
+.order .key { grid-area: key; display: flex; align-items: center; gap: 0.35rem; font-size: 0.75rem; line-height: 1.2; color: var(--faint); }
 .crosses { grid-area: plot; position: relative; }
-.crosses svg { position: absolute; translate: -50% -50%; width: 0.45rem; height: 0.45rem; overflow: visible; stroke: var(--ink); stroke-width: 0.2; }
+.crosses svg, .key svg { flex: none; width: 0.55rem; height: 0.55rem; overflow: visible; stroke: var(--ink, currentColor); }
+.crosses svg { position: absolute; translate: -50% -50%; }
+.order path { stroke-width: 0.14; }
+/* The lower ones are larger, so that each shows when the curves broke together. */
+.crosses .twins { scale: 1.35; }
+.crosses .previous { scale: 1.7; }
+.crosses .previous path { stroke-width: 0.08; }
 .flags, .scale { position: relative; font-size: 0.7rem; line-height: 1; }
 .flags { grid-area: flags; color: #ff9cbd; }
 /* A flag stands above the scale's top label, which one at the very start would run into. */
 .flags span { position: absolute; bottom: 0.5rem; display: flex; translate: -50% 0; }
 .scale { grid-area: scale; color: var(--faint); }
-.scale span { position: absolute; right: 0.25rem; translate: 0 -50%; }
+.scale span { position: absolute; right: 0.5rem; translate: 0 -50%; }
 .flags svg, .acts svg { width: 0.85rem; height: 0.85rem; color: #ff9cbd; }
 
-.results { grid-area: results; display: grid; align-content: start; gap: 0.45rem; margin: 0; padding: 0; font-size: 0.8rem; list-style: none; }
+.results { grid-area: results; display: grid; align-content: start; gap: 0.35rem; margin: 0; padding: 0; font-size: 0.8rem; line-height: 1.2; list-style: none; }
 .results li { display: grid; grid-template-columns: auto auto 1fr; align-items: center; gap: 0 0.35rem; margin: 0; color: var(--ink); }
 .results li::before { content: ""; width: 0.7rem; height: 3px; background: var(--ink); }
 .results b { text-align: end; }
-.results small { grid-column: 2 / -1; font-size: 0.75rem; color: inherit; }
+.results small, .results em { grid-column: 2 / -1; font-size: 0.75rem; color: inherit; }
 
 .acts { grid-area: acts; height: 2lh; overflow-y: auto; font-size: 0.75rem; line-height: 1.35; color: var(--faint); }
 .acts ol { display: flex; flex-wrap: wrap; gap: 0 0.8rem; margin: 0; padding: 0; list-style: none; }
 .acts li { display: flex; align-items: center; gap: 0.25rem; margin: 0; }
 
 .results-dialog { width: min(46rem, 100%); max-width: calc(100vw - 1rem); }
-.results-dialog .record { height: min(20rem, 100dvh - 9rem); min-height: 10rem; }
+.results-dialog .record { height: min(20rem, 100dvh - 9rem); min-height: 12.5rem; }
 .results-dialog .acts { height: 3lh; }
 .open-results { display: none; }
 
@@ -210,7 +217,7 @@ main:not(.shows-twin) .legend .twins, .shows-twin .legend .yours { font-weight: 
 }
 
 @media (width < 560px) {
-  .results-dialog .record { grid-template: "order" 12rem "acts" auto "results" auto / minmax(0, 1fr); gap: 0.6rem; height: auto; }
+  .results-dialog .record { grid-template: "order" 13rem "acts" auto "results" auto / minmax(0, 1fr); gap: 0.6rem; height: auto; }
 }
 
 /* A short window has no room for the charts. */

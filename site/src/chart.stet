@@ -3,7 +3,8 @@ import icons { Icon }
 import widgets/dialog
 import ./commands
 import ./controls { icon_for, put_back_icon }
-import ./life/rings { least_order_percent }
+import ./life/rings { least_crew, least_order_percent }
+import ./panel { workers_of }
 import ./session
 import ./trial/crosses { crosses }
 import ./trial/record { Act, Mark, Sample, most_young_again, outcome, samples_a_day }
@@ -52,8 +53,16 @@ view Result(kind: Literal, name: Str, samples: [Sample]) {
   <li class={kind}>
     <span>{name}</span>
     <b>{outcome(samples).in_words()}</b>
+    if shortage(samples) is some(words) { <em>{words}</em> }
     <small>"Most young again: {most_young_again(samples)}"</small>
   </li>
+}
+
+// Names the jobs that had too few ants in the latest sample, if any did.
+fn shortage(samples: [Sample]) -> Text? {
+  var names = (try samples.last()).rings.short_jobs().map(job => workers_of(job).lower_ascii())
+  last = try names.pop()
+  if names.is_empty() { "Too few {last}" } else { "Too few {names.join(", ")} and {last}" }
 }
 
 view Chart() {
@@ -101,6 +110,9 @@ view Chart() {
       <Crosses kind="yours" samples={@yours} width={@width} floor={@floor}/>
     </div>
     <p class="axis"><span>"start"</span><span>"day {@days}"</span></p>
+    <p class="key">
+      <Cross/>"Broken: under {least_order_percent}%, or under {least_crew} in a job"
+    </p>
   </figure>
 }
 

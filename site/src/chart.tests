@@ -204,6 +204,27 @@ test "on a phone, the results are a tap away" {
   expect tab.count(css("dialog")) == 0
 }
 
+test "a result names just the jobs that are short in its latest sample, in the legend's order" {
+  cases: List<([Size; 4], Text?)> = [
+    ([30, 29, 0, 29], "Too few builders, millers and foragers"),
+    ([0, 1, 2, 3], "Too few nurses, builders, millers and foragers"),
+    ([29, 30, 30, 5], "Too few nurses and foragers"),
+    ([30, 30, 29, 30], "Too few millers"),
+    ([30, 30, 30, 30], none),
+  ]
+
+  for (crews, words) in cases {
+    expect shortage([sample(0, crews: [0; 4]), sample(296, crews: crews)]) == words
+  }
+}
+
+test "the chart and the help both say what a cross means" {
+  tab = open_tab("/")
+  for key in ["t", "?"] { tab.press(key) }
+  expect tab.has_text(css(".key"), "Broken") and tab.count(css(".key svg")) == 1
+  expect tab.has_text(css(".help"), "Crosses on a curve show where the rings were broken")
+}
+
 test "a curve has a point for each sample, and a long one keeps its dips" {
   expect curve([]) == "" and curve([sample(400), sample(300), sample(0)]) == "0,0.0 1,25.0 2,100.0"
 

@@ -29,6 +29,9 @@ pub view Help() {
       "The chart shows each nest's order: the share of its working ants who stand in their own job's ring. The rings are broken if that's under 75%, or any job has fewer than 30 ants. They have healed once eight samples in a row, at four a day, are whole."
     </p>
     <p>
+      "Crosses on a curve show where the rings were broken, whatever broke them, so even a high curve can have them. A result names any jobs that had too few ants in its latest sample."
+    </p>
+    <p>
       "Try again puts both nests back as they were at the start, and keeps the last try's curve and result. End the trial drops the twin, and leaves your nest as it is."
     </p>
     <shortcuts.Sheet commands={commands.all}/>

@@ -5,11 +5,11 @@ import ./nest
 
 // The rings are broken below this order, or with fewer than this many ants in any job.
 pub const least_order_percent = 75
-const least_crew = 30
+pub const least_crew = 30
 
 // `occupied` ants have an occupation, and `in_place` of those stand in that job's ring.
-// `smallest_crew` is the number in the job that has fewest.
-pub data Rings { occupied: Size, in_place: Size, smallest_crew: Size }
+// `crews` has the number in each job.
+pub data Rings { occupied: Size, in_place: Size, crews: [Size; 4] }
 
 fn is_in_place(ant: Ant) -> Bool {
   ant.occupation == usual_job(nest.ring_at(ant.body.at.length()))
@@ -20,12 +20,13 @@ pub fn Rings.of(ants: [Ant]) -> Rings {
   claim result.are_broken()
     == (ants.count(is_in_place) * 4 < ants.count(ant => ant.occupation is not none) * 3
       or any job: Job { ants.count(ant => ant.occupation == job) < 30 })
+  claim result.short_jobs() == Job.all.filter(job => ants.count(ant => ant.occupation == job) < 30)
 
   crews = Job.all.map(job => ants.count(ant => ant.occupation == job))
   Rings {
     occupied: ants.count(ant => ant.occupation is not none),
     in_place: ants.count(is_in_place),
-    smallest_crew: min(min(crews[0], crews[1]), min(crews[2], crews[3])),
+    crews: [crews[0], crews[1], crews[2], crews[3]],
   }
 }
 
@@ -34,6 +35,9 @@ pub fn Rings.order(self) -> F64 {
   if @occupied == 0 { 0 } else { F64(@in_place) / F64(@occupied) }
 }
 
+// The jobs that have too few ants.
+pub fn Rings.short_jobs(self) -> List<Job> { Job.all.filter(job => @crews[Int(job)] < least_crew) }
+
 pub fn Rings.are_broken(self) -> Bool {
-  @in_place * 100 < @occupied * least_order_percent or @smallest_crew < least_crew
+  @in_place * 100 < @occupied * least_order_percent or not @short_jobs().is_empty()
 }

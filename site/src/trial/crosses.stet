@@ -25,5 +25,15 @@ pub fn crosses(samples: [Sample], width: Int) -> List<Int> {
   // A curve never looks unbroken beside a result that says it broke, or the other way round.
   claim result.is_empty() == (outcome(samples) == :never_broke)
 
-  []
+  var found = List<Int>()
+  for k, sample in samples {
+    if not sample.rings.are_broken() { continue }
+
+    // A cross that stands for it is among the latest, so the search starts there.
+    if found.find_last_where(cross => stands_for(samples, width, cross, k)) is none {
+      found.push(k)
+    }
+  }
+
+  found
 }

@@ -1,7 +1,7 @@
 import ../life/world { World }
 
-pub fn sample(in_place: Size, young_again: Size = 0) -> Sample {
-  Sample { rings: Rings { occupied: 400, in_place, smallest_crew: 100 }, young_again }
+pub fn sample(in_place: Size, young_again: Size = 0, crews: [Size; 4] = [100; 4]) -> Sample {
+  Sample { rings: Rings { occupied: 400, in_place, crews }, young_again }
 }
 
 // The result once the sample numbered `latest` has been taken.
