@@ -1,5 +1,5 @@
 import shading { vec2 }
-import test_tabs { css, wait }
+import test_tabs { BrowserTab, css, wait }
 import ./life/nest
 import ./life/world { World }
 import ./looking {
@@ -99,4 +99,44 @@ test "a collapse fills the chamber that was tapped with rubble" {
   draw_once(tab)
   earth = color_at(tab, in_view.spot)
   expect 80 < earth.r < 200 and earth.r > earth.g > earth.b + 10
+}
+
+fn tap_dish(tab: BrowserTab) {
+  middle = patch_of(tab, "#dish").size / 2
+  tab.finger_down(css("#dish"), F64(middle), F64(middle))
+  tab.finger_up()
+}
+
+test "on a phone, a tap or a drag on the dish leaves the nest behind it alone" {
+  set_time_limit(8m)
+  tab = open_paused(width: 390, height: 800, is_touch: true)
+  tab.tap("Zoom in")
+  tap_dish(tab)
+  expect tab.is_visible("The dish is empty")
+
+  for button in ["Start a trial", "Zoom in", "Scoop every nurse"] { tab.tap(button) }
+  caught = tab.texts(css(".dish figcaption"))
+  for tool in Tool.all {
+    tab.tap(tool.label)
+    tap_dish(tab)
+    tab.finger_down(css("#dish"), 30.0, 30.0)
+    tab.finger_move(css("#dish"), -90.0, 330.0)
+    tab.finger_up()
+    expect tab.texts(css(".dish figcaption")) == caught and tab.count(css(".portrait")) == 0
+  }
+
+  tab.tap("Results")
+  expect tab.texts(css("dialog .acts li")) == ["Scoop, day 0.0"]
+  tab.tap("Close")
+  tab.tap("Put them back")
+  expect tab.is_visible("The dish is empty")
+}
+
+test "a click on the dish spills nothing, and one on the open nest does" {
+  set_time_limit(8m)
+  tab = open_paused(width: 1280, height: 800)
+  for button in ["Start a trial", "Spill", css("#dish")] { tab.click(button) }
+  expect tab.count(css(".acts li")) == 0
+  tap(tab, vec2(14, 0))
+  expect tab.texts(css(".acts li")) == ["Spill, day 0.0"]
 }
