@@ -50,8 +50,7 @@ function* reachFaults(element) {
   const top = document.elementFromPoint(x + width / 2, y + height / 2);
   if (!isWithin(box(element), box(panel))) yield `${nameOf(element)} is cut off`;
   else if (element.scrollWidth > element.clientWidth + 1) yield `${nameOf(element)} is too narrow`;
-  else if (!element.contains(top) && top?.localName != "canvas") yield `${nameOf(element)} is covered`;
-  else if (element.matches("button, label") && !element.contains(top)) yield `${nameOf(element)} is dead`;
+  else if (!element.contains(top)) yield `${nameOf(element)} can't be touched`;
   for (const outer of scrollers) outer.scrollTop = 0;
 }
 
@@ -80,6 +79,20 @@ function* panelFaults() {
   }
 }
 
+// Whatever hides some of the nest keeps the pointer from it, right out to its edge.
+function* leakFaults() {
+  for (const element of shown("main :not(canvas, aside *, section *, dialog *)")) {
+    const { backgroundColor, backgroundImage } = getComputedStyle(element);
+    if (backgroundColor == "rgba(0, 0, 0, 0)" && backgroundImage == "none") continue;
+    const { x, y, width, height } = box(element);
+    const [across, down] = [width / 2 - 2, height / 2 - 2];
+    const leaks = [[0, 0], [across, 0], [-across, 0], [0, down], [0, -down]].some(
+      ([dx, dy]) => document.elementFromPoint(x + width / 2 + dx, y + height / 2 + dy)?.matches("canvas")
+    );
+    if (leaks) yield `a tap goes through ${nameOf(element)}`;
+  }
+}
+
 function layoutFaults() {
-  return [...nestFaults(), ...panelFaults()];
+  return [...nestFaults(), ...panelFaults(), ...leakFaults()];
 }

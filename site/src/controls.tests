@@ -1,4 +1,5 @@
-import shading { vec2 }
+import math { pi }
+import shading { direction, vec2 }
 import test_tabs { BrowserTab, css, wait }
 import ./life/nest
 import ./life/world { World }
@@ -130,6 +131,22 @@ test "on a phone, a tap or a drag on the dish leaves the nest behind it alone" {
   tab.tap("Close")
   tab.tap("Put them back")
   expect tab.is_visible("The dish is empty")
+}
+
+// A browser gives a tap that only just misses a button to that button.
+test "a tap anywhere round the dish's edge is kept from the nest, and from the buttons beside it" {
+  set_time_limit(8m)
+  (width, height) = each((390, 800), (320, 550), (800, 420))
+  tab = open_paused(width: width, height: height, is_touch: true)
+  for button in ["Start a trial", "Zoom in", "Zoom in", "Scoop every nurse"] { tab.tap(button) }
+  wait(500ms)
+  (before, radius) = (tab.screen(), patch_of(tab, "#dish").size / 2)
+  for k in 0..8 {
+    point = vec2(radius, radius) + direction(F32(k) * pi / 4) * (radius - 1.5)
+    tab.finger_down(css("#dish"), F64(point.x), F64(point.y))
+    tab.finger_up()
+    expect tab.screen() == before
+  }
 }
 
 test "a click on the dish spills nothing, and one on the open nest does" {
