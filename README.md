@@ -8,7 +8,7 @@ An ant nest seen from above, written in Stet and drawn by WebGPU. Nobody assigns
 - **Collapse** a chamber, and builders stream through the other rings to carry it out.
 - **Watch** one ant, to see the needs that reach her, her thresholds and the jobs that she has had. While she has a task, that job's meter shows the need and the threshold that she took it at.
 
-The wheel or a pinch zooms, and `?` lists the keys. The page starts paused for someone who prefers reduced motion.
+A tap or a drag that begins on the dish or a panel uses no tool. The wheel or a pinch zooms, and `?` lists the keys. The page starts paused for someone who prefers reduced motion.
 
     stet run     # serves it at http://127.0.0.1:8080
     stet prove   # proves the rules
@@ -98,7 +98,7 @@ What an ant does is proved for one turn at a time, wherever she happens to stand
 - What the legend and the card say of the other nest, who's let go at a swap, and that each picture has only its own nest's stain.
 - That nothing overlaps or is cut off in a trial, at five sizes of window, with a mouse or a touch screen. At three of them, that the same holds with a card open outside a trial, that "Put them back" can be pressed, and that the chart's first flag is clear of its labels.
 - What "Windows" says. test/layout.py tries each set of panels in some fixed windows and many random ones.
-- The keys, the pointer and the zoom.
+- The keys, the pointer and the zoom, and that a tap on the dish changes nothing.
 - The picture. Tests look in it for the walls, plants, queen, the color of each occupation, the stain that ants leave, larvae, hatchings, the dead, seeds, clods, bread, rubble, dust, ripples, rings and the dish, and they read the panels.
 
 It has only been run on Chromium's software GPU.

@@ -31,6 +31,8 @@ main {
 
 header, aside, .dish, .middle > * { position: relative; }
 .dish, .middle { pointer-events: none; }
+/* Whatever hides some of the nest keeps the pointer from it. */
+.dish > *, .middle > section, #stage :is(button, .alert) { pointer-events: auto; }
 .dish { text-shadow: 0 1px 4px black, 0 1px 10px black; }
 p, h1, h2, figure { margin: 0; }
 
@@ -42,7 +44,6 @@ header p { margin-top: 0.5rem; color: #ddd5cd; }
 
 .middle { grid-area: stage; display: flex; flex-direction: column; margin-block: -1rem; }
 #stage { display: grid; flex: 1; place-items: center; min-height: 0; }
-#stage button, .middle > section { pointer-events: auto; }
 
 aside { display: grid; gap: 0.75rem; max-height: 100%; overflow-y: auto; }
 
@@ -104,15 +105,16 @@ h2 { margin-bottom: 0.3rem; font: 600 0.8rem var(--font-sans); }
 /* The button is beside the dish, where it takes no height from the card. */
 .dish { grid-area: dish; display: grid; grid-template: "bowl button" "count ." / minmax(0, 1fr) 4.5rem; place-items: center; gap: 0.35rem; }
 .dish figcaption { grid-area: count; }
-.dish button { grid-area: button; flex-direction: column; gap: 0.2rem; width: 100%; height: auto; padding: 0.5rem 0.2rem; font-size: 0.8rem; line-height: 1.2; white-space: normal; pointer-events: auto; }
+.dish button { grid-area: button; flex-direction: column; gap: 0.2rem; width: 100%; height: auto; padding: 0.5rem 0.2rem; font-size: 0.8rem; line-height: 1.2; white-space: normal; }
 
 #dish {
   grid-area: bowl;
   width: min(10.5rem, 19dvh, 100%);
   aspect-ratio: 1;
   background: radial-gradient(ellipse 40% 22% at 32% 18%, rgb(255 255 255 / 0.13), transparent);
+  border: 2px solid rgb(215 235 240 / 0.45);
   border-radius: 50%;
-  box-shadow: 0 0 0 2px rgb(215 235 240 / 0.45), inset 0 0 12px rgb(215 235 240 / 0.3), 4px 8px 18px rgb(0 0 0 / 0.6);
+  box-shadow: inset 0 0 12px rgb(215 235 240 / 0.3), 4px 8px 18px rgb(0 0 0 / 0.6);
 }
 
 /* The ant who's being watched */

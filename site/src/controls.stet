@@ -83,7 +83,8 @@ pub view Dish() {
   live count = session.captive_count
 
   <figure class="dish">
-    <div id="dish"></div>
+    // Without a handler, the browser would give a tap near its edge to the nearest button.
+    <div id="dish" role="presentation" on.click={}></div>
     <button on.click={commands.run(:put_back)}>
       <Icon name={put_back_icon}/>
       "Put them back"

@@ -149,10 +149,13 @@ test "a tap anywhere round the dish's edge is kept from the nest, and from the b
   }
 }
 
-test "a click on the dish spills nothing, and one on the open nest does" {
+test "a click or a drag on the dish spills nothing, and a click on the open nest does" {
   set_time_limit(8m)
   tab = open_paused(width: 1280, height: 800)
   for button in ["Start a trial", "Spill", css("#dish")] { tab.click(button) }
+  tab.pointer_down()
+  for x in [40.0, 14.0] { point_at(tab, vec2(F32(x), 0)) }
+  tab.pointer_up()
   expect tab.count(css(".acts li")) == 0
   tap(tab, vec2(14, 0))
   expect tab.texts(css(".acts li")) == ["Spill, day 0.0"]
