@@ -132,6 +132,10 @@ class Tab:
             width=width, height=height, deviceScaleFactor=1, mobile=False,
         )
 
+    def set_font_size(self, pixels):
+        """This is the size in the browser's settings, which is usually 16."""
+        self.send("Page.setFontSizes", fontSizes={"standard": pixels})
+
     def press(self, keys):
         for key in keys:
             for kind in ["keyDown", "keyUp"]:

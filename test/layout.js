@@ -43,7 +43,7 @@ function* reachFaults(element) {
   for (let outer = element.parentElement; outer; outer = outer.parentElement) {
     if (getComputedStyle(outer).overflowY != "auto") continue;
     scrollers.push(outer);
-    outer.scrollTop += Math.max(box(element).bottom - box(outer).bottom + 2, 0);
+    outer.scrollTop += box(element).bottom - box(outer).bottom + 2;
   }
 
   const { x, y, width, height } = box(element);
@@ -93,6 +93,33 @@ function* leakFaults() {
   }
 }
 
-function layoutFaults() {
-  return [...nestFaults(), ...panelFaults(), ...leakFaults()];
+// A trial's chart is on the page, or else a button opens it, and either way it can be read.
+async function chartFaults() {
+  if (!document.querySelector(".in-trial")) return [];
+  const [record] = shown(".record"), [button] = shown(".open-results");
+  if (record) return [...recordFaults(record)];
+  if (!button) return ["the chart is missing"];
+
+  await click(button);
+  const faults = [...recordFaults(document.querySelector("dialog .record"))];
+  const close = document.querySelector("dialog footer button");
+  faults.push(...reachFaults(close));
+  await click(close);
+  return faults;
+}
+
+function click(button) {
+  button.click();
+  return new Promise(resolve => setTimeout(resolve));
+}
+
+function* recordFaults(record) {
+  const { width, height } = box(record.querySelector(".order > svg"));
+  if (width < 150 || height < 50) yield `the plot has ${width} by ${height} pixels`;
+  yield* overlaps(shown("h2, .scale span, .axis span, .key, .results li > *, .acts", record));
+  for (const part of shown("h2, .key, .results li", record)) yield* reachFaults(part);
+}
+
+async function layoutFaults() {
+  return [...nestFaults(), ...panelFaults(), ...leakFaults(), ...await chartFaults()];
 }

@@ -17,6 +17,13 @@ def upright_windows(rng):
         yield width, max(width, 550) + int(rng.random() ** 2 * 400)
 
 
+def windows(rng):
+    """Each has a font size, a width and a height."""
+    yield from [(24, 1280, 800), (20, 1100, 700), (20, 390, 800)]
+    for width, height in upright_windows(rng):
+        yield 16, width, height
+
+
 def scenes(tab):
     """Takes the page through each set of panels that it can show, and names each."""
     yield "a fresh page"
@@ -39,11 +46,12 @@ def faults(is_touch):
     with open_tab(is_touch=is_touch) as tab:
         tab.run(RULES)
         for scene in scenes(tab):
-            for width, height in upright_windows(rng):
+            for font_size, width, height in windows(rng):
+                tab.set_font_size(font_size)
                 tab.resize(width, height)
                 if found := tab.run("layoutFaults()"):
                     device = "touch" if is_touch else "mouse"
-                    yield f"{width} by {height}, {device}, {scene}: {'; '.join(found)}"
+                    yield f"{width} by {height}, font {font_size}, {device}, {scene}: {'; '.join(found)}"
 
             tab.resize(1280, 800)
 
