@@ -9,19 +9,26 @@ from chromium import open_tab
 RULES = pathlib.Path(__file__).with_suffix(".js").read_text()
 
 
-def upright_windows(rng):
-    """The smallest, some phones, a square, and others at random, most of them small."""
-    yield from [(320, 550), (320, 568), (360, 560), (375, 553), (390, 800), (550, 550)]
-    for _ in range(24):
-        width = 320 + int(rng.random() ** 3 * 700)
-        yield width, max(width, 550) + int(rng.random() ** 2 * 400)
+# The least windows that README.md allows, upright and wide, for fonts up to each size.
+LEAST = {16: [(320, 550), (800, 420)], 20: [(390, 690), (1000, 525)], 24: [(470, 825), (1200, 630)]}
 
 
 def windows(rng):
     """Each has a font size, a width and a height."""
+    yield from [(16, 320, 568), (16, 360, 560), (16, 375, 553), (16, 390, 800), (16, 550, 550)]
     yield from [(24, 1280, 800), (20, 1100, 700), (20, 390, 800)]
-    for width, height in upright_windows(rng):
-        yield 16, width, height
+    yield from [(font_size, *size) for font_size, sizes in LEAST.items() for size in sizes]
+
+    # The rest are at random, and mostly small.
+    for k in range(48):
+        font_size = rng.choice([16, 20, 24, rng.randint(12, 24)])
+        upright, wide = next(sizes for most, sizes in LEAST.items() if font_size <= most)
+        width, height = upright if k % 3 else wide
+        width += int(rng.random() ** 3 * 900)
+        if k % 3:
+            height = max(height, width)
+
+        yield font_size, width, height + int(rng.random() ** 2 * 500)
 
 
 def scenes(tab):
