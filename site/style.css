@@ -3,7 +3,7 @@
 
 :root {
   --font-heading: "Iowan Old Style", "Palatino Linotype", Palatino, Georgia, serif;
-  --font-size: 14px;
+  --font-size: 0.875rem;
   --radius: 10px;
   --glass: rgb(14 13 12 / 0.9);
   --faint: #b9b0a8;
@@ -45,7 +45,7 @@ header p { margin-top: 0.5rem; color: #ddd5cd; }
 .middle { grid-area: stage; display: flex; flex-direction: column; margin-block: -1rem; }
 #stage { display: grid; flex: 1; place-items: center; min-height: 0; }
 
-aside { display: grid; gap: 0.75rem; max-height: 100%; overflow-y: auto; }
+aside { display: grid; grid-auto-rows: max-content; gap: 0.75rem; max-height: 100%; overflow-y: auto; }
 
 header, aside, .middle > section {
   padding: 0.85rem;
@@ -182,7 +182,7 @@ main:not(.shows-twin) .legend .twins, .shows-twin .legend .yours { font-weight: 
 .order .limit { stroke: var(--faint); stroke-dasharray: 3 4; }
 .order .mark { stroke: #ff9cbd; }
 .order .key { grid-area: key; display: flex; align-items: center; gap: 0.35rem; font-size: 0.75rem; line-height: 1.2; color: var(--faint); }
-.crosses { grid-area: plot; position: relative; }
+.crosses { grid-area: plot; position: relative; pointer-events: none; }
 .crosses svg, .key svg { flex: none; width: 0.55rem; height: 0.55rem; overflow: visible; stroke: var(--ink, currentColor); }
 .crosses svg { position: absolute; translate: -50% -50%; }
 .order path { stroke-width: 0.14; }
@@ -213,24 +213,27 @@ main:not(.shows-twin) .legend .twins, .shows-twin .legend .yours { font-weight: 
 .results-dialog .acts { height: 3lh; }
 .open-results { display: none; }
 
-@media (width < 1100px) or (height < 620px) or (aspect-ratio < 1.15) {
+/* Windows are measured in ems, since the panels grow with the viewer's font. An em is usually 16px. */
+@media (width < 68.75em) or (height < 38.75em) or (aspect-ratio < 1.15) {
   .middle > .record { display: none; }
   .open-results { display: inline-flex; }
 }
 
-@media (width < 560px) {
+@media (width < 35em) {
   .results-dialog .record { grid-template: "order" 13rem "acts" auto "results" auto / minmax(0, 1fr); gap: 0.6rem; height: auto; }
 }
 
-/* A short window has no room for the charts. */
+/* A short window has no room for the charts. A large font only makes them scroll. */
 @media (height < 700px) { .timeline { display: none; } }
-@media (height < 560px) { .ages, header p, .hint { display: none; } }
+@media (height < 560px) { .ages { display: none; } }
+@media (height < 35em) { header p, .hint { display: none; } }
 
-@media (width < 1000px) {
+@media (width < 62.5em) {
   main { grid-template-columns: 14rem minmax(0, 1fr) 13.5rem; padding: 0.5rem; }
   .middle { margin-block: -0.5rem; }
   h1 { font-size: 1.4rem; }
   .openers button, .trial-bar button { padding-inline: 0.55rem; font-size: 0.85rem; }
+  .toolbox button { padding-inline: 0.35rem; }
   .middle > .trial-bar { margin: 0.5rem 0.4rem 0; }
   .in-trial .legend { font-size: 0.8rem; }
   .in-trial .legend li, .legend-key { gap: 0.25rem; }
@@ -238,11 +241,11 @@ main:not(.shows-twin) .legend .twins, .shows-twin .legend .yours { font-weight: 
 }
 
 /* In a trial the card is longer, and takes the hint's room, or else the census's place. */
-@media (aspect-ratio >= 1.15) and (height < 860px) {
+@media (aspect-ratio >= 1.15) and (height < 53.75em) {
   .in-trial:has(.portrait) .hint { display: none; }
 }
 
-@media (aspect-ratio >= 1.15) and ((height < 700px) or ((pointer: coarse) and (height < 780px))) {
+@media (aspect-ratio >= 1.15) and ((height < 43.75em) or ((pointer: coarse) and (height < 48.75em))) {
   .in-trial { position: relative; }
   .in-trial header p, .in-trial:has(.portrait) .census { display: none; }
   .in-trial .controls { position: static; z-index: 0; }
@@ -260,7 +263,7 @@ main:not(.shows-twin) .legend .twins, .shows-twin .legend .yours { font-weight: 
 }
 
 /* On a phone on its side, the card takes the census's place outside a trial too. */
-@media (aspect-ratio >= 1.15) and (height < 560px) {
+@media (aspect-ratio >= 1.15) and (height < 35em) {
   .in-trial, main:has(.portrait) {
     position: relative;
     grid-template-columns: clamp(14rem, 35vw, 19rem) minmax(0, 1fr) 13.5rem;
@@ -287,15 +290,16 @@ main:not(.shows-twin) .legend .twins, .shows-twin .legend .yours { font-weight: 
 }
 
 /* In a tall window, the panels go below the nest. It gets its room first, and the census or the
-   card scrolls in what's left. */
+   card scrolls in what's left. If a large font leaves too little, the whole page does. */
 @media (aspect-ratio < 1.15) {
   main {
     grid-template:
       "header dish" auto
       "stage stage" minmax(min-content, 1fr)
-      "census census" auto
+      "census census" minmax(4.5rem, auto)
       "controls controls" min-content / minmax(0, 1fr) auto;
     gap: 0.4rem;
+    overflow-y: auto;
   }
 
   #stage { min-height: 180px; }
@@ -329,14 +333,14 @@ main:not(.shows-twin) .legend .twins, .shows-twin .legend .yours { font-weight: 
   /* The card takes the census's place. */
   .portrait { grid-column: span 2; }
   .portrait .caption, .portrait .counterpart { min-height: 0; }
-  main:has(.portrait) { grid-template-rows: auto minmax(min-content, 1fr) 0 auto; }
+  main:has(.portrait) { grid-template-rows: auto minmax(min-content, 1fr) 0 minmax(9rem, auto); }
   main:has(.portrait) .census { display: none; }
 }
 
-@media (width < 390px) { .openers button { padding-inline: 0.35rem; font-size: 0.8rem; } }
+@media (width < 24.375em) { .openers button { padding-inline: 0.35rem; font-size: 0.8rem; } }
 
 /* On a small phone, the title and the hint go, and the rest is packed closer. */
-@media (aspect-ratio < 1.15) and ((width < 360px) or (height < 720px)) {
+@media (aspect-ratio < 1.15) and ((width < 22.5em) or (height < 45em)) {
   main { gap: 0.25rem; padding-block: 0.25rem; }
   h1, .hint { display: none; }
   header, aside, .middle > .trial-bar { gap: 0.15rem 0.25rem; padding: 0.3rem 0.4rem; }
@@ -353,7 +357,8 @@ main:not(.shows-twin) .legend .twins, .shows-twin .legend .yours { font-weight: 
   .trial-bar .swap { min-width: 6.4rem; }
 
   /* The legend comes first, so that it's the last to be scrolled out of sight. */
-  .census, .in-trial .census { grid-template: "key news" auto "legend news" 1fr "legend ages" auto / 8.25rem minmax(0, 1fr); gap: 0 0.6rem; }
+  .census, .in-trial .census { grid-template: "key news" 0 "legend news" max-content "legend ages" max-content / 8.25rem minmax(0, 1fr); gap: 0 0.6rem; }
+  .in-trial .census { grid-template-rows: 0.9rem max-content max-content; }
   .legend-key { grid-area: key; margin: 0; line-height: 1.2; }
   .legend, .in-trial .legend { grid-area: legend; align-self: start; line-height: 1.25; }
   .news { grid-area: news; min-height: 3lh; font-size: 0.85rem; line-height: 1.2; }
@@ -368,4 +373,4 @@ main:not(.shows-twin) .legend .twins, .shows-twin .legend .yours { font-weight: 
   .portrait { gap: 0.15rem; padding-top: 0; }
 }
 
-@media (height < 400px) { .in-trial h1 { display: none; } }
+@media (height < 25em) { .in-trial h1 { display: none; } }

@@ -54,6 +54,13 @@ function* reachFaults(element) {
   for (const outer of scrollers) outer.scrollTop = 0;
 }
 
+// The smallest text is about seven tenths of the viewer's font, whatever that is.
+function* fontFaults() {
+  const sizeOf = element => parseFloat(getComputedStyle(element).fontSize);
+  const small = shown("main *").find(element => sizeOf(element) < 0.68 * sizeOf(document.documentElement));
+  if (small) yield `${nameOf(small)} is too small for the viewer's font`;
+}
+
 function* panelFaults() {
   const card = document.querySelector(".portrait");
   const panels = shown("header, aside, .middle > *, .dish");
@@ -121,5 +128,5 @@ function* recordFaults(record) {
 }
 
 async function layoutFaults() {
-  return [...nestFaults(), ...panelFaults(), ...leakFaults(), ...await chartFaults()];
+  return [...nestFaults(), ...fontFaults(), ...panelFaults(), ...leakFaults(), ...await chartFaults()];
 }
