@@ -181,11 +181,11 @@ main:not(.shows-twin) .legend .twins, .shows-twin .legend .yours { font-weight: 
 .order .previous { stroke-width: 1.5; opacity: 0.7; }
 .order .limit { stroke: var(--faint); stroke-dasharray: 3 4; }
 .order .mark { stroke: #ff9cbd; }
-.order .key { grid-area: key; display: flex; align-items: center; gap: 0.35rem; font-size: 0.75rem; line-height: 1.2; color: var(--faint); }
+.order .key { grid-area: key; display: flex; align-items: center; gap: 0.35rem; margin-top: 0.1rem; font-size: 0.75rem; line-height: 1.2; color: var(--faint); }
 .crosses { grid-area: plot; position: relative; pointer-events: none; }
 .crosses svg, .key svg { flex: none; width: 0.55rem; height: 0.55rem; overflow: visible; stroke: var(--ink, currentColor); }
 .crosses svg { position: absolute; translate: -50% -50%; }
-.order path { stroke-width: 0.14; }
+.crosses path, .key path { stroke-width: 0.14; }
 /* The lower ones are larger, so that each shows when the curves broke together. */
 .crosses .twins { scale: 1.35; }
 .crosses .previous { scale: 1.7; }
