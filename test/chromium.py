@@ -136,6 +136,15 @@ class Tab:
         """This is the size in the browser's settings, which is usually 16."""
         self.send("Page.setFontSizes", fontSizes={"standard": pixels})
 
+    def force_colors(self, scheme):
+        """Turns on a high-contrast theme, which is "light" or "dark"."""
+        features = {"forced-colors": "active", "prefers-color-scheme": scheme}
+        self.send("Emulation.setEmulatedMedia", features=[{"name": k, "value": v} for k, v in features.items()])
+
+    def screenshot(self):
+        """It's a PNG, in base 64."""
+        return self.send("Page.captureScreenshot")["data"]
+
     def press(self, keys):
         for key in keys:
             for kind in ["keyDown", "keyUp"]:

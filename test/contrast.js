@@ -1,0 +1,47 @@
+// Reads screenshots, for contrast.py, which runs this in the page.
+
+// Nothing may move between one screenshot and the next.
+document.adoptedStyleSheets = [new CSSStyleSheet()];
+document.adoptedStyleSheets[0].replaceSync("*, ::before { transition: none !important }");
+
+const decoded = new Map();
+
+// The red, green and blue of each pixel in a box of a PNG, which is in base 64.
+async function pixelsIn(png, { x, y, width, height }) {
+  if (!decoded.has(png)) {
+    const image = await createImageBitmap(new Blob([Uint8Array.from(atob(png), c => c.charCodeAt())]));
+    const pen = new OffscreenCanvas(image.width, image.height).getContext("2d", { willReadFrequently: true });
+    pen.drawImage(image, 0, 0);
+    decoded.set(png, pen);
+  }
+
+  const { data } = decoded.get(png).getImageData(x, y, Math.ceil(width) || 1, Math.ceil(height) || 1);
+  return Array.from({ length: data.length / 4 }, (_, k) => [...data.slice(k * 4, k * 4 + 3)]);
+}
+
+// This is WCAG's ratio, from 1 to 21. It asks for 3 between the parts of a picture.
+function contrast(a, b) {
+  const linear = level => level <= 10 ? level / 3294.6 : ((level / 255 + 0.055) / 1.055) ** 2.4;
+  const light = ([r, g, b]) => 0.2126 * linear(r) + 0.7152 * linear(g) + 0.0722 * linear(b) + 0.05;
+  return Math.max(light(a) / light(b), light(b) / light(a));
+}
+
+async function showsColor(png, selector, hex) {
+  const color = hex.match(/\w\w/g).map(pair => parseInt(pair, 16));
+  for (const element of document.querySelectorAll(selector)) {
+    const pixels = await pixelsIn(png, element.getBoundingClientRect());
+    if (pixels.filter(pixel => pixel.every((level, k) => Math.abs(level - color[k]) < 4)).length > 8) return true;
+  }
+
+  return false;
+}
+
+// The contrast between two buttons' backgrounds.
+async function groundContrast(png, ...selectors) {
+  const grounds = selectors.map(async selector => {
+    const { x, y, width } = document.querySelector(selector).getBoundingClientRect();
+    return (await pixelsIn(png, { x: x + width / 2, y: y + 4 }))[0];
+  });
+
+  return contrast(...await Promise.all(grounds));
+}

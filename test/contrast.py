@@ -1,0 +1,50 @@
+#!/usr/bin/env python3
+"""In a high-contrast theme, light or dark, the page meets the rules in contrast.js."""
+import json
+import pathlib
+import sys
+
+from chromium import open_tab
+
+RULES = pathlib.Path(__file__).with_suffix(".js").read_text()
+
+# These are the ants' own colors, as in site/src/art/colors.stet.
+JOBS = {
+    "nursing": "#ff6b9d",
+    "building": "#45e8ae",
+    "milling": "#ffb52b",
+    "foraging": "#66a8ff",
+    "idle": "#8f8782",
+}
+
+# Each of these has to show its color somewhere.
+COLORS = [
+    *[(f"{part} .job-{job}", color) for part in [".legend", ".bars"] for job, color in JOBS.items()],
+    *[(f".meter.job-{job} div", color) for job, color in JOBS.items() if job != "idle"],
+    (".career", JOBS["nursing"]),
+    (".results .yours", "#f4eee8"),
+    (".results .twins", "#c9a7ff"),
+]
+
+
+def faults(tab):
+    picture = json.dumps(tab.screenshot())
+    for selector, color in COLORS:
+        if not tab.run(f"showsColor({picture}, '{selector}', '{color}')"):
+            yield f"{selector} has no {color}"
+
+    if tab.run(f"groundContrast({picture}, '.toolbox [aria-pressed=true]', '.toolbox [aria-pressed=false]')") < 3:
+        yield "the chosen tool looks like the others"
+
+
+with open_tab() as tab:
+    tab.run(RULES)
+    tab.press("tn")
+    tab.wait(10)
+    tab.press("w")
+    found = []
+    for scheme in ["light", "dark"]:
+        tab.force_colors(scheme)
+        found += [f"{scheme}: {fault}" for fault in faults(tab)]
+
+sys.exit("\n".join(found) or 0)
