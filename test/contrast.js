@@ -45,3 +45,47 @@ async function groundContrast(png, ...selectors) {
 
   return contrast(...await Promise.all(grounds));
 }
+
+// A mark is anything that says something without words: a patch of color, or a shape in an SVG.
+// This finds them all while the page has its own colors, numbers each kind, and names the kinds.
+function findMarks() {
+  const isPatch = (element, pseudo) => getComputedStyle(element, pseudo).backgroundColor.startsWith("rgb(");
+  const pathTo = element => element.localName == "main" ? "" :
+    `${pathTo(element.parentElement)} ${[element.localName, ...element.classList].join(".")}`;
+
+  const kinds = [];
+  for (const element of document.querySelectorAll("main :not(button, input, [aria-disabled=true] *)")) {
+    const { width, height } = element.getBoundingClientRect();
+    const isShape = element instanceof SVGGeometryElement;
+    if (!element.checkVisibility() || (isShape ? width + height < 4 : Math.min(width, height) < 1.5)) continue;
+    const isItself = isShape || (isPatch(element) && !element.firstChild);
+    if (!isItself && !isPatch(element, "::before")) continue;
+
+    const kind = pathTo(element).trim();
+    if (!kinds.includes(kind)) kinds.push(kind);
+    element.setAttribute(isItself ? "data-mark" : "data-mark-before", kinds.indexOf(kind));
+  }
+
+  document.adoptedStyleSheets.push(new CSSStyleSheet());
+  return kinds;
+}
+
+// Hides every mark but those of one kind.
+function showOnly(kind) {
+  document.adoptedStyleSheets[1].replaceSync(`
+    [data-mark]:not([data-mark="${kind}"]),
+    [data-mark-before]:not([data-mark-before="${kind}"])::before { visibility: hidden }
+  `);
+}
+
+// Whether a kind of mark stands out from the `ground`, which is a screenshot with no marks.
+async function standsOut(png, ground, kind) {
+  for (const mark of document.querySelectorAll(`[data-mark="${kind}"], [data-mark-before="${kind}"]`)) {
+    const { x, y, width, height } = mark.getBoundingClientRect();
+    const box = { x: x - 2, y: y - 2, width: width + 4, height: height + 4 };
+    const [over, under] = [await pixelsIn(png, box), await pixelsIn(ground, box)];
+    if (over.filter((pixel, k) => contrast(pixel, under[k]) >= 3).length >= 3) return true;
+  }
+
+  return false;
+}

@@ -27,24 +27,41 @@ COLORS = [
 ]
 
 
-def faults(tab):
+def color_faults(tab):
     picture = json.dumps(tab.screenshot())
     for selector, color in COLORS:
         if not tab.run(f"showsColor({picture}, '{selector}', '{color}')"):
             yield f"{selector} has no {color}"
 
-    if tab.run(f"groundContrast({picture}, '.toolbox [aria-pressed=true]', '.toolbox [aria-pressed=false]')") < 3:
-        yield "the chosen tool looks like the others"
+    for group in [".toolbox", ".playback"]:
+        pair = f"'{group} [aria-pressed=true]', '{group} button:not([aria-pressed=true])'"
+        if tab.run(f"groundContrast({picture}, {pair})") < 3:
+            yield f"what's chosen in {group} looks like the rest"
+
+
+def mark_faults(tab, kinds):
+    tab.run("showOnly(null)")
+    ground = json.dumps(tab.screenshot())
+    for k, kind in enumerate(kinds):
+        tab.run(f"showOnly({k})")
+        if not tab.run(f"standsOut({json.dumps(tab.screenshot())}, {ground}, {k})"):
+            yield f"{kind} can't be made out"
+
+    tab.run("document.adoptedStyleSheets[1].replaceSync('')")
 
 
 with open_tab() as tab:
     tab.run(RULES)
-    tab.press("tn")
-    tab.wait(10)
-    tab.press("w")
+    for keys in ["tn", "an"]:
+        tab.press(keys)
+        tab.wait(10)
+
+    tab.press("wf")
+    kinds = tab.run("findMarks()")
+    assert len(kinds) > 30, kinds
     found = []
     for scheme in ["light", "dark"]:
         tab.force_colors(scheme)
-        found += [f"{scheme}: {fault}" for fault in faults(tab)]
+        found += [f"{scheme}: {fault}" for fault in [*color_faults(tab), *mark_faults(tab, kinds)]]
 
 sys.exit("\n".join(found) or 0)
