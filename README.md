@@ -14,7 +14,7 @@ A tap or a drag that begins on the dish or a panel uses no tool. The wheel or a 
     stet prove   # proves the rules
     stet test    # runs the tests, some of them in Chromium. --scripts adds those in test/, which need Python 3.10
 
-## Windows and fonts
+## Windows, fonts and themes
 
 The text and the panels grow with the browser's font size. In any window from these sizes up, the nest has at least 180 pixels each way, nothing overlaps, and every control can be reached. A trial's chart is on the page, or opens by "Results".
 
@@ -25,6 +25,8 @@ The text and the panels grow with the browser's font size. In any window from th
 | Up to 24 | 470 by 825 | 1200 by 630 |
 
 The census or the card scrolls if it has to, and a small upright window drops the title and the hint. Past these limits, an upright page scrolls as a whole, and a wide one may lose most of its nest. Panels may scroll on a short phone on its side.
+
+In a high-contrast theme, light or dark, the text and the panels take the theme's colors. The legend's dots, the charts and the card's bars keep their own, on a dark ground.
 
 ## Trials
 
@@ -105,7 +107,7 @@ What an ant does is proved for one turn at a time, wherever she happens to stand
 - When the samples are taken and what's counted in them, that a drag makes just one mark, which kind of mark each act makes, and how results, curves, crosses and marks are written out and drawn.
 - What the legend and the card say of the other nest, who's let go at a swap, and that each picture has only its own nest's stain.
 - That nothing overlaps or is cut off in a trial, at five sizes of window, with a mouse or a touch screen. At three of them, that the same holds with a card open outside a trial, that "Put them back" can be pressed, and that the chart's first flag is clear of its labels.
-- What "Windows and fonts" says. test/layout.py tries each set of panels in the least windows, and in others at random.
+- What "Windows, fonts and themes" says. test/layout.py tries each set of panels in the least windows, and in others at random. test/contrast.py reads screenshots at 1280 by 800. Both drive Chromium themselves, since Stet's tabs can't set a font size or force colors.
 - The keys, the pointer and the zoom, and that a tap on the dish changes nothing.
 - The picture. Tests look in it for the walls, plants, queen, the color of each occupation, the stain that ants leave, larvae, hatchings, the dead, seeds, clods, bread, rubble, dust, ripples, rings and the dish, and they read the panels.
 

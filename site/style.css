@@ -374,3 +374,25 @@ main:not(.shows-twin) .legend .twins, .shows-twin .legend .yours { font-weight: 
 }
 
 @media (height < 25em) { .in-trial h1 { display: none; } }
+
+/* A high-contrast theme colors the text and the panels. Whatever is read by its color keeps that,
+   and brings its own dark ground, since the ants' colors are too pale for a light one. */
+@media (forced-colors: active) {
+  :root { --glass: Canvas; --ground: #171513; }
+
+  .legend li::before, .results li::before, .bars, .timeline svg, .meter div, .career, .order > svg, .crosses, #dish {
+    forced-color-adjust: none;
+  }
+
+  .legend li::before, .results li::before, .bars, .timeline svg, .meter div, .career { box-shadow: 0 0 0 3px var(--ground); }
+  .bars, .timeline svg, .order > svg { background: var(--ground); }
+  .order > svg { box-shadow: 0 0 0 0.4rem var(--ground); }
+  .order .axis { margin-top: 0.45rem; }
+  .meter div, .career { background: #3a3633; }
+  .bars .job-idle, .timeline .job-idle, .order .twins, .order .previous { opacity: 1; }
+  .results li::before { margin-right: 3px; }
+  .results .twins::before { height: 7px; }
+  .flags svg, .acts svg { color: CanvasText; }
+
+  :is(.toolbox, .playback) [aria-pressed="true"] { forced-color-adjust: none; color: Canvas; background: CanvasText; outline-color: Highlight; }
+}
