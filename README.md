@@ -35,7 +35,7 @@ In a high-contrast theme, light or dark, the text and the panels take the theme'
 - **Two switches** act on the viewer's nest and its dish, for as long as the trial lasts. With Practice off, finishing a task lowers no threshold. With Drift off, age doesn't move where an ant waits.
 - **The record** samples both nests four times a day. A nest's *order* is the share of its ants with an occupation who stand in that job's ring. The rings are *broken* if that's under 75%, or any job has fewer than 30 ants, and then the news never calls them whole. A chart shows the order, crosses each curve where its rings were broken, and marks each act that changed something.
 - **A result** is "Never broke", "Healed in N days" once the latest eight samples are whole, or "Not healed yet". N runs from the first broken sample to the one after the last. If the latest sample has jobs with fewer than 30 ants, it names those too, as in "Too few millers and foragers".
-- **"Try again"** puts both nests back as they were at the start, and keeps the last try's curve and result. **"End the trial"** leaves the viewer's nest as it is.
+- **"Try again"** puts both nests back as they were at the start, and keeps the curve and result of the try just ended, however short. **"End the trial"** leaves the viewer's nest as it is.
 
 ## The rules
 
@@ -111,7 +111,7 @@ What an ant does is proved for one turn at a time, wherever she happens to stand
 - The keys, the pointer and the zoom, and that a tap on the dish changes nothing.
 - The picture. Tests look in it for the walls, plants, queen, the color of each occupation, the stain that ants leave, larvae, hatchings, the dead, seeds, clods, bread, rubble, dust, ripples, rings and the dish, and they read the panels.
 
-It has only been run on Chromium's software GPU.
+It has only been run on Chromium's software GPU, with touches, fonts and themes emulated.
 
 ## Where the brief is silent
 
@@ -129,9 +129,14 @@ It has only been run on Chromium's software GPU.
 - A dropped load returns to where it was found.
 - An ant who's put back takes her old chore by the same rule as any job, with the thresholds that she has now. So one who had carried a load far from a small heap is left idle. Her chore isn't kept for her, and in a buried room she only goes back to digging.
 - The ants are put back one at a time, the last lifted first, and each meets the need that those before her have left. So the last few to land in a room may find too little to move them.
+- Putting back isn't an undo. Even at once, under Pause, some ants may land without their chores.
+- Ants die of old age in the dish unannounced, so fewer may come back than were scooped.
 - "Put them back" can be pressed with an empty dish. An ant who's put back idle keeps her old color for what's left of its seven seconds, as a poured one does.
+- An "old forager" may have fetched only seeds that were spilled indoors.
+- A finger that drags before a second one makes it a pinch uses the tool.
 - The keys don't aim. They pour, spill, collapse and watch at random, and only a pointer can pan or pick a place or an ant.
 - The panels don't fold, so they cover most of the nest in a window that's wider than it's tall and under about 500 pixels across.
+- A small difference from the twin may be chance, since any act changes which ant gets which luck.
 - A sample is taken at the end of the frame in which it falls due, and the time to heal is given to the quarter day.
 - The switches work while the twin is shown, and still act on the viewer's nest. The legend's two columns stay put, and the shown nest's is bold.
 - Only the viewer's curve and result are kept from the last try, and not its marks. Marks that are close together share a flag, and a list names each of them.
@@ -142,6 +147,6 @@ It has only been run on Chromium's software GPU.
 
 ## The code
 
-It's in site/src. rules/ is the ledger. life/ is the simulation, and starts at world.stet and routine.stet. trial/ has the twin and its record, and starts at lab.stet. art/ draws it, starting at scene.stet, with no images or meshes. The files beside them are the page.
+It's in site/src. rules/ is the ledger. life/ is the simulation, and starts at world.stet and routine.stet. trial/ has the twin and its record, and starts at lab.stet. art/ draws it, starting at scene.stet, with no images or meshes. The files beside them are the page. test/, at the top, has the scripts that check it under a browser's settings.
 
 The page uses Stet's look, icons, dialog, toasts, tooltips, shortcuts, gestures and zoom buttons. It leaves out extra/zoomable's frame, which enlarges a finished picture where this one is drawn afresh at each zoom, and extra/data_table, since the legend and the results are keys to colors, with nothing to sort or select. The news isn't a toast, since it's a state that lasts and not an event.
