@@ -1,8 +1,12 @@
 // Reads screenshots, for contrast.py, which runs this in the page.
 
-// Nothing may move between one screenshot and the next.
-document.adoptedStyleSheets = [new CSSStyleSheet()];
-document.adoptedStyleSheets[0].replaceSync("*, ::before { transition: none !important }");
+// Adds these rules to the page's, in place of the last that were added. Nothing then moves between
+// one screenshot and the next.
+function restyle(rules) {
+  const sheet = new CSSStyleSheet();
+  sheet.replaceSync(`*, ::before { transition: none !important } ${rules}`);
+  document.adoptedStyleSheets = [sheet];
+}
 
 const decoded = new Map();
 
@@ -66,13 +70,12 @@ function findMarks() {
     element.setAttribute(isItself ? "data-mark" : "data-mark-before", kinds.indexOf(kind));
   }
 
-  document.adoptedStyleSheets.push(new CSSStyleSheet());
   return kinds;
 }
 
 // Hides every mark but those of one kind.
 function showOnly(kind) {
-  document.adoptedStyleSheets[1].replaceSync(`
+  restyle(`
     [data-mark]:not([data-mark="${kind}"]),
     [data-mark-before]:not([data-mark-before="${kind}"])::before { visibility: hidden }
   `);

@@ -1,5 +1,5 @@
 #!/usr/bin/env python3
-"""In a high-contrast theme, light or dark, the page meets the rules in contrast.js."""
+"""What the page says by color or by shape can be seen, in a high-contrast theme too."""
 import json
 import pathlib
 import sys
@@ -28,6 +28,7 @@ COLORS = [
 
 
 def color_faults(tab):
+    tab.run("restyle('')")
     picture = json.dumps(tab.screenshot())
     for selector, color in COLORS:
         if not tab.run(f"showsColor({picture}, '{selector}', '{color}')"):
@@ -47,7 +48,16 @@ def mark_faults(tab, kinds):
         if not tab.run(f"standsOut({json.dumps(tab.screenshot())}, {ground}, {k})"):
             yield f"{kind} can't be made out"
 
-    tab.run("document.adoptedStyleSheets[1].replaceSync('')")
+
+def cross_faults(tab, kinds):
+    """In a long trial a curve's wobbles run together into a band, and a cross has to show on it."""
+    band = ".order polyline { stroke-width: 60 !important; stroke-linecap: square }"
+    tab.run(f"restyle('{band} .crosses {{ visibility: hidden }}')")
+    ground = json.dumps(tab.screenshot())
+    tab.run(f"restyle('{band}')")
+    yours = next(k for k, kind in enumerate(kinds) if "crosses svg.yours" in kind)
+    if not tab.run(f"standsOut({json.dumps(tab.screenshot())}, {ground}, {yours})"):
+        yield "a cross is lost in its own curve"
 
 
 with open_tab() as tab:
@@ -59,9 +69,10 @@ with open_tab() as tab:
     tab.press("wf")
     kinds = tab.run("findMarks()")
     assert len(kinds) > 30, kinds
-    found = []
+    found = [*cross_faults(tab, kinds)]
     for scheme in ["light", "dark"]:
         tab.force_colors(scheme)
-        found += [f"{scheme}: {fault}" for fault in [*color_faults(tab), *mark_faults(tab, kinds)]]
+        for faults in [color_faults(tab), mark_faults(tab, kinds), cross_faults(tab, kinds)]:
+            found += [f"{scheme}: {fault}" for fault in faults]
 
 sys.exit("\n".join(found) or 0)
