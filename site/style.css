@@ -6,6 +6,7 @@
   --font-size: 0.875rem;
   --radius: 10px;
   --glass: rgb(14 13 12 / 0.9);
+  --ground: #171513;
   --faint: #b9b0a8;
   --twin: #c9a7ff;
 }
@@ -177,19 +178,23 @@ main:not(.shows-twin) .legend .twins, .shows-twin .legend .yours { font-weight: 
 .order polyline, .order line { fill: none; stroke-linejoin: round; vector-effect: non-scaling-stroke; }
 .order polyline { stroke: var(--ink); stroke-width: 2; }
 /* The twin's is wider, so that it shows while the nest's lies over it. */
-.order .twins { stroke-width: 4; opacity: 0.7; }
-.order .previous { stroke-width: 1.5; opacity: 0.7; }
+.order polyline.twins { stroke-width: 4; opacity: 0.7; }
+.order polyline.previous { stroke-width: 1.5; opacity: 0.7; }
 .order .limit { stroke: var(--faint); stroke-dasharray: 3 4; }
 .order .mark { stroke: #ff9cbd; }
 .order .key { grid-area: key; display: flex; align-items: center; gap: 0.35rem; margin-top: 0.1rem; font-size: 0.75rem; line-height: 1.2; color: var(--faint); }
-.crosses { grid-area: plot; position: relative; pointer-events: none; }
+/* A long trial's curve thickens to a band, so the crosses have a dark edge to show on that. */
+.crosses {
+  grid-area: plot;
+  position: relative;
+  filter: drop-shadow(1px 0 var(--ground)) drop-shadow(-1px 0 var(--ground)) drop-shadow(0 1px var(--ground)) drop-shadow(0 -1px var(--ground));
+  pointer-events: none;
+}
 .crosses svg, .key svg { flex: none; width: 0.55rem; height: 0.55rem; overflow: visible; stroke: var(--ink, currentColor); }
 .crosses svg { position: absolute; translate: -50% -50%; }
 .crosses path, .key path { stroke-width: 0.14; }
-/* The lower ones are larger, so that each shows when the curves broke together. */
+/* The twin's are larger, so that they show when both nests broke together. */
 .crosses .twins { scale: 1.35; }
-.crosses .previous { scale: 1.7; }
-.crosses .previous path { stroke-width: 0.08; }
 .flags, .scale { position: relative; font-size: 0.7rem; line-height: 1; }
 .flags { grid-area: flags; color: #ff9cbd; }
 /* A flag stands above the scale's top label, which one at the very start would run into. */
@@ -378,7 +383,7 @@ main:not(.shows-twin) .legend .twins, .shows-twin .legend .yours { font-weight: 
 /* A high-contrast theme colors the text and the panels. Whatever is read by its color keeps that,
    and brings its own dark ground, since the ants' colors are too pale for a light one. */
 @media (forced-colors: active) {
-  :root { --glass: Canvas; --ground: #171513; }
+  :root { --glass: Canvas; }
 
   .legend li::before, .results li::before, .bars, .timeline svg, .meter div, .career, .order > svg, .crosses, #dish {
     forced-color-adjust: none;
@@ -389,7 +394,7 @@ main:not(.shows-twin) .legend .twins, .shows-twin .legend .yours { font-weight: 
   .order > svg { box-shadow: 0 0 0 0.4rem var(--ground); }
   .order .axis { margin-top: 0.45rem; }
   .meter div, .career { background: #3a3633; }
-  .bars .job-idle, .timeline .job-idle, .order .twins, .order .previous { opacity: 1; }
+  .bars .job-idle, .timeline .job-idle, .order polyline:is(.twins, .previous) { opacity: 1; }
   .results li::before { margin-right: 3px; }
   .results .twins::before { height: 7px; }
   .flags svg, .acts svg { color: CanvasText; }
