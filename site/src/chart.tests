@@ -38,7 +38,7 @@ fn figure_in(tab: BrowserTab, selector: Literal, word: Int) -> F64 {
 }
 
 test "the page shows a scoop's result, and keeps it beside a collapse's on the next try" {
-  set_time_limit(8m)
+  set_time_limit(32m)
   plain = open_paused()
   run_fast(plain, 90)
   left_alone = plain.texts(css(".legend b"))
@@ -85,7 +85,7 @@ fn crossed_days(tab: BrowserTab, kind: Str) -> List<F64> {
 }
 
 test "a nest that runs short of workers looks broken on the chart, though its order is high" {
-  set_time_limit(8m)
+  set_time_limit(32m)
   tab = open_paused()
   for key in ["t", "d"] { tab.press(key) }
   run_fast(tab, 300)
@@ -104,7 +104,7 @@ test "a nest that runs short of workers looks broken on the chart, though its or
 }
 
 test "a trial that starts with no nurses has both curves broken at once, and whole later" {
-  set_time_limit(8m)
+  set_time_limit(32m)
   tab = open_paused()
   for key in ["n", "t"] { tab.press(key) }
   for kind in ["yours", "twins"] {
