@@ -24,7 +24,7 @@ The text and the panels grow with the browser's font size. In any window from th
 | Up to 20 | 390 by 690 | 1000 by 525 |
 | Up to 24 | 470 by 825 | 1200 by 630 |
 
-The census or the card scrolls if it has to, and a small upright window drops the title and the hint. Past these limits, an upright page scrolls as a whole, and a wide one may lose most of its nest. Panels may scroll on a short phone on its side.
+The census or the card scrolls if it has to, and a small upright window drops the title and the hint. Past these limits, an upright page may scroll as a whole, and a wide one may lose most of its nest. Panels may scroll on a short phone on its side.
 
 In a high-contrast theme, light or dark, the text and the panels take the theme's colors. The legend's dots, the charts and the card's bars keep their own, on a dark ground.
 

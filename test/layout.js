@@ -1,5 +1,9 @@
 // What a viewer needs of the layout, in any window. layout.py runs this in the page.
 
+// Everything is measured where it comes to rest, however fast the machine is.
+document.adoptedStyleSheets = [new CSSStyleSheet()];
+document.adoptedStyleSheets[0].replaceSync("* { animation: none !important; transition: none !important }");
+
 const shown = (selector, root = document) =>
   [...root.querySelectorAll(selector)].filter(element => element.checkVisibility());
 
