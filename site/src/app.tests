@@ -3,9 +3,10 @@ import test_tabs { BoundingBox, BrowserTab, css, open_blank_tab, open_tab, wait 
 import ./art/lens { bend, unbend }
 import ./art/plants
 import ./art/props
+import ./driving { open_paused, press_keys, tap }
 import ./life/nest { Ring }
 import ./life/world { World }
-import ./looking { abdomen, color_at, job_of, loner, open_paused, tap, uncovered }
+import ./looking { abdomen, color_at, job_of, loner, uncovered }
 import ./rules/jobs { Job }
 
 with test_tabs
@@ -179,8 +180,8 @@ test "before a trial and during one, with a card open or not, nothing overlaps o
   sizes = [(1280, 800), (390, 800), (800, 420), (1200, 700), (1366, 650)]
   for (width, height) in sizes { expect_tidy_at(tab, width, height) }
 
-  for keys in [["t", "n", "a", "n"], ["s", "c", "h", "w"], ["v", "n", "s", "c"]] {
-    for key in keys { tab.press(key) }
+  for keys in ["tnan", "schw", "vnsc"] {
+    press_keys(tab, keys)
     for (width, height) in sizes {
       expect_tidy_at(tab, width, height)
       expect tab.bounding_box(css("#stage")).height > 180

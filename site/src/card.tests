@@ -1,10 +1,12 @@
 import shading { vec2 }
 import test_tabs { css, wait }
 import ./art/lens { Lens }
+import ./driving { open_paused, patch_of, press_keys, run_fast, tap }
+import ./life/counting { task_of, worker_of }
 import ./life/world { World }
+import ./looking { color_under, draw_once, job_of, loner }
 import ./tools { Tool }
 import ./trial/subject { Subject, Tick }
-import ./looking { color_under, draw_once, job_of, loner, open_paused, patch_of, run_fast, tap }
 
 with test_tabs
 
@@ -12,7 +14,6 @@ test "a watched ant is brought to the middle, and her card shows her thresholds"
   set_time_limit(8m)
   (tab, world) = (open_paused(), World.new(1))
   miller = loner(world, :milling)
-  id = world.ants.find_where(ant => ant.serial == miller.serial) else panic("she's missing")
   tab.click("Watch")
   tap(tab, miller.body.at)
   wait(4s)
@@ -20,7 +21,7 @@ test "a watched ant is brought to the middle, and her card shows her thresholds"
 
   expect tab.texts(css(".portrait h2")) == ["Ant {miller.serial}"]
   expect tab.has_text(css(".caption"), "{miller.age.to_int_clamped()} days old.")
-  threshold = world.colony.workers[id].habits.threshold(:nursing)
+  threshold = worker_of(world, miller.serial).habits.threshold(:nursing)
   label = tab.attribute(css(".meter.job-nursing div"), "aria-label") else ""
   expect label.ends_with("a threshold of {threshold}")
 
@@ -36,12 +37,12 @@ test "a watched ant is brought to the middle, and her card shows her thresholds"
 test "the card says which meter shows the moment when she took her job, until she has none" {
   set_time_limit(8m)
   (tab, world) = (open_paused(), World.new(1))
-  id = world.ants.find_where(ant => ant.occupation == :nursing and ant.doing == :handling)
+  nurse = world.ants.first_where(ant => ant.occupation == :nursing and ant.doing == :handling)
     else panic("nobody is feeding")
-  motive = world.colony.workers[id].task?.motive else panic("she has no task")
+  motive = task_of(world, nurse.serial)?.motive else panic("she has no task")
   tab.click("Watch")
-  tap(tab, world.ants[id].body.at)
-  expect tab.texts(css(".portrait h2")) == ["Ant {world.ants[id].serial}"]
+  tap(tab, nurse.body.at)
+  expect tab.texts(css(".portrait h2")) == ["Ant {nurse.serial}"]
   expect tab.attribute(css(".meter.job-nursing div"), "aria-label")
     == "A need of {motive.need}, and a threshold of {motive.threshold}"
   expect tab.texts(css(".meter-key")) == [
@@ -49,7 +50,7 @@ test "the card says which meter shows the moment when she took her job, until sh
   ]
 
   tab.click("Scoop every nurse")
-  threshold = world.colony.workers[id].habits.threshold(:nursing)
+  threshold = worker_of(world, nurse.serial).habits.threshold(:nursing)
   expect tab.attribute(css(".meter.job-nursing div"), "aria-label")
     == "A need of 0, and a threshold of {threshold}"
   expect tab.texts(css(".meter-key")) == ["She takes a job only if its bar passes her mark."]
@@ -96,7 +97,7 @@ test "a scooped nurse's card says what she's doing in the twin, and the view fol
   set_time_limit(8m)
   var twin = World.new(1)
   (tab, nurse) = (open_paused(), loner(twin, :nursing))
-  for key in ["t", "5"] { tab.press(key) }
+  press_keys(tab, "t5")
   tap(tab, nurse.body.at)
   tab.press("n")
   run_fast(tab, 5)
@@ -128,7 +129,7 @@ test "an ant who hatched during the trial is let go when her nest is left, and t
   young = world.ants.max_by(ant => ant.serial) else panic("the nest is empty")
 
   tab = open_paused()
-  for setup in ["t", "5"] { tab.press(setup) }
+  press_keys(tab, "t5")
   run_fast(tab, 6)
   if is_in_twin { tab.press("v") }
   tap(tab, young.body.at)

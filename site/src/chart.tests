@@ -1,7 +1,7 @@
 import shading { vec2 }
 import test_tabs { BoundingBox, BrowserTab, css, open_tab, wait }
+import ./driving { drag_through, figure_in, open_paused, press_keys, run_fast, tap }
 import ./life/world { World }
-import ./looking { open_paused, point_at, run_fast, tap }
 import ./tools { Tool }
 import ./trial/lab { Lab }
 import ./trial/record { sample }
@@ -22,7 +22,7 @@ test "the chart has each nest's order, and the results have each one's veterans"
   expected = lab.trial?.record else panic("there's no trial")
 
   tab = open_paused()
-  for key in ["t", "n"] { tab.press(key) }
+  press_keys(tab, "tn")
   run_fast(tab, 12)
   expect points_of(tab, "polyline.yours") == curve(expected.nest)
   expect points_of(tab, "polyline.twins") == curve(expected.twin)
@@ -30,11 +30,6 @@ test "the chart has each nest's order, and the results have each one's veterans"
     "Your nest Not healed yet Most young again: {most_young_again(expected.nest)}",
     "The twin Never broke Most young again: 0",
   ]
-}
-
-// The number that's this many words into an element's text.
-fn figure_in(tab: BrowserTab, selector: Literal, word: Int) -> F64 {
-  tab.texts(css(selector))[0].words().list()[word].to_float() else panic("that isn't a number")
 }
 
 test "the page shows a scoop's result, and keeps it beside a collapse's on the next try" {
@@ -46,12 +41,12 @@ test "the page shows a scoop's result, and keeps it beside a collapse's on the n
 
   tab = open_paused()
   at_start = tab.texts(css(".legend b"))
-  for key in ["t", "n"] { tab.press(key) }
+  press_keys(tab, "tn")
   run_fast(tab, 90)
-  expect 2 <= figure_in(tab, ".results .yours b", 2) <= 4
-  expect figure_in(tab, ".results .yours small", 3) > 80
+  expect 2 <= figure_in(tab, ".results .yours b", word: 2) <= 4
+  expect figure_in(tab, ".results .yours small", word: 3) > 80
   expect tab.texts(css(".results .twins b")) == ["Never broke"]
-  expect figure_in(tab, ".results .twins small", 3) < 10
+  expect figure_in(tab, ".results .twins small", word: 3) < 10
   expect tab.texts(css(".legend .twins")) == left_alone
   expect tab.texts(css(".acts li")) == ["Scoop, day 0.0"] and tab.count(css(".flags span")) == 1
   (result, points) =
@@ -66,12 +61,12 @@ test "the page shows a scoop's result, and keeps it beside a collapse's on the n
   tab.click("Collapse")
   for _ in 0..2 { tap(tab, vec2(-14.2, 0)) }
   run_fast(tab, 90)
-  expect 6 <= figure_in(tab, ".results .yours b", 2) <= 10
+  expect 6 <= figure_in(tab, ".results .yours b", word: 2) <= 10
   expect tab.texts(css(".acts li")) == ["Collapse, day 0.0"]
   expect tab.texts(css(".results .previous > :not(span)")) == result
   expect points_of(tab, "polyline.previous") == points
 
-  for key in ["x", "t"] { tab.press(key) }
+  press_keys(tab, "xt")
   expect tab.count(css(".results li")) == 2 and points_of(tab, "polyline.previous") == ""
 }
 
@@ -80,14 +75,14 @@ fn crossed_days(tab: BrowserTab, kind: Str) -> List<F64> {
   crosses = css(".crosses .{kind}")
   if tab.count(crosses) == 0 { return [] }
   (plot, span) =
-    (tab.bounding_box(css(".order > svg")), figure_in(tab, ".order .axis :last-child", 1))
+    (tab.bounding_box(css(".order > svg")), figure_in(tab, ".order .axis :last-child", word: 1))
   tab.bounding_boxes(crosses).map(box => (box.x + box.width / 2 - plot.x) * span / plot.width)
 }
 
 test "a nest that runs short of workers looks broken on the chart, though its order is high" {
   set_time_limit(32m)
   tab = open_paused()
-  for key in ["t", "d"] { tab.press(key) }
+  press_keys(tab, "td")
   run_fast(tab, 300)
   for kind in ["yours", "previous"] {
     crossed = crossed_days(tab, kind)
@@ -106,7 +101,7 @@ test "a nest that runs short of workers looks broken on the chart, though its or
 test "a trial that starts with no nurses has both curves broken at once, and whole later" {
   set_time_limit(32m)
   tab = open_paused()
-  for key in ["n", "t"] { tab.press(key) }
+  press_keys(tab, "nt")
   for kind in ["yours", "twins"] {
     expect tab.texts(css(".results .{kind} :is(b, em)")) == ["Not healed yet", "Too few nurses"]
     expect crossed_days(tab, kind) is [day] and day.abs() < 0.01
@@ -123,20 +118,15 @@ test "a trial that starts with no nurses has both curves broken at once, and who
 test "each drag makes one mark, and looking about or an act that changes nothing makes none" {
   set_time_limit(8m)
   tab = open_paused()
-  for key in ["t", "e", "w", "v", "n", "v"] { tab.press(key) }
+  press_keys(tab, "tewvnv")
   tab.click("Stop watching")
   tap(tab, vec2(56, -50))
   expect tab.is_visible("Disturb your nest, and it's marked here.")
 
-  for y in [-14.0, 14.0] {
-    point_at(tab, vec2(-14, F32(y)))
-    tab.pointer_down()
-    for x in [0.0, 14.0] { point_at(tab, vec2(F32(x), F32(y))) }
-    tab.pointer_up()
-  }
-
+  drag_through(tab, [vec2(-14, -14), vec2(0, -14), vec2(14, -14)])
+  drag_through(tab, [vec2(-14, 14), vec2(0, 14), vec2(14, 14)])
   run_fast(tab, 9)
-  for key in ["e", "s", "c", "h", "d", "d"] { tab.press(key) }
+  press_keys(tab, "eschdd")
   expect tab.texts(css(".acts li")) == [
     "Scoop, day 0.0",
     "Scoop, day 0.0",
@@ -158,9 +148,9 @@ test "a flag at the very start is clear of the scale and the title, however wide
   set_time_limit(8m)
   (tab, (width, height)) = (open_tab("/"), each((1280, 800), (390, 800), (800, 420)))
   tab.resize(width, height)
-  for key in ["t", "d"] { tab.press(key) }
+  press_keys(tab, "td")
   for (more, flag) in [("", ""), ("c", "×2"), ("hhhhhhhhhh", "×12")] {
-    for key in more.chars { tab.press("{key}") }
+    press_keys(tab, more)
     tab.press("r")
     expect tab.texts(css("dialog .flags span")) == [flag]
     labels = tab.bounding_boxes(css("dialog .scale span, dialog .order h2"))
@@ -220,7 +210,7 @@ test "a result names just the jobs that are short in its latest sample, in the l
 
 test "the chart and the help both say what a cross means" {
   tab = open_tab("/")
-  for key in ["t", "?"] { tab.press(key) }
+  press_keys(tab, "t?")
   expect tab.has_text(css(".key"), "Broken") and tab.count(css(".key svg")) == 1
   expect tab.has_text(css(".help"), "Crosses on a curve show where the rings were broken")
 }

@@ -1,11 +1,10 @@
 import math { pi }
 import shading { direction, vec2 }
 import test_tabs { BrowserTab, css, wait }
-import ./life/nest
+import ./driving { drag_through, figure_in, open_paused, patch_of, point_at, tap }
+import ./life/nest { Ring }
 import ./life/world { World }
-import ./looking {
-  abdomen, color_at, color_under, job_of, loner, open_paused, patch_of, point_at, draw_once, tap,
-}
+import ./looking { abdomen, color_at, color_under, draw_once, job_of, loner }
 import ./rules/colony { Site }
 
 with test_tabs
@@ -56,18 +55,14 @@ test "the button and its key put a scoop's ants back where they were, and the pa
 test "a drag scoops all along its way, and the dish shows what it caught" {
   set_time_limit(8m)
   tab = open_paused()
-  point_at(tab, nest.room_center(1))
-  tab.pointer_down()
-  for room in 2..=6 { point_at(tab, nest.room_center(room)) }
-  tab.pointer_up()
+  drag_through(tab, Ring.nursery.room_ids().map(nest.room_center))
   wait(2s)
   draw_once(tab)
 
   dish = patch_of(tab, "#dish")
   samples = List.filled_by(20, k => color_under(tab, dish.center + vec2(F32(k) * 4 - 40, 0)))
   expect samples.count(color => job_of(color) == :nursing) >= 3
-  caught = tab.texts(css(".dish figcaption"))[0].cut(' ').0.to_int() else 0
-  expect caught > 120
+  expect figure_in(tab, ".dish figcaption") > 120
 }
 
 test "spilled seeds are drawn where the viewer tapped" {

@@ -1,38 +1,12 @@
-// Helpers for the tests that look at the picture. A viewer who prefers reduced motion gets a page
-// that starts paused, so a test can build the same world and knows where everything should be
-// drawn.
-import shading { Vec2, direction, vec2 }
-import test_tabs { BrowserTab, TestColor, css, open_blank_tab, wait }
-import ./art/lens { Lens, Patch, bend }
+// Helpers for the tests that look at the picture.
+import shading { Vec2, direction }
+import test_tabs { BrowserTab, TestColor, css, wait }
+import ./art/lens { bend }
 import ./art/props
+import ./driving { point_of }
 import ./life/ant { Ant }
 import ./life/world { World }
 import ./rules/jobs { Job }
-
-pub fn open_paused(width: Int = 1200, height: Int = 700, is_touch: Bool = false) -> BrowserTab {
-  tab = open_blank_tab()
-  tab.add_gpu()
-  if is_touch { tab.add_touch_screen() }
-  tab.resize(width, height)
-  tab.set_reduced_motion(true)
-  tab.set_frame_rate(4)
-  tab.visit("/")
-
-  // This is a whole number of frames, or the next would be cut short.
-  wait(750ms)
-  tab.set_gpu_drawing(false)
-  tab
-}
-
-pub fn patch_of(tab: BrowserTab, selector: Literal) -> Patch {
-  box = tab.bounding_box(css(selector))
-  Patch.of(vec2(F32(box.x), F32(box.y)), vec2(F32(box.width), F32(box.height)))
-}
-
-// The point of the window that shows a place, until the viewer zooms.
-fn point_of(tab: BrowserTab, place: Vec2) -> Vec2 {
-  Lens { stage: patch_of(tab, "#stage") }.point_of(place)
-}
 
 pub fn color_under(tab: BrowserTab, point: Vec2) -> TestColor {
   tab.color_at(css("canvas"), F64(point.x), F64(point.y))
@@ -40,24 +14,6 @@ pub fn color_under(tab: BrowserTab, point: Vec2) -> TestColor {
 
 pub fn color_at(tab: BrowserTab, place: Vec2) -> TestColor {
   color_under(tab, point_of(tab, place))
-}
-
-pub fn point_at(tab: BrowserTab, place: Vec2) {
-  point = point_of(tab, place)
-  tab.point_at(css("canvas"), F64(point.x), F64(point.y))
-}
-
-pub fn tap(tab: BrowserTab, place: Vec2) {
-  point_at(tab, place)
-  tab.pointer_down()
-  tab.pointer_up()
-}
-
-// Lets this many seconds pass in the nest, a frame for each, and leaves the page paused.
-pub fn run_fast(tab: BrowserTab, seconds: Int) {
-  for key in ["f", "p"] { tab.press(key) }
-  wait(250ms * seconds)
-  for key in ["f", "p"] { tab.press(key) }
 }
 
 // The tests' GPU is slow, so a tab only draws when it's asked to.

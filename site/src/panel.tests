@@ -1,18 +1,16 @@
 import test_tabs { css }
+import ./driving { open_paused }
+import ./life/counting { feeds_wanted, legend_for }
 import ./life/world { World }
-import ./looking { open_paused }
 
 with test_tabs
 
 test "the legend counts the ants in each job, and the work that's left" {
   set_time_limit(8m)
   (tab, world) = (open_paused(), World.new(1))
-  counts = Job.all.map(job => "{world.ants.count(ant => ant.occupation == job)}")
-  idle = "{world.ants.count(ant => ant.occupation is none)}"
   expect tab.texts(css(".legend span")) == ["Nurses", "Builders", "Millers", "Foragers", "Idle"]
-  expect tab.texts(css(".legend b")) == counts + [idle]
-  expect tab.texts(css(".legend small"))[0]
-    == "{world.cradles.sum(cradle => Int(cradle.hunger))} to do"
+  expect tab.texts(css(".legend b")) == legend_for(world)
+  expect tab.texts(css(".legend small"))[0] == "{feeds_wanted(world)} to do"
   expect tab.has_text(css(".news"), "The rings are whole.")
 
   // The youngest are nurses, and the oldest are foragers.

@@ -1,17 +1,12 @@
 import shading { vec2 }
 import test_tabs { BrowserTab, css, open_tab, wait }
+import ./driving { drag_through, open_paused, press_keys, run_fast, tap }
+import ./life/counting { feeds_wanted, legend_for, working_at }
 import ./life/world { World }
-import ./looking { open_paused, point_at, run_fast, tap }
-import ./rules/jobs { Job }
 
 with test_tabs
 
 const refusal = "The twin is left alone, so that your nest can be compared with it."
-
-fn counts_in(world: World) -> List<Text> {
-  counts = Job.all.map(job => "{world.ants.count(ant => ant.occupation == job)}")
-  counts + ["{world.ants.count(ant => ant.occupation is none)}"]
-}
 
 fn switches_of(tab: BrowserTab) -> (Bool, Bool) {
   (tab.is_checked("Practice"), tab.is_checked("Drift"))
@@ -23,7 +18,7 @@ test "the legend counts both nests, and a swap shows the twin's census and dish"
   world.scoop(ant => ant.occupation == :nursing)
   tab = open_paused()
   expect tab.count(css(".legend .twins")) == 0
-  for key in ["t", "n"] { tab.press(key) }
+  press_keys(tab, "tn")
   run_fast(tab, 8)
   wait(500ms)
   for _ in 0..8 {
@@ -37,10 +32,9 @@ test "the legend counts both nests, and a swap shows the twin's census and dish"
   ] {
     tab.click(button)
     expect tab.texts(css(".shown")) == [label] and tab.texts(css(".dish figcaption")) == [dish]
-    expect tab.texts(css(".legend .yours")) == counts_in(world)
-    expect tab.texts(css(".legend .twins")) == counts_in(twin)
-    expect tab.texts(css(".legend small"))[0]
-      == "{shown.cradles.sum(cradle => Int(cradle.hunger))} to do"
+    expect tab.texts(css(".legend .yours")) == legend_for(world)
+    expect tab.texts(css(".legend .twins")) == legend_for(twin)
+    expect tab.texts(css(".legend small"))[0] == "{feeds_wanted(shown)} to do"
     expect tab.has_text(css(".news"), "The rings are whole") == (label == "The twin")
   }
 }
@@ -60,12 +54,7 @@ test "while the twin is shown, every way of meddling does nothing but say why" {
     expect not tab.is_visible(refusal)
     match way {
       "Scoop every nurse" | "Put them back" => tab.click(way)
-      "drag" => {
-        point_at(tab, vec2(-14, 0))
-        tab.pointer_down()
-        point_at(tab, vec2(0, 14))
-        tab.pointer_up()
-      }
+      "drag" => drag_through(tab, [vec2(-14, 0), vec2(0, 14)])
       "1" | "2" | "3" | "4" => {
         tab.press(way)
         tap(tab, vec2(14, 0))
@@ -84,8 +73,8 @@ test "while the twin is shown, every way of meddling does nothing but say why" {
 test "putting back empties just the viewer's dish and makes one mark, on each try" {
   set_time_limit(8m)
   tab = open_paused()
-  for key in ["n", "t"] { tab.press(key) }
-  caught = World.new(1).ants.count(ant => ant.occupation == :nursing)
+  press_keys(tab, "nt")
+  caught = working_at(World.new(1), :nursing)
   for _ in 0..2 {
     expect tab.is_visible("{caught} in the dish")
     for _ in 0..2 { tab.press("b") }
@@ -101,14 +90,14 @@ test "putting back empties just the viewer's dish and makes one mark, on each tr
 test "each control of a trial has a key, which the help lists, and which needs a trial" {
   tab = open_tab("/")
   before = tab.screen()
-  for key in ["v", "h", "d", "r", "a", "x"] { tab.press(key) }
+  press_keys(tab, "vhdrax")
   expect tab.screen() == before
 
   tab.press("t")
   expect switches_of(tab) == (true, true)
   tab.click("Practice")
   expect switches_of(tab) == (false, true)
-  for key in ["h", "d", "v", "t"] { tab.press(key) }
+  press_keys(tab, "hdvt")
   expect switches_of(tab) == (true, false) and tab.texts(css(".shown")) == ["The twin"]
   tab.press("x")
   expect tab.screen() == before
@@ -129,7 +118,7 @@ test "each control of a trial has a key, which the help lists, and which needs a
 
 test "going back or ending turns the switches on and shows the nest, and keeps the playback" {
   (tab, button) = (open_tab("/"), each("Try again", "End the trial"))
-  for key in ["t", "h", "d", "v", "p", "f", "n"] { tab.press(key) }
+  press_keys(tab, "thdvpfn")
   expect tab.is_visible(refusal)
   tab.click(button)
   expect tab.is_visible("The dish is empty") and not tab.is_visible(refusal)

@@ -1,15 +1,16 @@
 import shading { direction }
 import test_tabs { BrowserTab, becomes_true, css, wait }
+import ./driving { open_paused, tap }
 import ./life/nest { Ring }
 import ./life/world { World }
-import ./looking { abdomen, color_at, color_under, draw_once, job_of, loner, open_paused, tap }
+import ./looking { abdomen, color_at, color_under, draw_once, job_of, loner }
 
 with test_tabs
 
 test "zooming in enlarges the nest about its middle, and a button shows all of it again" {
   set_time_limit(8m)
   (tab, builder) = (open_paused(), loner(World.new(1), :building))
-  closer = Lens { stage: looking.patch_of(tab, "#stage"), zoom: 2 }
+  closer = Lens { stage: driving.patch_of(tab, "#stage"), zoom: 2 }
 
   // The ground is drawn only once for each view, so the GPU mustn't skip that frame.
   tab.set_gpu_drawing(true)
@@ -74,7 +75,7 @@ test "the wheel and the buttons zoom, whatever has become of the watched ant" {
 
   // The lens has brought her to the middle of the stage.
   tab.click("Scoop")
-  middle = looking.patch_of(tab, "#stage").center
+  middle = driving.patch_of(tab, "#stage").center
   tab.point_at(css("canvas"), F64(middle.x), F64(middle.y))
   tab.pointer_down()
   tab.pointer_up()

@@ -1,7 +1,8 @@
 import shading { direction, vec2 }
-import test_tabs { css, wait }
+import test_tabs { css }
+import ../driving { open_paused, run_fast, tap }
 import ../life/nest
-import ../looking { color_at, draw_once, open_paused, tap, uncovered }
+import ../looking { color_at, draw_once, uncovered }
 import ../tools { Tool }
 
 test "ripples end where the need that an ant feels has fallen to a typical threshold" {
@@ -44,9 +45,8 @@ test "a spill sends out blue ripples" with test_tabs {
 test "a veteran who nurses again wears a ring" with test_tabs {
   set_time_limit(8m)
   tab = open_paused()
-  for key in ["n", "f", "p"] { tab.press(key) }
-  wait(3s)
-  tab.press("p")
+  tab.press("n")
+  run_fast(tab, 12)
   draw_once(tab)
 
   // The page has drawn 12 frames, each a second long in the world.

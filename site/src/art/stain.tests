@@ -1,6 +1,7 @@
 import shading { direction }
 import test_tabs { BrowserTab, TestColor, wait }
-import ../looking { color_at, open_paused, run_fast }
+import ../driving { open_paused, press_keys, run_fast }
+import ../looking { color_at }
 
 with test_tabs
 
@@ -38,7 +39,7 @@ test "each picture has just its own nest's stain, after a swap and after going b
   tab.press("a")
   expect differences(picture(tab), start) == 0
 
-  for key in ["n", "d"] { tab.press(key) }
+  press_keys(tab, "nd")
   run_fast(tab, 3)
   wait(1s)
   scooped = picture(tab)
@@ -49,6 +50,6 @@ test "each picture has just its own nest's stain, after a swap and after going b
   tab.press("v")
   expect differences(picture(tab), scooped) == 0
 
-  for key in ["v", "a"] { tab.press(key) }
+  press_keys(tab, "va")
   expect differences(picture(tab), start) == 0
 }

@@ -3,16 +3,9 @@ import shading { Vec2, vec2 }
 import ../rules/colony { Chore, RoomId, Site, Task }
 import ../rules/jobs { Job }
 import ./ant { Ant }
+import ./counting { ant_of, task_of, worker_of }
 import ./nest
 import ./world { World, are_same, longest_step }
-
-fn id_of(world: World, serial: Int) -> Size {
-  world.ants.find_where(ant => ant.serial == serial) else panic("she isn't in the nest")
-}
-
-fn ant_of(world: World, serial: Int) -> Ant { world.ants[id_of(world, serial)] }
-
-fn task_of(world: World, serial: Int) -> Task? { world.colony.workers[id_of(world, serial)].task }
 
 fn idler_near(world: World, place: Vec2) -> Ant {
   idle = world.ants.filter(ant => ant.occupation is none)
@@ -43,8 +36,7 @@ test "idle ants from three places land idle on their own spots, and a second tim
     now = ant_of(world, was.serial)
     expect (now.body.at, now.age, now.doing, now.occupation)
       == (was.body.at, was.age, :idling, none)
-    expect world.colony.workers[id_of(world, was.serial)]
-      == before.colony.workers[id_of(before, was.serial)]
+    expect worker_of(world, was.serial) == worker_of(before, was.serial)
   }
 
   emptied = copy world
@@ -108,7 +100,7 @@ test "an ant lands where the last scoop found her, with the age and habits that 
   world.put_back()
   now = ant_of(world, serial)
   expect now.body.at == was.body.at and (now.age - was.age - 2).abs() < 0.01
-  expect world.colony.workers[id_of(world, serial)].habits == habits
+  expect worker_of(world, serial).habits == habits
 }
 
 test "an idle ant lands among the rubble of a gallery that has fallen since" {
@@ -193,8 +185,7 @@ fn expect_put_back(edit world: World, lifted: Map<Int, Lifted>) {
 
   var lines = Map<Site, List<Chore>>()
   for captive in before.captives.reversed() {
-    id = id_of(world, captive.ant.serial)
-    (now, worker) = (world.ants[id], world.colony.workers[id])
+    (now, worker) = (ant_of(world, captive.ant.serial), worker_of(world, captive.ant.serial))
     was = lifted.get(now.serial) else panic("she was never lifted")
     expect (now.body.at, now.age, worker.habits) == (was.at, captive.ant.age, captive.habits)
 

@@ -1,6 +1,23 @@
 import shading { direction, vec2 }
 import ../rules/habits { Habit }
+import ./counting {
+  ant_of, backlog_of, feeds_wanted, stored_in, worker_of, working_at, young_again,
+}
 import ./portrait
+
+// Ant for ant and unit for unit, and with the same luck ahead of them. Other modules' tests use
+// this too, but it has to be here to read the private fields.
+pub fn are_same(one: World, other: World) -> Bool {
+  var luck = copy one.rng, other_luck = copy other.rng
+  one.colony == other.colony
+    and one.ants == other.ants
+    and one.cradles == other.cradles
+    and one.traces == other.traces
+    and one.captives == other.captives
+    and one.rubble == other.rubble
+    and (one.time, one.next_serial, luck.next())
+      == (other.time, other.next_serial, other_luck.next())
+}
 
 fn share_in(world: World, job: Job, ring: Ring) -> F64 {
   workers = world.ants.filter(ant => ant.occupation == job)
@@ -24,7 +41,7 @@ fn expect_in_order(world: World) {
     expect task is none or ant.occupation == task?.site.job
   }
 
-  expect backlog_of(world, :nursing) == world.cradles.sum(cradle => Int(cradle.hunger))
+  expect backlog_of(world, :nursing) == feeds_wanted(world)
 }
 
 test "no ant is ever inside a wall, and an ant is busy just when the ledger says so" {
@@ -40,19 +57,13 @@ fn average_age(world: World, job: Job) -> F32 {
   workers.sum(ant => ant.age) / F32(workers.size)
 }
 
-fn backlog_of(world: World, job: Job) -> Int {
-  var total = 0
-  for room in 0..colony.room_count { total += world.colony.backlog(Site { room, job }).size }
-  total
-}
-
 test "generations later, the young still nurse and the old still forage, and some are idle" {
   set_time_limit(2m)
   var world = World.new(each(1, 2))
   world.run(800)
   expect world.ants.all(ant => ant.serial > founders)
   expect 600 < world.ants.size < 850
-  expect 80 < world.ants.count(ant => ant.occupation is none) < 290
+  expect 80 < working_at(world, none) < 290
   for k in 1..Job.all.size {
     expect average_age(world, Job.all[k]) > average_age(world, Job.all[k - 1]) + 6
   }
@@ -62,7 +73,7 @@ test "the nursing backlog is exactly the feeds that the brood are waiting for" {
   var world = World.new(3)
   for _ in 0..30 {
     world.run(1)
-    expect backlog_of(world, :nursing) == world.cradles.sum(cradle => Int(cradle.hunger))
+    expect backlog_of(world, :nursing) == feeds_wanted(world)
   }
 }
 
@@ -352,22 +363,18 @@ test "with Drift off, work still moves where an ant waits" {
 
 // ## Meddling
 
-fn working_at(world: World, job: Job) -> Int { world.ants.count(ant => ant.occupation == job) }
-
-fn young_again(world: World) -> Int { world.ants.count(ant => ant.is_young_again()) }
-
 test "without nurses, reserves and then old foragers fill the nursery, and later they leave it" {
   set_time_limit(2m)
   var world = World.new(1)
   world.run(F32(each(0, 400)))
-  idle = world.ants.count(ant => ant.occupation is none)
+  idle = working_at(world, none)
   expect young_again(world) == 0
 
   world.scoop(ant => ant.occupation == :nursing)
   expect working_at(world, :nursing) == 0
   world.run(25)
   expect working_at(world, :nursing) > 140 and young_again(world) >= 15
-  expect world.ants.count(ant => ant.occupation is none) < idle / 2
+  expect working_at(world, none) < idle / 2
   expect world.ants.count(
     ant => ant.is_young_again() and ant.body.at.length() < Ring.galleries.start
   ) >= 10
@@ -450,10 +457,6 @@ test "a collapsed chamber is out of use until builders have dug it out" {
   expect not world.is_buried(room)
 }
 
-fn stored_in(world: World, room: RoomId) -> Int {
-  world.colony.backlog(Site { room, job: :milling }).size
-}
-
 test "no seed is stored in a granary while it's buried, even by those who were on their way" {
   var world = World.new(1)
   room = nest.room_at(vec2(36.7, 6.5))
@@ -484,9 +487,8 @@ test "an ant who's poured has the habits that she was taken with" {
   (serial, habits) = (world.ants[7].serial, copy world.colony.workers[7].habits)
   world.scoop(ant => ant.serial == serial)
   world.pour(direction(1) * 60, 10)
-  id = world.ants.find_where(ant => ant.serial == serial) else panic("she's missing")
-  expect world.colony.workers[id].habits == habits and world.captives.is_empty()
-  expect (world.ants[id].body.at - direction(1) * 60).length() <= 4
+  expect worker_of(world, serial).habits == habits and world.captives.is_empty()
+  expect (ant_of(world, serial).body.at - direction(1) * 60).length() <= 4
 }
 
 test "the dish's ants age and forget while the world runs" {
@@ -547,16 +549,3 @@ test "the nest stays in order whatever the viewer does" (meddlings: Meddlings) {
 }
 
 fn place(x: i8, y: i8) -> Vec2 { Vec2 { x: F32(x), y: F32(y) } * 0.6 }
-
-// Ant for ant and unit for unit, and with the same luck ahead of them.
-pub fn are_same(one: World, other: World) -> Bool {
-  var luck = copy one.rng, other_luck = copy other.rng
-  one.colony == other.colony
-    and one.ants == other.ants
-    and one.cradles == other.cradles
-    and one.traces == other.traces
-    and one.captives == other.captives
-    and one.rubble == other.rubble
-    and (one.time, one.next_serial, luck.next())
-      == (other.time, other.next_serial, other_luck.next())
-}

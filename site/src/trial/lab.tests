@@ -1,7 +1,6 @@
 import shading { vec2 }
-import ../life/census { Census }
+import ../life/counting { working_at }
 import ../life/world { World, are_same }
-import ../rules/jobs { Job }
 import ../tools { Tool }
 import ./record { most_young_again, outcome }
 
@@ -20,8 +19,6 @@ fn run_days(edit lab: Lab, days: Int) {
 }
 
 fn acts(lab: Lab) -> List<Act> { trial_of(lab).record.marks.map(mark => mark.act) }
-
-fn foragers(subject: Subject) -> Int { Census.of(subject.world).everyone.at(Job.foraging) }
 
 test "left alone with ants in the dish and a chamber buried, the nests stay the same for 30 days" {
   set_time_limit(4m)
@@ -71,7 +68,8 @@ test "without drift the foragers die out, and they come back once the trial has 
   var lab = fresh_trial()
   lab.flip(:drift)
   run_days(edit lab, 50)
-  expect foragers(lab.nest) < 30 and foragers(trial_of(lab).twin) > 100
+  expect working_at(lab.nest.world, :foraging) < 30
+  expect working_at(trial_of(lab).twin.world, :foraging) > 100
   expect outcome(trial_of(lab).record.nest) == :not_healed and lab.nest.latest.news() != :settled
   expect acts(lab) == [:flipped(:drift, false)]
 
@@ -80,7 +78,7 @@ test "without drift the foragers die out, and they come back once the trial has 
   lab.end_trial()
   expect are_same(lab.shown().world, ended) and lab.switches() == Switches {}
   run_days(edit lab, 10)
-  expect foragers(lab.nest) > 60
+  expect working_at(lab.nest.world, :foraging) > 60
 }
 
 test "with Practice off, no threshold falls in the nest, while they do in the twin" {
