@@ -43,7 +43,7 @@ class QuietHandler(http.server.SimpleHTTPRequestHandler):
 
 
 @contextlib.contextmanager
-def open_tab(is_touch=False):
+def open_tab(is_touch=False, is_paused=False):
     handler = functools.partial(QuietHandler, directory=os.environ["SITE"])
     with (
         http.server.ThreadingHTTPServer(("127.0.0.1", 0), handler) as server,
@@ -54,6 +54,9 @@ def open_tab(is_touch=False):
         tab = Tab(process)
         try:
             tab.send("Emulation.setTouchEmulationEnabled", enabled=is_touch)
+            if is_paused:
+                tab.emulate_media({"prefers-reduced-motion": "reduce"})
+
             tab.resize(1280, 800)
             tab.send("Page.enable")
             tab.send("Page.addScriptToEvaluateOnNewDocument", source=STEPPED_FRAMES)
@@ -138,7 +141,9 @@ class Tab:
 
     def force_colors(self, scheme):
         """Turns on a high-contrast theme, which is "light" or "dark"."""
-        features = {"forced-colors": "active", "prefers-color-scheme": scheme}
+        self.emulate_media({"forced-colors": "active", "prefers-color-scheme": scheme})
+
+    def emulate_media(self, features):
         self.send("Emulation.setEmulatedMedia", features=[{"name": k, "value": v} for k, v in features.items()])
 
     def screenshot(self):
@@ -149,3 +154,13 @@ class Tab:
         for key in keys:
             for kind in ["keyDown", "keyUp"]:
                 self.send("Input.dispatchKeyEvent", type=kind, key=key)
+
+    def middle_of(self, selector):
+        box = self.run(f"document.querySelector({json.dumps(selector)}).getBoundingClientRect().toJSON()")
+        return box["x"] + box["width"] / 2, box["y"] + box["height"] / 2
+
+    def drag(self, button, points):
+        """Drags the mouse through these points, with its "left" or "right" button held."""
+        moves = [("mouseMoved", point) for point in points[1:]]
+        for kind, (x, y) in [("mousePressed", points[0]), *moves, ("mouseReleased", points[-1])]:
+            self.send("Input.dispatchMouseEvent", type=kind, x=x, y=y, button=button, clickCount=1)

@@ -47,3 +47,12 @@ test "the news doesn't call the rings whole when a job has no workers, or they'r
   world.pour(vec2(60, 0), 1000)
   expect Census.of(world).everyone.at(:milling) > 100 and Census.of(world).news() == :broken
 }
+
+// The news is silent about one or two, so the page's own test of this case can't see that it's
+// none.
+test "90 seconds after every nurse is scooped, nobody is young again any more" {
+  var world = World.new(1)
+  world.scoop(ant => ant.occupation == :nursing)
+  for _ in 0..90 { world.run(1) }
+  expect Census.of(world).young_again == 0
+}
