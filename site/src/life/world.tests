@@ -1,6 +1,8 @@
 import shading { direction, vec2 }
 import ../rules/habits { Habit }
-import ./counting { ant_of, backlog_of, feeds_wanted, stored_in, worker_of, working_at, young_again }
+import ./counting {
+  ant_of, backlog_of, feeds_wanted, stored_in, worker_of, working_at, young_again,
+}
 import ./portrait
 
 // Ant for ant and unit for unit, and with the same luck ahead of them. Other modules' tests use
