@@ -195,7 +195,7 @@ test "on a phone, the results are a tap away" {
 }
 
 test "a result names just the jobs that are short in its latest sample, in the legend's order" {
-  cases: List<([Size; 4], Text?)> = [
+  cases: List<([Int; 4], Text?)> = [
     ([30, 29, 0, 29], "Too few builders, millers and foragers"),
     ([0, 1, 2, 3], "Too few nurses, builders, millers and foragers"),
     ([29, 30, 30, 5], "Too few nurses and foragers"),

@@ -1,6 +1,6 @@
 // The panel that says who is doing what.
 import ./commands
-import ./life/census { Tally }
+import ./life/tally { Tally }
 import ./rules/jobs { Job }
 import ./session
 import ./trial/subject { tallies_a_day }

@@ -21,7 +21,7 @@ test "the legend counts the ants in each job, and the work that's left" {
 }
 
 test "a layer of the timeline has a point for each tally, and stands on the floor" {
-  tally = census.Census.of(World.new(1)).everyone
+  tally = Tally.of(World.new(1).ants)
   expect outline([tally, tally], 800, _ => 100) == "0,800 0,700 1,700 1,800"
   expect up_to(tally, :building) == tally.at(:nursing) + tally.at(:building)
 }

@@ -1,31 +1,15 @@
 // A count of who is doing what, for the panel beside the nest.
 import ../rules/colony { Site }
 import ../rules/jobs { Job }
-import ./ant { Ant }
 import ./rings { Rings }
+import ./tally { Tally, count_young_again }
 import ./world { World }
 
 pub const band_days = 4
 const band_count = 16
 
-// How many of some ants have each occupation.
-pub type Tally { by_job: [Int; 4] = [0; 4], pub readonly idle: Int = 0 }
-
-fn Tally.add(edit self, ant: Ant) {
-  if ant.occupation is some(job) { @by_job[Int(job)] += 1 } else { @idle += 1 }
-}
-
-pub fn Tally.at(self, job: Job) -> Int { @by_job[Int(job)] }
-
-pub fn Tally.occupied_as(self, occupation: Job?) -> Int {
-  if occupation is some(job) { @at(job) } else { @idle }
-}
-
-pub fn Tally.total(self) -> Int { @by_job.sum() + @idle }
-
 // `by_age` runs from the youngest to the oldest. `backlogs` has the units left to do for each job.
 pub type Census {
-  pub readonly everyone: Tally,
   pub readonly by_age: List<Tally>,
   backlogs: List<Int>,
   pub readonly young_again: Int,
@@ -36,20 +20,18 @@ pub type Census {
 pub fn Census.of(world: World) -> Census {
   claim result.rings == Rings.of(world.ants)
 
-  var everyone = Tally {}, by_age = List.filled(band_count, Tally {})
+  var by_age = List.filled(band_count, Tally.of([]))
   for ant in world.ants {
-    everyone.add(ant)
     by_age[(ant.age / band_days).to_int_clamped(0, band_count - 1)].add(ant)
   }
 
   rooms = List.filled_by(colony.room_count, room => room)
   Census {
-    everyone,
     by_age,
     backlogs: Job.all.map(
       job => rooms.sum(room => Int(world.colony.backlog(Site { room, job }).size))
     ),
-    young_again: world.ants.count(ant => ant.is_young_again()),
+    young_again: count_young_again(world.ants),
     buried_rooms: rooms.count(room => world.is_buried(room)),
     rings: Rings.of(world.ants),
   }
@@ -72,15 +54,16 @@ pub type News =
 pub fn Census.news(self) -> News {
   claim if @rings.are_broken() { result != :settled }
 
-  if @everyone.total() < 10 { return :deserted }
+  everyone = @rings.tally
+  if everyone.total() < 10 { return :deserted }
   if @young_again >= 3 { return :young_again }
-  if @backlog(:nursing) > @everyone.at(:nursing) + 50 or @everyone.at(:nursing) < 50 {
+  if @backlog(:nursing) > everyone.at(:nursing) + 50 or everyone.at(:nursing) < 50 {
     return :hungry
   }
 
   if @buried_rooms > 0 { return :buried }
   if @backlog(:foraging) > 330 { return :harvest }
   if @backlog(:milling) > 330 { return :glut }
-  if @everyone.idle < 40 { return :stretched }
+  if everyone.idle < 40 { return :stretched }
   if @rings.are_broken() { :broken } else { :settled }
 }

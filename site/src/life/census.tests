@@ -3,7 +3,7 @@ import shading { vec2 }
 test "everyone is counted once, in the band for her age" {
   world = World.new(1)
   census = Census.of(world)
-  expect census.everyone.total() == world.ants.size
+  expect census.rings.tally.total() == world.ants.size
   expect census.by_age.sum(band => band.total()) == world.ants.size
   expect census.by_age[2].at(:nursing)
     == world.ants.count(ant => 8 <= ant.age < 12 and ant.occupation == :nursing)
@@ -45,7 +45,7 @@ test "the news doesn't call the rings whole when a job has no workers, or they'r
 
   world.scoop(ant => ant.occupation == :building)
   world.pour(vec2(60, 0), 1000)
-  expect Census.of(world).everyone.at(:milling) > 100 and Census.of(world).news() == :broken
+  expect Census.of(world).rings.tally.at(:milling) > 100 and Census.of(world).news() == :broken
 }
 
 // The news is silent about one or two, so the page's own test of this case can't see that it's

@@ -2,14 +2,14 @@
 import ../rules/jobs { Job }
 import ./ant { Ant, usual_job }
 import ./nest
+import ./tally { Tally }
 
 // The rings are broken below this order, or with fewer than this many ants in any job.
 pub const least_order_percent = 75
 pub const least_crew = 30
 
 // `occupied` ants have an occupation, and `in_place` of those stand in that job's ring.
-// `crews` has the number in each job.
-pub data Rings { occupied: Size, in_place: Size, crews: [Size; 4] }
+pub data Rings { tally: Tally, occupied: Size, in_place: Size }
 
 fn is_in_place(ant: Ant) -> Bool {
   ant.occupation == usual_job(nest.ring_at(ant.body.at.length()))
@@ -22,12 +22,8 @@ pub fn Rings.of(ants: [Ant]) -> Rings {
       or any job: Job { ants.count(ant => ant.occupation == job) < 30 })
   claim result.short_jobs() == Job.all.filter(job => ants.count(ant => ant.occupation == job) < 30)
 
-  crews = Job.all.map(job => ants.count(ant => ant.occupation == job))
-  Rings {
-    occupied: ants.count(ant => ant.occupation is not none),
-    in_place: ants.count(is_in_place),
-    crews: [crews[0], crews[1], crews[2], crews[3]],
-  }
+  tally = Tally.of(ants)
+  Rings { tally, occupied: ants.size - tally.idle, in_place: ants.count(is_in_place) }
 }
 
 // From 0.0 to 1.0.
@@ -36,7 +32,7 @@ pub fn Rings.order(self) -> F64 {
 }
 
 // The jobs that have too few ants.
-pub fn Rings.short_jobs(self) -> List<Job> { Job.all.filter(job => @crews[Int(job)] < least_crew) }
+pub fn Rings.short_jobs(self) -> List<Job> { Job.all.filter(job => @tally.at(job) < least_crew) }
 
 pub fn Rings.are_broken(self) -> Bool {
   @in_place * 100 < @occupied * least_order_percent or not @short_jobs().is_empty()

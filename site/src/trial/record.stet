@@ -1,6 +1,7 @@
 // What's written down during one try, and what it comes to.
 import ../life/ant { Ant }
 import ../life/rings { Rings }
+import ../life/tally { count_young_again }
 import ../rules/switches { Switch }
 import ../tools { Meddling, Tool }
 
@@ -13,7 +14,7 @@ const healing_samples = 8
 pub data Sample { rings: Rings, young_again: Size }
 
 pub fn Sample.of(ants: [Ant]) -> Sample {
-  Sample { rings: Rings.of(ants), young_again: ants.count(ant => ant.is_young_again()) }
+  Sample { rings: Rings.of(ants), young_again: count_young_again(ants) }
 }
 
 pub type Act = used(Tool) | put_back | flipped(switch: Switch, is_on: Bool)

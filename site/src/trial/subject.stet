@@ -1,7 +1,8 @@
 // A nest, with the counts that are kept of it. A trial copies all of this.
 import ../life/ant
-import ../life/census { Census, Tally }
+import ../life/census { Census }
 import ../life/rings { Rings }
+import ../life/tally { Tally }
 import ../life/world { World }
 import ../rules/switches { Switches }
 import ../tools { Meddling }
@@ -40,7 +41,7 @@ pub fn Subject.advance(edit self, tick: Tick, switches: Switches) {
   (@latest, @since_census) = (Census.of(@world), 0)
   if @world.time < @last_tally + history_gap { return }
   @last_tally = @world.time - @world.time % history_gap
-  @history.push(@latest.everyone)
+  @history.push(@latest.rings.tally)
   if @history.size > history_length { _ = @history.remove(0) }
 }
 
