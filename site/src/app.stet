@@ -69,8 +69,8 @@ view Page() {
     class.in-trial={session.is_in_trial}
     class.shows-twin={session.shows_twin}
     on.keydown={
-      if @keys.press(event, commands.all) is some(order) and not event.repeat {
-        commands.run(order)
+      if @keys.press(event, commands.all) is some(command) and not event.repeat {
+        commands.run(command)
       }
     }
   >

@@ -5,7 +5,7 @@ import ./session
 import ./tools { Tool }
 import ./viewing
 
-pub type Order =
+pub type CommandId =
   | choose(Tool)
   | scoop_nurses
   | spill
@@ -27,31 +27,31 @@ pub var shows_help = false
 pub var shows_results = false
 
 pub live all = Tool.all.map(tool => Command {
-  id: Order.choose(tool),
+  id: CommandId.choose(tool),
   label: tool.label,
   keys: tool.key,
 })
   + [
-    Command { id: Order.scoop_nurses, label: "Scoop every nurse", keys: "n" },
-    Command { id: Order.put_back, label: "Put them back", keys: "b" },
-    Command { id: Order.pour_all, label: "Empty the dish outside", keys: "e" },
-    Command { id: Order.spill, label: "Spill seeds somewhere", keys: "s" },
-    Command { id: Order.collapse, label: "Collapse some chamber", keys: "c" },
-    Command { id: Order.watch, label: "Watch some ant", keys: "w" },
-    Command { id: Order.pause, label: "Pause or play", keys: "p" },
-    Command { id: Order.hurry, label: "Fast forward", keys: "f" },
-    Command { id: Order.start_trial, label: "Start a trial", keys: "t" },
-    Command { id: Order.swap, label: "Show the twin, or your nest", keys: "v" },
-    Command { id: Order.flip(:practice), label: "Practice off or on", keys: "h" },
-    Command { id: Order.flip(:drift), label: "Drift off or on", keys: "d" },
-    Command { id: Order.results, label: "The trial's results", keys: "r" },
-    Command { id: Order.try_again, label: "Try again", keys: "a" },
-    Command { id: Order.end_trial, label: "End the trial", keys: "x" },
-    Command { id: Order.help, label: "Help", keys: "?" },
+    Command { id: CommandId.scoop_nurses, label: "Scoop every nurse", keys: "n" },
+    Command { id: CommandId.put_back, label: "Put them back", keys: "b" },
+    Command { id: CommandId.pour_all, label: "Empty the dish outside", keys: "e" },
+    Command { id: CommandId.spill, label: "Spill seeds somewhere", keys: "s" },
+    Command { id: CommandId.collapse, label: "Collapse some chamber", keys: "c" },
+    Command { id: CommandId.watch, label: "Watch some ant", keys: "w" },
+    Command { id: CommandId.pause, label: "Pause or play", keys: "p" },
+    Command { id: CommandId.hurry, label: "Fast forward", keys: "f" },
+    Command { id: CommandId.start_trial, label: "Start a trial", keys: "t" },
+    Command { id: CommandId.swap, label: "Show the twin, or your nest", keys: "v" },
+    Command { id: CommandId.flip(:practice), label: "Practice off or on", keys: "h" },
+    Command { id: CommandId.flip(:drift), label: "Drift off or on", keys: "d" },
+    Command { id: CommandId.results, label: "The trial's results", keys: "r" },
+    Command { id: CommandId.try_again, label: "Try again", keys: "a" },
+    Command { id: CommandId.end_trial, label: "End the trial", keys: "x" },
+    Command { id: CommandId.help, label: "Help", keys: "?" },
   ]
 
-pub fn run(order: Order) {
-  match order {
+pub fn run(command: CommandId) {
+  match command {
     :choose(tool) => session.choose(tool)
     :scoop_nurses => session.scoop_nurses()
     :pour_all => session.pour_all()

@@ -22,13 +22,13 @@ pub view Panel() {
 }
 
 view Bulletin() {
-  live news = session.latest.news()
+  live news = session.census.news()
 
   <p class="news" class.headline={@news == :young_again}>
     match @news {
       :deserted => "The nest is deserted, but its brood will still hatch."
       :young_again => {
-        "{session.latest.young_again} old foragers have grown young again. "
+        "{session.census.young_again} old foragers have grown young again. "
         <button class="link" on.click={commands.run(:watch)}>"Follow one"</button>
       }
       :hungry => "The brood are crying, and it carries a long way."
@@ -50,7 +50,7 @@ view Legend() {
     for job in Job.all {
       <li class="job-{job.name}">
         <span>{workers_of(job)}</span>
-        <small>"{session.latest.backlog(job)} to do"</small>
+        <small>"{session.census.backlog(job)} to do"</small>
         <Counts job={job}/>
       </li>
     }
@@ -69,7 +69,7 @@ view Counts(job: Job?) {
 
 // A column for each few days of age. Pink at the right-hand end is the old, nursing again.
 view AgeChart() {
-  live tallest = max(session.latest.by_age.map(band => band.total()).max() else 0, 60)
+  live tallest = max(session.census.by_age.map(band => band.total()).max() else 0, 60)
 
   <figure class="ages">
     <h2>"Jobs by age"</h2>
@@ -78,7 +78,7 @@ view AgeChart() {
       role="img"
       aria-label="The share of each job, from the youngest ants to the oldest"
     >
-      for k, band in session.latest.by_age key k {
+      for k, band in session.census.by_age key k {
         <div>
           for job in Job.all {
             <i class="job-{job.name}" style.height="{band.at(job) * 100 / @tallest}%"></i>

@@ -20,11 +20,11 @@ pub var tool = Tool.scoop
 pub live is_in_trial = @lab.trial is not none
 pub live shows_twin = @lab.trial?.shows_twin else false
 pub live switches = @lab.trial?.switches
-pub live your_tally = @lab.nest.latest.rings.tally
-pub live twin_tally = @lab.trial?.twin.latest.rings.tally
+pub live your_tally = @lab.nest.census.rings.tally
+pub live twin_tally = @lab.trial?.twin.census.rings.tally
 
 // These are of the nest that's shown.
-pub live latest = if @shows_twin { @lab.shown().latest } else { @lab.nest.latest }
+pub live census = if @shows_twin { @lab.shown().census } else { @lab.nest.census }
 pub live history = if @shows_twin { @lab.shown().history } else { @lab.nest.history }
 
 pub live captive_count = if @shows_twin {

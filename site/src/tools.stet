@@ -1,4 +1,4 @@
-// What the viewer can do to the nest with a pointer.
+// What the viewer can do to a nest: the pointer's tools, and the acts that have a button or a key.
 import shading { Vec2 }
 import ./life/nest
 import ./life/world { World }

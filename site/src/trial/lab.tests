@@ -70,7 +70,7 @@ test "without drift the foragers die out, and they come back once the trial has 
   run_days(edit lab, 50)
   expect working_at(lab.nest.world, :foraging) < 30
   expect working_at(trial_of(lab).twin.world, :foraging) > 100
-  expect outcome(trial_of(lab).record.nest) == :not_healed and lab.nest.latest.news() != :settled
+  expect outcome(trial_of(lab).record.nest) == :not_healed and lab.nest.census.news() != :settled
   expect acts(lab) == [:flipped(:drift, false)]
 
   ended = copy lab.nest.world
