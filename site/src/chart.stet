@@ -1,13 +1,12 @@
 // A trial's record: a chart of both nests' order, the viewer's marks on it, and the results.
 import icons { Icon }
 import widgets/dialog
+import ./act_icons { icon_of }
 import ./commands
-import ./controls { icon_for, put_back_icon }
 import ./life/rings { least_crew, least_order_percent }
-import ./panel { workers_of }
 import ./session
 import ./trial/crosses { crosses }
-import ./trial/record { Act, Mark, Sample, most_young_again, outcome, samples_a_day }
+import ./trial/record { Act, Mark, Sample, most_young_again, outcome, samples_a_day, shortage }
 
 // The chart widens by this many days at a time, so that it isn't always creeping.
 const days_a_stretch = 5
@@ -58,13 +57,6 @@ view Result(kind: Literal, name: Str, samples: [Sample]) {
   </li>
 }
 
-// Names the jobs that had too few ants in the latest sample, if any did.
-fn shortage(samples: [Sample]) -> Text? {
-  var names = (try samples.last()).rings.short_jobs().map(job => workers_of(job).lower_ascii())
-  last = try names.pop()
-  if names.is_empty() { "Too few {last}" } else { "Too few {names.join(", ")} and {last}" }
-}
-
 view Chart() {
   live floor = min(min(floor_for(@yours), floor_for(@twins)), floor_for(@previous))
   live width = max(@days, 1) * samples_a_day
@@ -73,7 +65,7 @@ view Chart() {
     <h2>"Order: workers in their own ring"</h2>
     <div class="flags" aria-hidden="true">
       for k, flag in flags(@marks, @days) key k {
-        <span style.left="{flag.percent}%" title={flag.acts.map(act => name_of(act)).join(", ")}>
+        <span style.left="{flag.percent}%" title={flag.acts.map(act => act.in_words()).join(", ")}>
           if flag.acts is [act] { <Icon name={icon_of(act)}/> } else { "×{flag.acts.size}" }
         </span>
       }
@@ -135,27 +127,10 @@ view Acts() {
     if @marks.is_empty() { <p>"Disturb your nest, and it's marked here."</p> }
     <ol>
       for k, mark in @marks key k {
-        <li><Icon name={icon_of(mark.act)}/>"{name_of(mark.act)}, day {mark.day.to_fixed(1)}"</li>
+        <li><Icon name={icon_of(mark.act)}/>"{mark.act.in_words()}, day {mark.day.to_fixed(1)}"</li>
       }
     </ol>
   </div>
-}
-
-fn name_of(act: Act) -> Text {
-  match act {
-    :used(tool) => tool.label
-    :put_back => "Put back"
-    :flipped(switch, is_on) => "{switch.label} {if is_on { "on" } else { "off" }}"
-  }
-}
-
-fn icon_of(act: Act) -> icons.Drawing {
-  match act {
-    :used(tool) => icon_for(tool)
-    :put_back => put_back_icon
-    :flipped(:practice, _) => icons.dumbbell
-    :flipped(:drift, _) => icons.wind
-  }
 }
 
 // The order at the foot of the chart, as a percentage.

@@ -2,7 +2,6 @@ import shading { vec2 }
 import test_tabs { BoundingBox, BrowserTab, css, open_tab, wait }
 import ./driving { drag_through, figure_in, open_paused, press_keys, run_fast, tap }
 import ./life/world { World }
-import ./tools { Tool }
 import ./trial/lab { Lab }
 import ./trial/record { sample }
 import ./trial/subject { Subject, Tick }
@@ -175,14 +174,6 @@ fn is_clear_of(box: BoundingBox, other: BoundingBox) -> Bool {
   })
 }
 
-test "each kind of act has its own icon" {
-  acts = Tool.all.map(tool => Act.used(tool))
-    + [:put_back, :flipped(:practice, false), :flipped(:drift, false)]
-  for act in acts {
-    expect acts.count(other => icon_of(other) == icon_of(act)) == 1
-  }
-}
-
 test "on a phone, the results are a tap away" {
   tab = open_tab("/")
   tab.resize(390, 800)
@@ -192,20 +183,6 @@ test "on a phone, the results are a tap away" {
   expect tab.texts(css("dialog .results b")) == ["Never broke", "Never broke"]
   tab.click("Close")
   expect tab.count(css("dialog")) == 0
-}
-
-test "a result names just the jobs that are short in its latest sample, in the legend's order" {
-  cases: List<([Int; 4], Text?)> = [
-    ([30, 29, 0, 29], "Too few builders, millers and foragers"),
-    ([0, 1, 2, 3], "Too few nurses, builders, millers and foragers"),
-    ([29, 30, 30, 5], "Too few nurses and foragers"),
-    ([30, 30, 29, 30], "Too few millers"),
-    ([30, 30, 30, 30], none),
-  ]
-
-  for (crews, words) in cases {
-    expect shortage([sample(0, crews: [0; 4]), sample(296, crews: crews)]) == words
-  }
 }
 
 test "the chart and the help both say what a cross means" {

@@ -1,27 +1,18 @@
 // The buttons, and the dish that scooped ants go to.
 import icons { Icon }
 import extra/zoomable/buttons
+import ./act_icons { icon_of }
 import ./art/lens { most_zoom }
 import ./commands
 import ./session
 import ./tools { Tool }
 import ./viewing
 
-pub table icon_for(tool: Tool) -> icons.Drawing {
-  :scoop    => icons.shovel
-  :pour     => icons.undo_2
-  :spill    => icons.wheat
-  :collapse => icons.hammer
-  :watch    => icons.eye
-}
-
-pub const put_back_icon = icons.map_pin
-
 pub view Toolbox() {
   <div class="toolbox" role="group" aria-label="Tools">
     for tool in Tool.all {
       <button aria-pressed={session.tool == tool} on.click={session.choose(tool)}>
-        <Icon name={icon_for(tool)}/>
+        <Icon name={icon_of(:used(tool))}/>
         {tool.label}
       </button>
     }
@@ -86,7 +77,7 @@ pub view Dish() {
     // Without a handler, the browser would give a tap near its edge to the nearest button.
     <div id="dish" role="presentation" on.click={}></div>
     <button on.click={commands.run(:put_back)}>
-      <Icon name={put_back_icon}/>
+      <Icon name={icon_of(:put_back)}/>
       "Put them back"
     </button>
     <figcaption>

@@ -5,13 +5,6 @@ import ./rules/jobs { Job }
 import ./session
 import ./trial/subject { tallies_a_day }
 
-pub table workers_of(job: Job) -> Str {
-  :nursing  => "Nurses"
-  :building => "Builders"
-  :milling  => "Millers"
-  :foraging => "Foragers"
-}
-
 pub view Panel() {
   <aside class="census" aria-label="Census">
     <Bulletin/>
@@ -49,7 +42,7 @@ view Legend() {
   <ul class="legend">
     for job in Job.all {
       <li class="job-{job.name}">
-        <span>{workers_of(job)}</span>
+        <span>{job.workers}</span>
         <small>"{session.census.backlog(job)} to do"</small>
         <Counts job={job}/>
       </li>

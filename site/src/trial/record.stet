@@ -28,6 +28,14 @@ pub fn Act.of(meddling: Meddling) -> Act {
   }
 }
 
+pub fn Act.in_words(self) -> Text {
+  match self {
+    :used(tool) => tool.label
+    :put_back => "Put back"
+    :flipped(switch, is_on) => "{switch.label} {if is_on { "on" } else { "off" }}"
+  }
+}
+
 // `day` is counted from the start of the try.
 pub data Mark { act: Act, day: F64 }
 
@@ -106,6 +114,13 @@ pub fn Outcome.in_words(self) -> Text {
     :healed(samples) if samples == samples_a_day => "Healed in 1 day"
     :healed(samples) => "Healed in {F64(samples) / samples_a_day} days"
   }
+}
+
+// Names the jobs that had too few ants in the latest sample, if any did.
+pub fn shortage(samples: [Sample]) -> Text? {
+  var names = (try samples.last()).rings.short_jobs().map(job => job.workers.lower_ascii())
+  last = try names.pop()
+  if names.is_empty() { "Too few {last}" } else { "Too few {names.join(", ")} and {last}" }
 }
 
 pub fn most_young_again(samples: [Sample]) -> Size {

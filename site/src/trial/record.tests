@@ -38,6 +38,20 @@ test "the time to heal is given exactly" {
     == ["Healed in 1 day", "Healed in 1.5 days", "Healed in 1000.25 days"]
 }
 
+test "a result names just the jobs that are short in its latest sample, in the legend's order" {
+  cases: List<([Int; 4], Text?)> = [
+    ([30, 29, 0, 29], "Too few builders, millers and foragers"),
+    ([0, 1, 2, 3], "Too few nurses, builders, millers and foragers"),
+    ([29, 30, 30, 5], "Too few nurses and foragers"),
+    ([30, 30, 29, 30], "Too few millers"),
+    ([30, 30, 30, 30], none),
+  ]
+
+  for (crews, words) in cases {
+    expect shortage([sample(0, crews: [0; 4]), sample(296, crews: crews)]) == words
+  }
+}
+
 test "the most who were young again may be in any sample" {
   expect most_young_again([sample(0, young_again: 3), sample(0, young_again: 90), sample(0)]) == 90
 }
