@@ -8,8 +8,9 @@ import ./tally { Tally }
 pub const least_order_percent = 75
 pub const least_crew = 30
 
-// `occupied` ants have an occupation, and `in_place` of those stand in that job's ring.
-pub data Rings { tally: Tally, occupied: Size, in_place: Size }
+// `occupied` ants have an occupation, and `in_place` of those stand in that job's ring. The `tally`
+// is frozen so that the page can share a long trial's samples, and needn't copy them all.
+pub data Rings { tally: Frozen<Tally>, occupied: Size, in_place: Size }
 
 fn is_in_place(ant: Ant) -> Bool {
   ant.occupation == usual_job(nest.ring_at(ant.body.at.length()))
@@ -22,7 +23,7 @@ pub fn Rings.of(ants: [Ant]) -> Rings {
       or any job: Job { ants.count(ant => ant.occupation == job) < 30 })
   claim result.short_jobs() == Job.all.filter(job => ants.count(ant => ant.occupation == job) < 30)
 
-  tally = Tally.of(ants)
+  tally = Frozen.of(Tally.of(ants))
   Rings { tally, occupied: ants.size - tally.idle, in_place: ants.count(is_in_place) }
 }
 

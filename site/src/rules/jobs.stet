@@ -3,10 +3,10 @@
 // `reach` is the distance at which a need is felt at half its strength. Hungry brood are felt a
 // long way off, which is what lets them call a forager home.
 pub table Job | workers: Str | reach: Int {
-  nursing | "Nurses" | 60
-  building | "Builders" | 8
-  milling | "Millers" | 7
-  foraging | "Foragers" | 13
+  nursing     | "Nurses"     | 60
+  building    | "Builders"   | 8
+  milling     | "Millers"    | 7
+  foraging    | "Foragers"   | 13
 }
 
 // How much need one waiting unit of work makes, for an ant that stands on it.

@@ -2,7 +2,10 @@ import ../life/tally { tally_of }
 import ../life/world { World }
 
 pub fn sample(in_place: Size, young_again: Size = 0, crews: [Int; 4] = [100; 4]) -> Sample {
-  Sample { rings: Rings { tally: tally_of(crews), occupied: 400, in_place }, young_again }
+  Sample {
+    rings: Rings { tally: Frozen.of(tally_of(crews)), occupied: 400, in_place },
+    young_again,
+  }
 }
 
 // The result once the sample numbered `latest` has been taken.
