@@ -3,7 +3,6 @@ import test_tabs { BoundingBox, BrowserTab, css, open_tab, wait }
 import ./driving { drag_through, figure_in, open_paused, press_keys, run_fast, tap }
 import ./life/world { World }
 import ./trial/lab { Lab }
-import ./trial/record { sample }
 import ./trial/subject { Subject, Tick }
 
 with test_tabs
@@ -23,8 +22,8 @@ test "the chart has each nest's order, and the results have each one's veterans"
   tab = open_paused()
   press_keys(tab, "tn")
   run_fast(tab, 12)
-  expect points_of(tab, "polyline.yours") == curve(expected.nest)
-  expect points_of(tab, "polyline.twins") == curve(expected.twin)
+  expect points_of(tab, "polyline.yours") == points(expected.nest)
+  expect points_of(tab, "polyline.twins") == points(expected.twin)
   expect tab.texts(css(".results li")) == [
     "Your nest Not healed yet Most young again: {most_young_again(expected.nest)}",
     "The twin Never broke Most young again: 0",
@@ -48,7 +47,7 @@ test "the page shows a scoop's result, and keeps it beside a collapse's on the n
   expect figure_in(tab, ".results .twins small", word: 3) < 10
   expect tab.texts(css(".legend .twins")) == left_alone
   expect tab.texts(css(".acts li")) == ["Scoop, day 0.0"] and tab.count(css(".flags span")) == 1
-  (result, points) =
+  (result, drawn) =
     (tab.texts(css(".results .yours > :not(span)")), points_of(tab, "polyline.yours"))
 
   tab.click("Try again")
@@ -63,7 +62,7 @@ test "the page shows a scoop's result, and keeps it beside a collapse's on the n
   expect 6 <= figure_in(tab, ".results .yours b", word: 2) <= 10
   expect tab.texts(css(".acts li")) == ["Collapse, day 0.0"]
   expect tab.texts(css(".results .previous > :not(span)")) == result
-  expect points_of(tab, "polyline.previous") == points
+  expect points_of(tab, "polyline.previous") == drawn
 
   press_keys(tab, "xt")
   expect tab.count(css(".results li")) == 2 and points_of(tab, "polyline.previous") == ""
@@ -190,13 +189,4 @@ test "the chart and the help both say what a cross means" {
   press_keys(tab, "t?")
   expect tab.has_text(css(".key"), "Broken") and tab.count(css(".key svg")) == 1
   expect tab.has_text(css(".help"), "Crosses on a curve show where the rings were broken")
-}
-
-test "a curve has a point for each sample, and a long one keeps its dips" {
-  expect curve([]) == "" and curve([sample(400), sample(300), sample(0)]) == "0,0.0 1,25.0 2,100.0"
-
-  long = curve(List.filled_by(100_000, k => sample(if k == 77_777 { 100 } else { 360 })))
-  expect long.contains(" 77777,75.0 ") and long.split(' ').list().size <= most_columns * 2
-  expect [400, 200, 199, 99].map(count => floor_for([sample(400), sample(count)]))
-    == [50, 50, 25, 0]
 }
