@@ -27,9 +27,14 @@ STEPPED_FRAMES = """{
   GPURenderPassEncoder.prototype.draw = GPURenderPassEncoder.prototype.drawIndexed = () => {};
 }"""
 
-# The page sizes its canvas in its first frame.
+NO_GPU = "delete Navigator.prototype.gpu"
+
+# The page sizes its canvas in its first frame, or else says that it has no GPU.
 FIRST_FRAME = """(async () => {
-  for (let tries = 0; document.querySelector("canvas")?.width != innerWidth; tries++) {
+  const hasStarted = () => navigator.gpu
+    ? document.querySelector("canvas")?.width == innerWidth
+    : document.querySelector("#stage .alert");
+  for (let tries = 0; !hasStarted(); tries++) {
     if (tries > 2400) throw new Error("the page didn't start");
     await new Promise(resolve => setTimeout(resolve, 50));
     await nextFrame();
@@ -43,7 +48,7 @@ class QuietHandler(http.server.SimpleHTTPRequestHandler):
 
 
 @contextlib.contextmanager
-def open_tab(is_touch=False, is_paused=False):
+def open_tab(is_touch=False, is_paused=False, has_gpu=True):
     handler = functools.partial(QuietHandler, directory=os.environ["SITE"])
     with (
         http.server.ThreadingHTTPServer(("127.0.0.1", 0), handler) as server,
@@ -60,6 +65,9 @@ def open_tab(is_touch=False, is_paused=False):
             tab.resize(1280, 800)
             tab.send("Page.enable")
             tab.send("Page.addScriptToEvaluateOnNewDocument", source=STEPPED_FRAMES)
+            if not has_gpu:
+                tab.send("Page.addScriptToEvaluateOnNewDocument", source=NO_GPU)
+
             tab.send("Page.navigate", url=f"http://127.0.0.1:{server.server_port}/")
             tab.run(FIRST_FRAME)
             yield tab
@@ -134,6 +142,9 @@ class Tab:
             "Emulation.setDeviceMetricsOverride",
             width=width, height=height, deviceScaleFactor=1, mobile=False,
         )
+
+    def hide_scrollbars(self, are_hidden):
+        self.send("Emulation.setScrollbarsHidden", hidden=are_hidden)
 
     def set_font_size(self, pixels):
         """This is the size in the browser's settings, which is usually 16."""

@@ -1,4 +1,8 @@
-// What a viewer needs of the layout, in any window. layout.py runs this in the page.
+// The layout's rules, each in a function of its own. layout.py has the windows and the scenes, and
+// runs this in the page.
+
+// In pixels, whatever the font.
+const LEAST_NEST = 180, LEAST_TOUCH_TARGET = 44;
 
 // Everything is measured where it comes to rest, however fast the machine is.
 document.adoptedStyleSheets = [new CSSStyleSheet()];
@@ -12,10 +16,12 @@ const box = element => element.getBoundingClientRect();
 const nameOf = element =>
   `"${element.ariaLabel ?? (element.className || element.textContent.slice(0, 30) || element.id)}"`;
 
-// Both of these let a pixel go, for rounding.
 const overlap = (a, b) =>
-  Math.min(a.right, b.right) - Math.max(a.left, b.left) > 1 &&
-  Math.min(a.bottom, b.bottom) - Math.max(a.top, b.top) > 1;
+  Math.min(a.right, b.right) > Math.max(a.left, b.left) &&
+  Math.min(a.bottom, b.bottom) > Math.max(a.top, b.top);
+
+// Both of these let a pixel go, for rounding.
+const isTooNarrow = element => element.scrollWidth > element.clientWidth + 1;
 
 const isWithin = (a, b) =>
   a.left > b.left - 1 && a.right < b.right + 1 && a.top > b.top - 1 && a.bottom < b.bottom + 1;
@@ -29,14 +35,27 @@ function* overlaps(elements) {
   }
 }
 
-// A circle of 180 pixels, in the middle of the stage, has nothing over it but a passing notice.
-function* nestFaults() {
+// The card is in the controls' panel, unless it's in the census's place.
+const panels = () => [
+  ...shown("header, aside, .middle > *, .dish"),
+  ...shown(".portrait").filter(card => getComputedStyle(card).position == "absolute"),
+];
+
+// ## In every window that README.md allows
+
+function* stageFaults() {
+  const { width, height } = box(document.querySelector("#stage"));
+  if (Math.min(width, height) < LEAST_NEST) yield `the nest has ${width} by ${height} pixels`;
+}
+
+// A circle of that size, in the middle of the stage, has nothing over it but a notice.
+function* coverFaults() {
   const { x, y, width, height } = box(document.querySelector("#stage"));
-  if (Math.min(width, height) < 180) return yield `the nest has ${width} by ${height} pixels`;
+  const radius = LEAST_NEST / 2 - 1;
   for (let turn = 0; turn < 2 * Math.PI; turn += Math.PI / 16) {
-    const [across, down] = [width / 2 + 89 * Math.cos(turn), height / 2 + 89 * Math.sin(turn)];
+    const [across, down] = [width / 2 + radius * Math.cos(turn), height / 2 + radius * Math.sin(turn)];
     const top = document.elementFromPoint(x + across, y + down);
-    if (!top?.matches("canvas, .toasts, .toasts *")) return yield "the nest is partly covered";
+    if (!top?.matches("canvas, .alert, .toasts, .toasts *")) return yield "the nest is partly covered";
   }
 }
 
@@ -53,7 +72,7 @@ function* reachFaults(element) {
   const { x, y, width, height } = box(element);
   const top = document.elementFromPoint(x + width / 2, y + height / 2);
   if (!isWithin(box(element), box(panel))) yield `${nameOf(element)} is cut off`;
-  else if (element.scrollWidth > element.clientWidth + 1) yield `${nameOf(element)} is too narrow`;
+  else if (isTooNarrow(element)) yield `${nameOf(element)} is too narrow`;
   else if (!element.contains(top)) yield `${nameOf(element)} can't be touched`;
   for (const outer of scrollers) outer.scrollTop = 0;
 }
@@ -65,25 +84,31 @@ function* fontFaults() {
   if (small) yield `${nameOf(small)} is too small for the viewer's font`;
 }
 
+// The panels are apart and in the window, and so is what's in each of them.
 function* panelFaults() {
-  const card = document.querySelector(".portrait");
-  const panels = shown("header, aside, .middle > *, .dish");
-  if (card && getComputedStyle(card).position == "absolute") panels.push(card);
-  yield* overlaps(panels);
-  for (const panel of panels) {
+  yield* overlaps(panels());
+  yield* overlaps(shown(".dish > *"));
+  yield* overlaps(shown(".middle button, .middle label"));
+  if (isTooNarrow(document.documentElement)) yield "the page is wider than the window";
+  for (const panel of panels()) {
     if (!isWithin(box(panel), box(document.body))) yield `${nameOf(panel)} leaves the window`;
-    if (panel.scrollWidth > panel.clientWidth + 1) yield `${nameOf(panel)} is too narrow`;
+    if (isTooNarrow(panel)) yield `${nameOf(panel)} is too narrow`;
     const parts = shown("button, label, h1, h2, p, li, figcaption, #dish, [role=img]", panel);
     yield* overlaps(parts.filter(part => !part.matches(".legend-key")));
-    for (const part of parts) yield* reachFaults(part);
+    for (const part of [...parts, ...shown(".legend b, .portrait > *", panel)]) yield* reachFaults(part);
   }
+}
 
-  // Only the card may take the legend's place, and nothing may take a control's.
-  const needed = `button, label, .portrait > *${card ? "" : ", .news, .legend b"}`;
-  for (const part of document.querySelectorAll(`:is(${needed}):not(.open-results, .news *)`)) {
+// Only the card may take the legend's place, and nothing may take a control's.
+function* missingFaults() {
+  const census = document.querySelector(".portrait") ? "" : ", .news, .legend b";
+  const needed = `:is(button, label, .portrait > *${census}):not(.open-results, .news *)`;
+  for (const part of document.querySelectorAll(needed)) {
     if (!part.checkVisibility()) yield `${nameOf(part)} is missing`;
   }
+}
 
+function* noticeFaults() {
   const controls = shown(".middle button, .middle label");
   for (const toast of shown(".toast")) {
     if (controls.some(control => overlap(box(toast), box(control)))) yield "a notice covers a control";
@@ -108,6 +133,7 @@ function* leakFaults() {
 async function chartFaults() {
   if (!document.querySelector(".in-trial")) return [];
   const [record] = shown(".record"), [button] = shown(".open-results");
+  if (record && button) return ["the chart is on the page, and has a button too"];
   if (record) return [...recordFaults(record)];
   if (!button) return ["the chart is missing"];
 
@@ -132,5 +158,36 @@ function* recordFaults(record) {
 }
 
 async function layoutFaults() {
-  return [...nestFaults(), ...fontFaults(), ...panelFaults(), ...leakFaults(), ...await chartFaults()];
+  const rules = [stageFaults, coverFaults, fontFaults, panelFaults, missingFaults, noticeFaults, leakFaults];
+  return [...rules.flatMap(rule => [...rule()]), ...await chartFaults()];
+}
+
+// ## In a roomy window
+
+// Every control and line of text is in sight at once, with nothing to scroll.
+function* scrollFaults() {
+  yield* overlaps(shown("button, label, .toast > :first-child"));
+  for (const part of shown("button, label, h1, h2, main p, main li, figcaption")) {
+    if (!panels().some(panel => isWithin(box(part), box(panel)))) yield `${nameOf(part)} is out of sight`;
+  }
+}
+
+// "Put them back" is there to mend a stray tap, so it's large enough for a finger.
+function* touchFaults() {
+  if (!matchMedia("(pointer: coarse)").matches) return;
+  const { width, height } = box(document.querySelector(".dish button"));
+  if (Math.min(width, height) < LEAST_TOUCH_TARGET) yield `"Put them back" has ${width} by ${height} pixels`;
+}
+
+const roomyFaults = () => [...scrollFaults(), ...touchFaults()];
+
+// ## On an ordinary phone
+
+// On a fresh page, the nest is about as large as the window's width allows,
+// with the census below it and the controls below that.
+function* phoneFaults() {
+  const [stage, census, controls] = ["#stage", ".census", ".controls"].map(name => box(shown(name)[0]));
+  if (stage.width != innerWidth || stage.height < 0.9 * innerWidth) yield "the nest doesn't fill the width";
+  if (stage.bottom > census.top || census.bottom > controls.top) yield "the panels aren't below the nest";
+  if (controls.bottom > innerHeight || controls.right > innerWidth) yield "the controls leave the window";
 }
