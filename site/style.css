@@ -1,11 +1,26 @@
 @import "stet/look";
 @palette { color: #ff6b9d; gray: warm }
 
+/* There are two layouts, and every window has just one of them. This sheet has five sections, and
+   where two of them set the same thing, the later one wins.
+
+   1. The parts       How each thing looks, in any window.
+   2. Less room       What any narrow or short window packs closer or leaves out.
+   3. Wide            The panels stand on either side of the nest. A large window has a trial's chart
+                      below it, and a short one moves the card.
+   4. Upright         The panels go above and below the nest. A small phone has a closer version.
+   5. High contrast   What keeps its own colors in such a theme.
+
+   Windows are measured in ems, since the panels grow with the viewer's font. An em is usually 16px. */
+
+/* ---------- 1. The parts ---------- */
+
 :root {
   --font-heading: "Iowan Old Style", "Palatino Linotype", Palatino, Georgia, serif;
   --font-size: 0.875rem;
   --radius: 10px;
   --glass: rgb(14 13 12 / 0.9);
+  --hairline: 1px solid rgb(255 255 255 / 0.09);
   --ground: #171513;
   --faint: #b9b0a8;
   --twin: #c9a7ff;
@@ -16,19 +31,7 @@ html, body { height: 100%; overflow: hidden; background: #0b100c; }
 /* The canvas fills the window. The rest is a grid over it, whose empty parts let the pointer through. */
 canvas { position: fixed; inset: 0; width: 100%; height: 100%; touch-action: none; cursor: crosshair; }
 
-main {
-  display: grid;
-  grid-template:
-    "header stage controls" auto
-    "census stage controls" minmax(0, 1fr)
-    "census stage dish" auto / 19rem minmax(0, 1fr) 15rem;
-  gap: 0.75rem 0;
-  height: 100dvh;
-  padding: 1rem;
-  color: #f4eee8;
-  background: none;
-  user-select: none;
-}
+main { display: grid; height: 100dvh; padding: 1rem; color: #f4eee8; background: none; user-select: none; }
 
 header, aside, .dish, .middle > * { position: relative; }
 .dish, .middle { pointer-events: none; }
@@ -43,7 +46,7 @@ h1 { font: italic 500 1.75rem/1.1 var(--font-heading); letter-spacing: -0.01em; 
 .openers button { font-size: 0.875rem; }
 header p { margin-top: 0.5rem; color: #ddd5cd; }
 
-.middle { grid-area: stage; display: flex; flex-direction: column; margin-block: -1rem; }
+.middle { grid-area: stage; display: flex; flex-direction: column; }
 #stage { display: grid; flex: 1; place-items: center; min-height: 0; }
 
 aside { display: grid; grid-auto-rows: max-content; gap: 0.75rem; max-height: 100%; overflow-y: auto; }
@@ -51,7 +54,7 @@ aside { display: grid; grid-auto-rows: max-content; gap: 0.75rem; max-height: 10
 header, aside, .middle > section {
   padding: 0.85rem;
   background: var(--glass);
-  border: 1px solid rgb(255 255 255 / 0.09);
+  border: var(--hairline);
   border-radius: 14px;
 }
 
@@ -63,7 +66,7 @@ header, aside, .middle > section {
 .job-foraging { --job: #66a8ff; }
 .job-idle { --job: #8f8782; }
 
-.census { grid-area: census; align-self: end; gap: 0.9rem; }
+.census { grid-area: census; align-self: end; }
 h2 { margin-bottom: 0.3rem; font: 600 0.8rem var(--font-sans); }
 
 .news { min-height: 2lh; font: italic 1.1rem/1.3 var(--font-heading); transition: color 1s; }
@@ -77,7 +80,13 @@ h2 { margin-bottom: 0.3rem; font: 600 0.8rem var(--font-sans); }
 .legend small, .axis { font-size: 0.75rem; color: var(--faint); }
 .legend b { min-width: 2rem; text-align: end; color: var(--job); }
 
-.bars { display: flex; gap: 2px; height: min(6rem, 11dvh); }
+/* In a trial, the legend has a column for each nest. */
+.legend-key { display: flex; justify-content: end; gap: 0.5rem; font-size: 0.75rem; }
+.legend-key span { min-width: 2rem; text-align: end; }
+.legend-key .twins { color: var(--twin); }
+main:not(.shows-twin) .legend .twins, .shows-twin .legend .yours { font-weight: 400; }
+
+.bars { display: flex; gap: 2px; }
 .bars div { display: flex; flex: 1; flex-direction: column-reverse; }
 .bars i { background: var(--job); transition: height 0.25s linear; }
 .bars .job-idle, .timeline .job-idle { opacity: 0.5; }
@@ -89,13 +98,12 @@ h2 { margin-bottom: 0.3rem; font: 600 0.8rem var(--font-sans); }
 /* Controls */
 
 .controls { grid-area: controls; align-self: start; }
-.toolbox { display: grid; grid-template-columns: 1fr 1fr; gap: 0.35rem; }
-.toolbox button { justify-content: start; padding-inline: 0.55rem; font-size: 0.875rem; }
-.toolbox > :last-child { grid-column: span 2; justify-content: center; }
-.toolbox [aria-pressed="true"] { color: #17120f; background: #f4eee8; }
+.toolbox { display: grid; gap: 0.35rem; }
 .hint { min-height: 2lh; font-size: 0.8rem; color: var(--faint); }
-.playback { display: flex; justify-content: space-between; padding-top: 0.5rem; border-top: 1px solid rgb(255 255 255 / 0.09); }
-.playback [aria-pressed="true"] { color: #17120f; background: #f4eee8; }
+.playback { display: flex; justify-content: space-between; }
+:is(.toolbox, .playback) [aria-pressed="true"] { color: #17120f; background: #f4eee8; }
+
+/* Help */
 
 .help { width: min(38rem, 100%); max-width: calc(100vw - 2rem); user-select: text; }
 .help dl { display: block; columns: 15rem; column-gap: 2rem; }
@@ -103,14 +111,14 @@ h2 { margin-bottom: 0.3rem; font: 600 0.8rem var(--font-sans); }
 .help h3 { margin: 1rem 0 0; font: italic 500 1.2rem var(--font-heading); }
 .help p { margin-block: 0.6rem; color: inherit; }
 
-/* The button is beside the dish, where it takes no height from the card. */
-.dish { grid-area: dish; display: grid; grid-template: "bowl button" "count ." / minmax(0, 1fr) 4.5rem; place-items: center; gap: 0.35rem; }
+/* The dish */
+
+.dish { grid-area: dish; display: grid; place-items: center; }
 .dish figcaption { grid-area: count; }
-.dish button { grid-area: button; flex-direction: column; gap: 0.2rem; width: 100%; height: auto; padding: 0.5rem 0.2rem; font-size: 0.8rem; line-height: 1.2; white-space: normal; }
+.dish button { grid-area: button; gap: 0.2rem; width: 100%; height: auto; padding-block: 0.5rem; font-size: 0.8rem; line-height: 1.2; }
 
 #dish {
   grid-area: bowl;
-  width: min(10.5rem, 19dvh, 100%);
   aspect-ratio: 1;
   background: radial-gradient(ellipse 40% 22% at 32% 18%, rgb(255 255 255 / 0.13), transparent);
   border: 2px solid rgb(215 235 240 / 0.45);
@@ -120,7 +128,7 @@ h2 { margin-bottom: 0.3rem; font: 600 0.8rem var(--font-sans); }
 
 /* The ant who's being watched */
 
-.portrait { display: grid; gap: 0.3rem; padding-top: 0.4rem; border-top: 1px solid rgb(255 255 255 / 0.09); }
+.portrait { display: grid; gap: 0.3rem; padding-top: 0.4rem; border-top: var(--hairline); }
 .portrait .title { display: flex; align-items: center; justify-content: space-between; }
 .portrait h2 { margin: 0; font: italic 1.15rem var(--font-heading); }
 .portrait .caption { min-height: 2lh; font-size: 0.85rem; }
@@ -139,7 +147,7 @@ h2 { margin-bottom: 0.3rem; font: 600 0.8rem var(--font-sans); }
 
 /* A trial. The twin's color is also a frame around the window, for as long as it's shown. */
 
-.middle > .trial-bar { display: flex; flex-wrap: wrap; align-items: center; gap: 0.35rem; margin: 1rem 0.75rem 0; padding: 0.45rem 0.6rem; }
+.middle > .trial-bar { display: flex; flex-wrap: wrap; align-items: center; gap: 0.35rem; padding: 0.45rem 0.6rem; }
 .trial-bar .shown { flex: 1; min-width: 5rem; margin: 0; font: italic 500 1.15rem var(--font-heading); white-space: nowrap; }
 .trial-bar .swap { min-width: 7.2rem; }
 .switches { display: flex; flex-wrap: wrap; align-items: center; gap: 0.3rem 0.6rem; margin-left: 0.25rem; font-size: 0.85rem; }
@@ -152,21 +160,22 @@ h2 { margin-bottom: 0.3rem; font: 600 0.8rem var(--font-sans); }
 /* A refusal shows at the top of the stage, where it covers no control. */
 #stage { anchor-name: --stage; }
 @supports (anchor-name: --stage) {
-  .toasts { position-anchor: --stage; --toasts-inset: anchor(top) anchor(right) auto anchor(left); width: auto; max-width: 26rem; margin: 0 auto; padding: 0.4rem; }
-  @media (aspect-ratio < 1.15) { .toasts { --toasts-inset: anchor(top) calc(anchor(right) + 2.5rem) auto anchor(left); } }
+  .toasts {
+    --toasts-inset: anchor(top) calc(anchor(right) + var(--zoom-column, 0px)) auto anchor(left);
+    position-anchor: --stage;
+    width: auto;
+    max-width: 26rem;
+    margin: 0 auto;
+    padding: 0.4rem;
+  }
 }
 .toast { font-size: 0.8rem; }
 .toast kbd { display: none; }
 
-.legend-key { display: flex; justify-content: end; gap: 0.5rem; margin-bottom: -0.8rem; font-size: 0.75rem; }
-.legend-key span { min-width: 2rem; text-align: end; }
-.legend-key .twins { color: var(--twin); }
-main:not(.shows-twin) .legend .twins, .shows-twin .legend .yours { font-weight: 400; }
-
-/* The record. Its height is fixed, so that the nest doesn't shift as it fills. */
+/* The record. "Results" opens it in a dialog, unless the window is large enough to have it on the page. */
 
 .record { display: grid; grid-template: "order results" minmax(0, 1fr) "acts results" auto / minmax(0, 1fr) 13.5rem; gap: 0.2rem 1rem; }
-.middle > .record { height: 13rem; margin: 0 0.75rem 1rem; padding: 0.6rem 0.85rem; }
+.middle > .record { display: none; }
 .record .yours { --ink: #f4eee8; }
 .record .twins { --ink: var(--twin); }
 .record .previous { --ink: #968e88; }
@@ -216,86 +225,121 @@ main:not(.shows-twin) .legend .twins, .shows-twin .legend .yours { font-weight: 
 .results-dialog { width: min(46rem, 100%); max-width: calc(100vw - 1rem); }
 .results-dialog .record { height: min(20rem, 100dvh - 9rem); min-height: 12.5rem; }
 .results-dialog .acts { height: 3lh; }
-.open-results { display: none; }
 
-/* Windows are measured in ems, since the panels grow with the viewer's font. An em is usually 16px. */
-@media (width < 68.75em) or (height < 38.75em) or (aspect-ratio < 1.15) {
-  .middle > .record { display: none; }
-  .open-results { display: inline-flex; }
+/* ---------- 2. Less room ---------- */
+
+@media (width < 62.5em) {
+  main { padding: 0.5rem; }
+  h1 { font-size: 1.4rem; }
+  .openers button, .trial-bar button { padding-inline: 0.55rem; font-size: 0.85rem; }
+  .in-trial .legend { font-size: 0.8rem; }
+  .in-trial .legend li, .legend-key { gap: 0.25rem; }
+  .in-trial .legend b, .legend-key span { min-width: 1.9rem; }
 }
 
 @media (width < 35em) {
   .results-dialog .record { grid-template: "order" 13rem "acts" auto "results" auto / minmax(0, 1fr); gap: 0.6rem; height: auto; }
 }
 
-/* A short window has no room for the charts. A large font only makes them scroll. */
+@media (width < 24.375em) { .openers button { padding-inline: 0.35rem; font-size: 0.8rem; } }
+
+/* The census's charts go by pixels, so that a large font only makes them scroll. */
 @media (height < 700px) { .timeline { display: none; } }
 @media (height < 560px) { .ages { display: none; } }
 @media (height < 35em) { header p, .hint { display: none; } }
+@media (height < 25em) { .in-trial h1 { display: none; } }
 
-@media (width < 62.5em) {
-  main { grid-template-columns: 14rem minmax(0, 1fr) 13.5rem; padding: 0.5rem; }
-  .middle { margin-block: -0.5rem; }
-  h1 { font-size: 1.4rem; }
-  .openers button, .trial-bar button { padding-inline: 0.55rem; font-size: 0.85rem; }
-  .toolbox button { padding-inline: 0.35rem; }
-  .middle > .trial-bar { margin: 0.5rem 0.4rem 0; }
-  .in-trial .legend { font-size: 0.8rem; }
-  .in-trial .legend li, .legend-key { gap: 0.25rem; }
-  .in-trial .legend b, .legend-key span { min-width: 1.9rem; }
-}
+/* ---------- 3. Wide ---------- */
 
-/* In a trial the card is longer, and takes the hint's room, or else the census's place. */
-@media (aspect-ratio >= 1.15) and (height < 53.75em) {
-  .in-trial:has(.portrait) .hint { display: none; }
-}
-
-@media (aspect-ratio >= 1.15) and ((height < 43.75em) or ((pointer: coarse) and (height < 48.75em))) {
-  .in-trial { position: relative; }
-  .in-trial header p, .in-trial:has(.portrait) .census { display: none; }
-  .in-trial .controls { position: static; z-index: 0; }
-  .in-trial .portrait {
-    position: absolute;
-    grid-area: census;
-    inset: auto 0 0;
-    max-height: 100%;
-    padding: 0.3rem 0.85rem 0.5rem;
-    overflow-y: auto;
-    background: var(--glass);
-    border: 1px solid rgb(255 255 255 / 0.09);
-    border-radius: 14px;
-  }
-}
-
-/* On a phone on its side, the card takes the census's place outside a trial too. */
-@media (aspect-ratio >= 1.15) and (height < 35em) {
-  .in-trial, main:has(.portrait) {
+@media (aspect-ratio >= 1.15) {
+  main {
     position: relative;
-    grid-template-columns: clamp(14rem, 35vw, 19rem) minmax(0, 1fr) 13.5rem;
-    row-gap: 0.4rem;
-
-    header, aside { padding-block: 0.5rem; }
-    .openers { margin-top: 0.4rem; }
+    grid-template:
+      "header stage controls" auto
+      "census stage controls" minmax(0, 1fr)
+      "census stage dish" auto / 19rem minmax(0, 1fr) 15rem;
+    gap: 0.75rem 0;
   }
 
-  main:has(.portrait) .census { display: none; }
-  .controls { position: static; z-index: 0; }
-  .portrait {
-    position: absolute;
-    grid-area: census;
-    inset: auto 0 0;
-    gap: 0.15rem;
-    max-height: 100%;
-    padding: 0.3rem 0.85rem 0.5rem;
-    overflow-y: auto;
-    background: var(--glass);
-    border: 1px solid rgb(255 255 255 / 0.09);
-    border-radius: 14px;
+  .middle { margin-block: -1rem; }
+  .middle > .trial-bar { margin: 1rem 0.75rem 0; }
+
+  .census { gap: 0.9rem; }
+  .legend-key { margin-bottom: -0.8rem; }
+  .bars { height: min(6rem, 11dvh); }
+
+  .toolbox { grid-template-columns: 1fr 1fr; }
+  .toolbox button { justify-content: start; padding-inline: 0.55rem; font-size: 0.875rem; }
+  .toolbox button:last-child { grid-column: span 2; justify-content: center; }
+  .playback { padding-top: 0.5rem; border-top: var(--hairline); }
+
+  /* The button is beside the dish, where it takes no height from the card. */
+  .dish { grid-template: "bowl button" "count ." / minmax(0, 1fr) 4.5rem; gap: 0.35rem; }
+  .dish button { flex-direction: column; padding-inline: 0.2rem; white-space: normal; }
+  #dish { width: min(10.5rem, 19dvh, 100%); }
+
+  /* Large. The record's height is fixed, so that the nest doesn't shift as it fills. */
+  @media (width >= 68.75em) and (height >= 38.75em) {
+    .middle > .record { display: grid; height: 13rem; margin: 0 0.75rem 1rem; padding: 0.6rem 0.85rem; }
+    .open-results { display: none; }
+  }
+
+  /* Narrow. */
+  @media (width < 62.5em) {
+    main { grid-template-columns: 14rem minmax(0, 1fr) 13.5rem; }
+    .middle { margin-block: -0.5rem; }
+    .middle > .trial-bar { margin: 0.5rem 0.4rem 0; }
+    .toolbox button { padding-inline: 0.35rem; }
+  }
+
+  /* Not tall. In a trial the card is longer, and takes the hint's room. */
+  @media (height < 53.75em) {
+    .in-trial:has(.portrait) .hint { display: none; }
+  }
+
+  /* Short, or nearly so with a touch screen's larger buttons. In a trial the card moves. */
+  @media (height < 43.75em) or ((pointer: coarse) and (height < 48.75em)) {
+    .in-trial { container: moved-card / inline-size; }
+    .in-trial header p { display: none; }
+  }
+
+  /* A phone on its side. The card always moves. */
+  @media (height < 35em) {
+    main { container: moved-card / inline-size; }
+    .portrait { gap: 0.15rem; }
+
+    .in-trial, main:has(.portrait) {
+      grid-template-columns: clamp(14rem, 35vw, 19rem) minmax(0, 1fr) 13.5rem;
+      row-gap: 0.4rem;
+
+      header, aside { padding-block: 0.5rem; }
+      .openers { margin-top: 0.4rem; }
+    }
+  }
+
+  /* The two cases above turn this on by naming the container, whose width doesn't matter. The card
+     leaves the controls' panel for the census's place, and takes that panel's look with it. */
+  @container moved-card (width > 0) {
+    main:has(.portrait) .census { display: none; }
+    .controls { position: static; z-index: 0; }
+    .portrait {
+      position: absolute;
+      grid-area: census;
+      inset: auto 0 0;
+      max-height: 100%;
+      padding: 0.3rem 0.85rem 0.5rem;
+      overflow-y: auto;
+      background: inherit;
+      border: inherit;
+      border-radius: inherit;
+    }
   }
 }
 
-/* In a tall window, the panels go below the nest. It gets its room first, and the census or the
-   card scrolls in what's left. If a large font leaves too little, the whole page does. */
+/* ---------- 4. Upright ---------- */
+
+/* The nest gets its room first, and the census or the card scrolls in what's left. If a large font
+   leaves too little, the whole page does. */
 @media (aspect-ratio < 1.15) {
   main {
     grid-template:
@@ -307,78 +351,79 @@ main:not(.shows-twin) .legend .twins, .shows-twin .legend .yours { font-weight: 
     overflow-y: auto;
   }
 
-  #stage { min-height: 180px; }
-  #stage .zoomable-buttons { flex-direction: column; }
+  header, aside { gap: 0.4rem; padding: 0.6rem; }
   aside { scrollbar-width: thin; }
-
-  header p, .timeline, .ages h2, .legend small { display: none; }
   header { align-self: start; }
+  header p, .timeline, .ages h2, .legend small { display: none; }
   .openers { margin-top: 0.5rem; }
+
   .middle { margin: 0 -0.5rem; }
   .middle > .trial-bar { margin: 0 0.5rem; }
-  #dish { width: min(7rem, 9dvh, 16vw); }
-  .dish { grid-template: "bowl count" "button button" / auto 3rem; align-self: start; gap: 0.25rem; font-size: 0.75rem; line-height: 1.2; text-align: center; }
-  .dish button { flex-direction: row; padding-inline: 0; white-space: nowrap; }
-  header, aside { gap: 0.4rem; padding: 0.6rem; }
+  #stage { min-height: 180px; }
+  #stage .zoomable-buttons { flex-direction: column; }
+  .toasts { --zoom-column: 2.5rem; }
 
-  .census { grid-template-columns: 8rem 1fr; gap: 0.3rem 1rem; }
-  .news { grid-column: span 2; font-size: 1rem; }
-  .in-trial .census { grid-template-columns: 9rem 1fr; }
-  .legend-key { grid-area: 2 / 1; margin-bottom: -0.3rem; }
-  .in-trial .legend { grid-area: 3 / 1; }
-  .in-trial .ages { grid-area: 2 / 2 / 4; align-self: end; }
-  .legend { gap: 0; font-size: 0.8rem; line-height: 1.35; }
+  .census { grid-template: "news news" max-content "legend ages" max-content / 8rem 1fr; gap: 0.3rem 1rem; }
+  .in-trial .census { grid-template: "news news" max-content "key ages" max-content "legend ages" max-content / 9rem 1fr; }
+  .news { grid-area: news; font-size: 1rem; }
+  .legend-key { grid-area: key; margin-bottom: -0.3rem; }
+  .legend { grid-area: legend; gap: 0; font-size: 0.8rem; line-height: 1.35; }
+  .ages { grid-area: ages; }
+  .in-trial .ages { align-self: end; }
   .bars { height: 4.2rem; }
 
   .controls { grid-template-columns: 1fr auto; align-items: center; }
   .toolbox { grid-column: span 2; grid-template-columns: repeat(5, 1fr); }
-  .toolbox button, .toolbox > :last-child { grid-column: auto; flex-direction: column; justify-content: center; gap: 0.1rem; height: auto; padding: 0.35rem 0; font-size: 0.8rem; }
-  .playback { padding: 0; border: 0; }
+  .toolbox button { flex-direction: column; justify-content: center; gap: 0.1rem; height: auto; padding: 0.35rem 0; font-size: 0.8rem; }
 
-  /* The card takes the census's place. */
-  .portrait { grid-column: span 2; }
-  .portrait .caption, .portrait .counterpart { min-height: 0; }
+  .dish { grid-template: "bowl count" "button button" / auto 3rem; align-self: start; gap: 0.25rem; font-size: 0.75rem; line-height: 1.2; text-align: center; }
+  .dish button { padding-inline: 0; white-space: nowrap; }
+  #dish { width: min(7rem, 9dvh, 16vw); }
+
+  /* The card stays in the controls' panel, which takes the census's room. */
   main:has(.portrait) { grid-template-rows: auto minmax(min-content, 1fr) 0 minmax(9rem, auto); }
   main:has(.portrait) .census { display: none; }
+  .portrait { grid-column: span 2; }
+  .portrait .caption, .portrait .counterpart { min-height: 0; }
+
+  /* A small phone. The title and the hint go, and the rest is packed closer. */
+  @media (width < 22.5em) or (height < 45em) {
+    main { gap: 0.25rem; padding-block: 0.25rem; }
+    h1, .hint { display: none; }
+    header, aside, .middle > .trial-bar { gap: 0.15rem 0.25rem; padding: 0.3rem 0.4rem; }
+
+    .openers { flex-wrap: nowrap; margin: 0; }
+    .openers button, .dish button { height: auto; padding: 0.2rem 0.35rem; line-height: 1.15; white-space: normal; }
+    .openers button { flex: auto; }
+
+    .trial-bar .shown { min-width: 4rem; font-size: 1rem; }
+    .trial-bar button { padding-inline: 0.35rem; font-size: 0.8rem; }
+    .trial-bar .swap { min-width: 6.4rem; }
+
+    /* The legend comes first, so that it's the last to be scrolled out of sight. */
+    .census, .in-trial .census { grid-template: "key news" 0 "legend news" max-content "legend ages" max-content / 8.25rem minmax(0, 1fr); gap: 0 0.6rem; }
+    .in-trial .census { grid-template-rows: 0.9rem max-content max-content; }
+    .news { min-height: 3lh; font-size: 0.85rem; line-height: 1.2; }
+    .legend-key { margin: 0; line-height: 1.2; }
+    .legend { align-self: start; line-height: 1.25; }
+    .ages { display: block; }
+    .ages .axis { font-size: 0.7rem; }
+    .bars { height: 2.2rem; }
+
+    .toolbox { gap: 0.25rem; }
+    .toolbox button { padding: 0.2rem 0; font-size: 0.75rem; }
+    .playback { grid-column: span 2; justify-content: space-around; }
+    .playback button { height: 2.25rem; min-height: 0; }
+
+    .dish { grid-template: "bowl button" "count count" / auto 4.25rem; gap: 0.15rem 0.4rem; }
+    .dish button svg { display: none; }
+    #dish { width: 2.75rem; }
+
+    .portrait { gap: 0.15rem; padding-top: 0; }
+  }
 }
 
-@media (width < 24.375em) { .openers button { padding-inline: 0.35rem; font-size: 0.8rem; } }
-
-/* On a small phone, the title and the hint go, and the rest is packed closer. */
-@media (aspect-ratio < 1.15) and ((width < 22.5em) or (height < 45em)) {
-  main { gap: 0.25rem; padding-block: 0.25rem; }
-  h1, .hint { display: none; }
-  header, aside, .middle > .trial-bar { gap: 0.15rem 0.25rem; padding: 0.3rem 0.4rem; }
-
-  .openers { flex-wrap: nowrap; margin: 0; }
-  .openers button, .dish button { height: auto; padding: 0.2rem 0.35rem; line-height: 1.15; white-space: normal; }
-  .openers button { flex: auto; }
-  #dish { width: 2.75rem; }
-  .dish { grid-template: "bowl button" "count count" / auto 4.25rem; gap: 0.15rem 0.4rem; }
-  .dish button svg { display: none; }
-
-  .trial-bar .shown { min-width: 4rem; font-size: 1rem; }
-  .trial-bar button { padding-inline: 0.35rem; font-size: 0.8rem; }
-  .trial-bar .swap { min-width: 6.4rem; }
-
-  /* The legend comes first, so that it's the last to be scrolled out of sight. */
-  .census, .in-trial .census { grid-template: "key news" 0 "legend news" max-content "legend ages" max-content / 8.25rem minmax(0, 1fr); gap: 0 0.6rem; }
-  .in-trial .census { grid-template-rows: 0.9rem max-content max-content; }
-  .legend-key { grid-area: key; margin: 0; line-height: 1.2; }
-  .legend, .in-trial .legend { grid-area: legend; align-self: start; line-height: 1.25; }
-  .news { grid-area: news; min-height: 3lh; font-size: 0.85rem; line-height: 1.2; }
-  .ages, .in-trial .ages { grid-area: ages; display: block; }
-  .bars { height: 2.2rem; }
-  .ages .axis { font-size: 0.7rem; }
-
-  .toolbox { gap: 0.25rem; }
-  .toolbox button, .toolbox > :last-child { padding: 0.2rem 0; font-size: 0.75rem; }
-  .playback { grid-column: span 2; justify-content: space-around; }
-  .playback button { height: 2.25rem; min-height: 0; }
-  .portrait { gap: 0.15rem; padding-top: 0; }
-}
-
-@media (height < 25em) { .in-trial h1 { display: none; } }
+/* ---------- 5. High contrast ---------- */
 
 /* A high-contrast theme colors the text and the panels. Whatever is read by its color keeps that,
    and brings its own dark ground, since the ants' colors are too pale for a light one. */
