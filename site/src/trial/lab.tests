@@ -14,9 +14,11 @@ fn fresh_trial() -> Lab {
 
 fn trial_of(lab: Lab) -> read Trial { lab.trial else panic("there's no trial") }
 
-fn run_days(edit lab: Lab, days: Int) {
-  for _ in 0..days * 120 { lab.advance(frame) }
+fn run_seconds(edit lab: Lab, seconds: Int) {
+  for _ in 0..seconds * 20 { lab.advance(frame) }
 }
+
+fn run_days(edit lab: Lab, days: Int) { run_seconds(edit lab, days * 6) }
 
 fn acts(lab: Lab) -> List<Act> { trial_of(lab).record.marks.map(mark => mark.act) }
 
@@ -61,6 +63,24 @@ test "a nest heals from a scoop in days, and from a collapse on the next try in 
   run_days(edit lab, 15)
   expect outcome(trial_of(lab).record.nest) is :healed(24..=40)
   expect trial_of(lab).previous == first.nest and acts(lab) == [:used(:collapse)]
+}
+
+test "README.md's example stays within its ranges, however soon it's begun" {
+  set_time_limit(4m)
+  var lab = Lab(Subject(World.new(1)))
+  run_seconds(edit lab, each(0, 7, 15))
+  lab.start_trial()
+  lab.meddle(:scoop_nurses)
+  expect 180 <= lab.nest.world.captives.size <= 220
+  run_seconds(edit lab, 15)
+  expect lab.nest.census.news() == :young_again and 90 <= lab.nest.census.young_again <= 170
+
+  run_seconds(edit lab, 25)
+  record = copy trial_of(lab).record
+  expect outcome(record.nest) is :healed(8..=14) and 90 <= most_young_again(record.nest) <= 170
+  expect outcome(record.twin) == :never_broke and most_young_again(record.twin) < 3
+  run_seconds(edit lab, 50)
+  expect lab.nest.census.young_again < 15
 }
 
 test "without drift the foragers die out, and they come back once the trial has ended" {
